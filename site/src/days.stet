@@ -1,0 +1,53 @@
+// The pup's calendar. A *time* is a count of minutes on the person's own wall clock, from the start
+// of 1970, so six o'clock is still six o'clock after the clocks change. A *day* counts from then
+// too.
+
+pub const hour = 60
+pub const day_length = 24 * hour
+
+// The pup's day turns over at four in the morning, so a late night belongs to the evening before.
+pub const day_start = 4 * hour
+
+// A reading of the clock, in minutes after midnight.
+pub type Minute = Int where 0 <= it < day_length
+
+pub type DayKind = weekday | weekend
+
+pub fn minute_of(time: Int) -> Minute { time.floor_mod(day_length) }
+
+pub fn day_of(time: Int) -> Int { (time - day_start).floor_div(day_length) }
+
+// How far into the pup's day a reading comes, which puts 1 AM after 11 PM.
+pub fn into_day(minute: Minute) -> Minute { minute_of(minute - day_start) }
+
+// The time at which the clock shows `minute` during one of the pup's days.
+pub fn time_on(day: Int, minute: Minute) -> Int {
+  claim day_of(result) == day and minute_of(result) == minute
+
+  day * day_length + day_start + into_day(minute)
+}
+
+pub fn kind_of(day: Int) -> DayKind {
+  // Day 0 was a Thursday, so days 2 and 3 were the first weekend.
+  if day.floor_mod(7) is 2 | 3 { :weekend } else { :weekday }
+}
+
+// The minutes between two readings, going the shorter way round the clock.
+pub fn gap(a: Minute, b: Minute) -> Int {
+  claim result == min((a - b).floor_mod(day_length), (b - a).floor_mod(day_length))
+
+  direct = (a - b).abs()
+  min(direct, day_length - direct)
+}
+
+// Five to midnight and five past are ten minutes apart, and likewise for six hours either side.
+pub proof fn midnight_is_no_barrier(before: Minute, after: Minute) {
+  require 0 < before <= 6 * hour and after <= 6 * hour
+  claim gap(day_length - before, after) == before + after
+}
+
+// Midnight doesn't split a night into two days, and so can't split it across a weekend's edge.
+pub proof fn a_night_is_one_day(date: u32, before: Minute, after: Minute) {
+  require before <= 12 * hour and after < 4 * hour
+  claim day_of(Int(date) * day_length - before) == day_of(Int(date) * day_length + after)
+}

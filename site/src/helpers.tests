@@ -1,0 +1,20 @@
+import time
+import ./days { Minute }
+import ./journal { Care, Visit }
+
+// Reads a time of day such as "18:30".
+pub fn clock(text: Str) -> Minute {
+  read = time.TimeOfDay.parse(text) else panic("that isn't a time of day")
+  read.hour * 60 + read.minute
+}
+
+// A time on a date in March 2027, whose first day is a Monday. Later dates run on into April.
+pub fn march(date: Int, time_of_day: Str) -> Int {
+  first = time.Date { year: 2027, month: 3, day: 1 }
+  (first.day_number() + date - 1) * 1440 + clock(time_of_day)
+}
+
+// The same care at the same time on each of these dates in March.
+pub fn on_dates(care: Care, dates: [Int], time_of_day: Str) -> List<Visit> {
+  dates.map(date => Visit { care, at: march(date, time_of_day) })
+}

@@ -1,0 +1,42 @@
+// The log of feedings, walks and bedtimes. All that the pup knows and does is worked out from it.
+import json { Json }
+
+pub type Care = meal | walk | bedtime
+pub Care is Json
+
+// A time, as days.stet counts it, up to the end of the year 9999.
+pub type Time = Int where 0 <= it < 4_223_371_680
+
+pub data Visit { care: Care, at: Time }
+pub Visit is Json
+
+// The visits are in the order that they were logged, which isn't always the order of their times,
+// since a clock can be set back.
+pub type Journal { pub readonly visits: List<Visit> = [] }
+pub Journal is Json
+
+pub fn Journal.new() -> Journal { Journal {} }
+
+// Returns false if this care was already logged in this minute, as it is after a double click.
+pub fn Journal.log(edit self, visit: Visit) -> ignorable Bool {
+  claim result == not (old @visits).has(visit)
+  claim @visits == if result { old @visits + [visit] } else { old @visits }
+
+  if @visits.has(visit) { return false }
+  @visits.push(visit)
+  true
+}
+
+pub fn Journal.erase(edit self, visit: Visit) {
+  claim @visits == (old @visits).filter(other => other != visit)
+
+  @visits.retain(other => other != visit)
+}
+
+// The visits that have happened by `now`, oldest first.
+pub fn Journal.until(self, now: Int) -> List<Visit> {
+  claim is_permutation(result, @visits.filter(visit => visit.at <= now))
+  claim every i in 1..result.size { result[i - 1].at <= result[i].at }
+
+  @visits.filter(visit => visit.at <= now).sorted_by(visit => visit.at)
+}
