@@ -1,0 +1,86 @@
+import ./helpers { clock, march, on_dates }
+
+const two_working_weeks: List<Int> = [1, 2, 3, 4, 5, 8, 9, 10, 11, 12]
+
+fn routine_on(date: Int, visits: [Visit]) -> Routine { learn(visits, day_of(march(date, "12:00"))) }
+
+// The times that the pup expects on a date in March, for one kind of day.
+fn expected(visits: [Visit], date: Int, kind: DayKind = :weekday) -> List<Minute> {
+  routine_on(date, visits).habits.filter(habit => habit.kind == kind).map(habit => habit.minute)
+}
+
+test "two days make a hunch, and the third makes a habit" {
+  twice = on_dates(:meal, [1], "17:50") + on_dates(:meal, [2], "18:20")
+  expect expected(twice, 3).is_empty()
+  expect routine_on(3, twice).hunches.map(it => (it.minute, it.days.size)) == [(clock("18:05"), 2)]
+
+  thrice = twice + on_dates(:meal, [3], "17:50")
+  expect expected(thrice, 3) == [clock("18:00")]
+  expect routine_on(3, thrice).hunches.is_empty()
+}
+
+test "three days teach a habit at any time of day" (minute: Minute, wobbles: (u8, u8, u8)) {
+  offsets = [Int(wobbles.0) % 61 - 30, Int(wobbles.1) % 61 - 30, Int(wobbles.2) % 61 - 30]
+  tuesday = time_on(day_of(march(2, "12:00")), minute)
+  visits = List.filled_by(3, i => Visit { care: :meal, at: tuesday + i * 1440 + offsets[i] })
+  learned = expected(visits, 6)
+  expect learned.size == 1 and gap(learned[0], minute_of(minute + offsets.sum() / 3)) <= 1
+}
+
+test "many meals on two days, or other care on a third, teach nothing" {
+  meals = on_dates(:meal, [1, 2], "18:00") + on_dates(:meal, [1, 2], "18:10")
+  expect expected(meals + on_dates(:walk, [3], "18:00"), 3).is_empty()
+}
+
+test "near means within 45 minutes" {
+  visits = on_dates(:meal, [1], "17:15") + on_dates(:meal, [2], "18:00")
+  expect expected(visits + on_dates(:meal, [3], "18:45"), 3) == [clock("18:00")]
+  expect expected(visits + on_dates(:meal, [3], "18:46"), 3).is_empty()
+}
+
+test "visits on both sides of midnight make one habit, even from Friday into Saturday" {
+  visits = on_dates(:meal, [3, 4], "23:55") + on_dates(:meal, [6], "00:10")
+  expect expected(visits, 6) == [clock("00:00")]
+}
+
+test "two nights aren't three days, though they touch three dates" {
+  visits = on_dates(:meal, [1, 2], "23:55") + on_dates(:meal, [2, 3], "00:05")
+  expect expected(visits, 3).is_empty()
+}
+
+test "weekdays and weekends are learned apart" {
+  expect routine_on(7, on_dates(:meal, [4, 5, 6, 7], "18:00")).habits.is_empty()
+
+  visits = on_dates(:meal, two_working_weeks, "08:00") + on_dates(:meal, [6, 7, 13], "08:30")
+  expect expected(visits, 13) == [clock("08:00")]
+  expect expected(visits, 13, kind: :weekend) == [clock("08:30")]
+}
+
+test "when dinner moves by an hour, the pup follows by six minutes a day" {
+  var visits = on_dates(:meal, two_working_weeks, "18:00")
+  for i, date in two_working_weeks {
+    visits += on_dates(:meal, [date + 14], "19:00")
+    expect expected(visits, date + 15) == [clock("18:06") + 6 * i]
+  }
+}
+
+test "when dinner moves by hours, the new time takes three days and the old one fades in eight" {
+  var visits = on_dates(:meal, two_working_weeks, "18:00")
+  for i, date in two_working_weeks {
+    visits += on_dates(:meal, [date + 14], "21:00")
+    expect expected(visits, date + 15).has(clock("21:00")) == (i + 1 >= 3)
+    expect expected(visits, date + 15).has(clock("18:00")) == (i + 1 < 8)
+  }
+}
+
+test "one odd meal moves a settled habit by under ten minutes" (odd: Minute) {
+  extra = Visit { care: :meal, at: march(15, "04:00") + odd }
+  learned = expected(on_dates(:meal, two_working_weeks, "18:00") + [extra], 16)
+  expect learned.size == 1 and gap(learned[0], clock("18:00")) < 10
+}
+
+test "a habit outlasts a holiday, but not five weeks" {
+  visits = on_dates(:meal, [1, 2, 3], "18:00")
+  expect expected(visits, 36) == [clock("18:00")]
+  expect expected(visits, 37).is_empty()
+}
