@@ -1,6 +1,6 @@
 import time
 import ./days { Minute }
-import ./journal { Care, Visit }
+import ./journal { Care, Journal, Visit }
 
 // Reads a time of day such as "18:30".
 pub fn clock(text: Str) -> Minute {
@@ -17,4 +17,11 @@ pub fn march(date: Int, time_of_day: Str) -> Int {
 // The same care at the same time on each of these dates in March.
 pub fn on_dates(care: Care, dates: [Int], time_of_day: Str) -> List<Visit> {
   dates.map(date => Visit { care, at: march(date, time_of_day) })
+}
+
+pub fn journal_of(visits: [Visit]) -> Journal {
+  var logged = Journal()
+  for visit in visits { logged.log(visit) }
+
+  logged
 }

@@ -1,0 +1,74 @@
+// Turns habits, which are times of day, into the particular visits that the pup is counting on.
+import ./days { day_length, day_of, hour, into_day, kind_of, minute_of, time_on }
+import ./journal { Care, Visit }
+import ./routine { Habit, near }
+
+// Care that comes this much early still counts, so an early dinner isn't followed by a howl.
+const earliest = 2 * near
+
+pub const evening = 16 * hour
+
+pub data Expectation { care: Care, due: Int }
+
+pub fn Expectation.wait_start(self) -> Int { @due - near }
+
+// The last minute of the wait.
+pub fn Expectation.wait_end(self) -> Int { @due + near }
+
+pub fn Expectation.is_met(self, visits: [Visit]) -> Bool {
+  visits.any(visit => visit.care == @care and @due - earliest <= visit.at <= @wait_end())
+}
+
+// Dinner is any evening meal, or else the last meal of the day.
+pub fn Expectation.is_dinner(self, habits: [Habit]) -> Bool {
+  how_late = into_day(minute_of(@due))
+  @care == :meal
+    and (how_late >= into_day(evening)
+      or not on_day(habits, day_of(@due)).any(other => other.care == :meal and other.due > @due))
+}
+
+pub fn on_day(habits: [Habit], day: Int) -> List<Expectation> {
+  habits
+    .filter(habit => habit.kind == kind_of(day))
+    .map(habit => Expectation { care: habit.care, due: time_on(day, habit.minute) })
+}
+
+// The visits that are due about now, and haven't come.
+pub fn awaited(habits: [Habit], visits: [Visit], now: Int) -> List<Expectation> {
+  claim every expected in result { is_awaited(expected, habits, visits, now) }
+  claim every expected: Expectation {
+    if is_awaited(expected, habits, visits, now) { result.has(expected) }
+  }
+
+  var found = List<Expectation>()
+  for habit in habits {
+    due = now - near + minute_of(habit.minute - (now - near))
+    expected = Expectation { care: habit.care, due }
+    if due <= now + near and kind_of(day_of(due)) == habit.kind and not expected.is_met(visits) {
+      found.push(expected)
+    }
+  }
+
+  found
+}
+
+// The first visit that the pup hasn't yet begun to wait for. A week always has both kinds of day.
+pub fn next(habits: [Habit], visits: [Visit], now: Int) -> Expectation? {
+  for day in day_of(now)..=day_of(now) + 7 {
+    for expected in on_day(habits, day) {
+      if expected.wait_start() > now and not expected.is_met(visits) { return expected }
+    }
+  }
+
+  none
+}
+
+// The visit is due within 45 minutes, by a habit of that kind of day, and it hasn't come.
+pub spec fn is_awaited(expected: Expectation, habits: [Habit], visits: [Visit], now: Int) -> Bool {
+  Expectation { care, due } = expected
+  -45 <= due - now <= 45
+    and any habit in habits {
+      habit.care == care and habit.minute == minute_of(due) and habit.kind == kind_of(day_of(due))
+    }
+    and every visit in visits { visit.care != care or not (-90 <= visit.at - due <= 45) }
+}

@@ -1,0 +1,106 @@
+// What the pup is doing. Nothing about it is stored or ticks along. It's worked out afresh from the
+// journal and the time, so it can't matter whether anyone was watching in between.
+import ./days { day_of, hour, kind_of, minute_of }
+import ./expectations { Expectation }
+import ./journal { Care, Journal, Visit }
+import ./routine { Habit, Routine }
+
+pub const howl_length = 10
+const play_length = 45
+const night_length = 8 * hour
+
+pub type Activity = eating | walking | sleeping | howling | waiting | playing | napping
+
+// How long care keeps the pup from going to the door.
+table busy_for(care: Care) -> Int {
+  :meal    => 10
+  :walk    => 20
+  :bedtime => 90
+}
+
+table enjoying(care: Care) -> Activity {
+  :meal    => :eating
+  :walk    => :walking
+  :bedtime => :sleeping
+}
+
+pub type Pup {
+  pub readonly now: Int,
+  // These are the visits so far, oldest first.
+  pub readonly visits: List<Visit>,
+  pub readonly routine: Routine,
+  pub readonly activity: Activity,
+  // This is what it's at the door for, if it's there.
+  pub readonly awaited: Expectation?,
+}
+
+pub fn Pup.at(journal: Journal, now: Int) -> Pup {
+  claim every visit in result.visits { journal.visits.has(visit) and visit.at <= now }
+  claim every habit in result.routine.habits { routine.is_earned(habit, result.visits) }
+  claim behaves(result.activity, result.awaited, result.routine.habits, result.visits, now)
+
+  // It's never left at the door for something that it hasn't had three times at about this hour.
+  claim if result.awaited is some(it) {
+    routine.came_three_times(result.visits, it.care, minute_of(it.due))
+  }
+
+  visits = journal.until(now)
+  learned = routine.learn(visits, day_of(now))
+  prove every habit in learned.habits {
+    routine.came_three_times(visits, habit.care, habit.minute)
+  } by {
+    routine.no_habit_is_learned_overnight(habit, visits)
+  }
+
+  (activity, awaited) = choose_activity(learned.habits, visits, now)
+  Pup { now, visits, routine: learned, activity, awaited }
+}
+
+fn choose_activity(habits: [Habit], visits: [Visit], now: Int) -> (Activity, Expectation?) {
+  claim behaves(result.0, result.1, habits, visits, now)
+
+  if visits.last() is some(last) and now - last.at < busy_for(last.care) {
+    return (enjoying(last.care), none)
+  }
+
+  awaited = expectations.awaited(habits, visits, now)
+  if awaited.first_where(it => 0 < it.due - now <= howl_length and it.is_dinner(habits))
+      is some(dinner) {
+    return (:howling, dinner)
+  }
+
+  if awaited.min_by(it => it.due) is some(first) { return (:waiting, first) }
+  (pastime(habits, visits, now), none)
+}
+
+fn pastime(habits: [Habit], visits: [Visit], now: Int) -> Activity {
+  last = visits.last() else return :playing
+  if last.care == :bedtime and now - last.at < night_length { return :sleeping }
+  if now - last.at < play_length { return :playing }
+
+  // Until it knows this kind of day, it has no usual absences to nap through.
+  if habits.any(habit => habit.kind == kind_of(day_of(now))) { :napping } else { :playing }
+}
+
+pub fn Pup.next_expected(self) -> Expectation? { expectations.next(@routine.habits, @visits, @now) }
+
+// The pup is at the door exactly when it awaits a visit and isn't busy with the last one. It only
+// howls in the ten minutes before a meal is due.
+spec fn behaves(
+  activity: Activity,
+  awaited: Expectation?,
+  habits: [Habit],
+  visits: [Visit],
+  now: Int,
+) -> Bool {
+  is_busy = visits.last() is some(last) and now - last.at < busy_for(last.care)
+  match awaited {
+    some(it) => not is_busy
+      and expectations.is_awaited(it, habits, visits, now)
+      and (activity == :waiting
+        or (activity == :howling and it.care == :meal and 0 < it.due - now <= 10))
+    none => activity is not (:waiting | :howling)
+      and (is_busy
+        or every it: Expectation { not expectations.is_awaited(it, habits, visits, now) })
+  }
+}
