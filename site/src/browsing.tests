@@ -1,0 +1,31 @@
+// What the page tests share. Their clock starts on Monday, March 1, 2027, at nine in the morning.
+import json
+import test_tabs { BrowserTab, css, open_blank_tab }
+import ./helpers { journal_of, on_dates }
+import ./journal { Visit }
+
+pub const saved_key = "dinnertime-wolf"
+
+// Dates of 0 and below count back into February.
+pub const last_wednesday_to_friday: List<Int> = [-4, -3, -2]
+
+// A walk at 10 AM, dinner at 6 PM and bed at 10:30 PM.
+pub fn last_week() -> List<Visit> {
+  on_dates(:walk, last_wednesday_to_friday, "10:00")
+    + on_dates(:meal, last_wednesday_to_friday, "18:00")
+    + on_dates(:bedtime, last_wednesday_to_friday, "22:30")
+}
+
+pub fn open_with(visits: [Visit], browser: Str = "tab") -> BrowserTab {
+  tab = open_blank_tab(browser: browser)
+  tab.store(:local, saved_key, "\{\"journal\": {json.encode(journal_of(visits))}}")
+  tab.visit("/")
+  tab
+}
+
+// Some browsers put a narrow space before AM and PM.
+pub fn read(tab: BrowserTab, selector: Str) -> List<Text> {
+  tab.texts(css(selector)).map(text => text.replace("\u{202f}", " "))
+}
+
+pub fn story_in(tab: BrowserTab) -> Text { read(tab, ".story h2, .story p").join(". ") }

@@ -1,0 +1,30 @@
+// The time where the person is, to the minute.
+import locale
+import ./journal { Time }
+
+const minute_ms = 60_000
+
+pub var now = read_clock()
+
+fn read_clock() -> Time {
+  moment = Clock.now()
+  offset = locale.utc_offset(moment) else 0s
+  (moment + offset).ms().floor_div(minute_ms)
+}
+
+pub fn refresh() { @now = read_clock() }
+
+task tick {
+  loop {
+    await sleep(Duration.from_ms(minute_ms - Clock.now().ms().floor_mod(minute_ms)))
+    refresh()
+  }
+}
+
+// Timers stop while a device sleeps, so look at the clock as soon as the person is back.
+task catch_up {
+  loop {
+    await Window.wait_for(["focus", "pageshow", "visibilitychange"])
+    refresh()
+  }
+}

@@ -1,0 +1,44 @@
+// The page's names for times, days and care.
+import locale
+import time
+import ./days { DayKind, Minute, day_length, hour, into_day, minute_of }
+import ./expectations { Expectation }
+import ./journal { Care }
+
+pub fn clock_time(minute: Minute) -> Text {
+  locale.time(time.TimeOfDay.from_ms_since_midnight(minute * 60_000))
+}
+
+pub fn time_of(at: Int) -> Text { clock_time(minute_of(at)) }
+
+// The date on a calendar, which turns at midnight as the pup's day doesn't.
+pub fn date_of(at: Int) -> time.Date { time.Date.from_day_number(at.floor_div(day_length)) }
+
+// This names the weekday too, if the time alone might be taken for another day's.
+pub fn when(at: Int, now: Int) -> Text {
+  if date_of(at) == date_of(now) or (at - now).abs() < 6 * hour { return "at {time_of(at)}" }
+  "on {locale.date(date_of(at), :weekday)} at {time_of(at)}"
+}
+
+pub fn ago(minutes: Int) -> Text {
+  if minutes == 0 { return "just now" }
+  if minutes < hour { return "{minutes} min ago" }
+  if minutes < 2 * day_length { return "{(minutes / hour).with_noun("hour", "hours")} ago" }
+  "{minutes / day_length} days ago"
+}
+
+pub fn occasion(care: Care, minute: Minute) -> Str {
+  match care {
+    :walk => "Walk"
+    :bedtime => "Bedtime"
+    :meal if into_day(minute) < into_day(11 * hour) => "Breakfast"
+    :meal if into_day(minute) < into_day(expectations.evening) => "Lunch"
+    :meal => "Dinner"
+  }
+}
+
+// This fits after "waiting for".
+pub fn wish(expected: Expectation) -> Text {
+  if expected.care == :walk { return "a walk" }
+  occasion(expected.care, minute_of(expected.due)).lower_ascii()
+}
