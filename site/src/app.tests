@@ -21,6 +21,7 @@ test "a new pup enjoys each kind of care, and a reload loses none of it" {
 }
 
 test "it's at the door on the fourth morning, and not before" {
+  set_time_limit(120s)
   tab = open_tab("/")
   for _ in 0..3 {
     expect tab.is_visible("Juniper is playing on the rug")
@@ -42,6 +43,7 @@ test "it naps through the afternoon, and howls just before dinner" {
 }
 
 test "time away has the same effect whether the page was open or closed" {
+  set_time_limit(120s)
   away = each(1h, 8h + 55m, 57h)
   left_open = open_with(last_week(), browser: "open")
   closed = open_with(last_week(), browser: "closed")

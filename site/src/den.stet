@@ -2,6 +2,7 @@
 import icons { Icon }
 import ./journal { Care }
 import ./pup { Pup }
+import ./scene { Scene }
 import ./story
 import ./words
 
@@ -13,6 +14,7 @@ table verb(care: Care) -> Str {
 
 pub view Den(name: Str, pup: Pup, on.give: Care) {
   <section class="den panel" aria-label="The den">
+    <Scene name={name} pup={pup}/>
     <div class="story">
       <h2>"{name} {story.headline(pup.activity)}"</h2>
       <p>{story.reason(pup)}</p>

@@ -1,0 +1,1 @@
+.scene { display: block; width: 100%; height: auto; }
