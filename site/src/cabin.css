@@ -1,3 +1,5 @@
+.glow { mix-blend-mode: overlay; }
+
 @media (prefers-reduced-motion: no-preference) {
   .flame { animation: flicker 0.7s ease-in-out infinite alternate; }
 }

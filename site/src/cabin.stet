@@ -64,7 +64,10 @@ pub view Door() {
   <path d="M599 303V128a75 75 0 0 1 150 0v175z" fill="#35786f"/>
   <path d="M629 69v234M659 55v248M689 55v248M719 69v234" stroke="#2a635c" stroke-width="2.5"/>
   <path d="M749 150h-36M749 262h-36" stroke="#2d2b33" stroke-width="8" stroke-linecap="round"/>
-  <path d="M680 88a21 21 0 1 0 13 33 18 18 0 0 1-13-33" fill="#f0c868"/>
+  <g transform="translate(674 104)" fill="#f0c868">
+    <path d="M0-3q8 0 13 12 1 9-13 5-14 4-13-5Q-8-3 0-3"/>
+    for x in [-16, -6, 6, 16] { <ellipse cx={x} cy={x.abs() - 19} rx="4.5" ry="6"/> }
+  </g>
   <circle cx="615" cy="192" r="7.5" fill="#f0c868"/>
   <path
     d="M598 316h152l22 46H596z"
@@ -92,11 +95,11 @@ pub view Stove() {
 // This is drawn over the night's shade, so that it shines.
 pub view Fire(darkness: F64) {
   <radialGradient id="firelight">
-    <stop stop-color="#ffb35c" stop-opacity="0.5"/>
+    <stop stop-color="#ffb35c" stop-opacity="0.95"/>
     <stop offset="1" stop-color="#ffb35c" stop-opacity="0"/>
   </radialGradient>
   <g transform="translate(78 284)" pointer-events="none">
-    <circle r="250" fill="url(#firelight)" opacity={0.2 + 0.8 * darkness}/>
+    <circle class="glow" r="360" fill="url(#firelight)" opacity={0.2 + 0.8 * darkness}/>
     <rect
       x="-31"
       y="-60"
@@ -140,4 +143,25 @@ pub view Bowl(is_full: Bool) {
     stroke-linejoin="round"
   />
   <path d="M-8-10H8M-10-12v4M10-12v4" stroke="#fff3e0" stroke-width="5" stroke-linecap="round"/>
+}
+
+pub view Leash() {
+  <g fill="none" stroke="#35875a" stroke-width="4.5" stroke-linecap="round">
+    <path d="M0-62C-22-30-16-12-3-12S18-30 0-62C22-36 14-22 9-6"/>
+    <circle cx="8" r="5" stroke="#f0c868" stroke-width="3"/>
+  </g>
+}
+
+pub view ToyLamb() {
+  <path d="M-9-10V-1M8-10V-1" stroke="#514a63" stroke-width="5" stroke-linecap="round"/>
+  for i, (x, y) in [(-13, -19), (-5, -26), (7, -25), (-4, -14), (9, -16)] key i {
+    <circle cx={x} cy={y} r="9" fill="#e6e0ff"/>
+  }
+  <ellipse cx="19" cy="-24" rx="9" ry="7" fill="#514a63"/>
+  <circle cx="21" cy="-26" r="1.5" fill="white"/>
+}
+
+pub view Ball() {
+  <circle cy="-12" r="12" fill="#f0c868"/>
+  <path d="M-11-16q11 9 22 0" fill="none" stroke="#35786f" stroke-width="3.5"/>
 }

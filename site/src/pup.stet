@@ -82,6 +82,11 @@ fn pastime(habits: [Habit], visits: [Visit], now: Int) -> Activity {
   if habits.any(habit => habit.kind == kind_of(day_of(now))) { :napping } else { :playing }
 }
 
+pub fn Pup.days_together(self) -> Int { Set.of(@visits.map(visit => day_of(visit.at))).size }
+
+// It grows a little on each of its first 30 days of care.
+pub fn Pup.size(self) -> F64 { 0.95 + 0.008 * F64(min(@days_together(), 30)) }
+
 pub fn Pup.next_expected(self) -> Expectation? { expectations.next(@routine.habits, @visits, @now) }
 
 // The pup is at the door exactly when it awaits a visit and isn't busy with the last one. It only

@@ -1,12 +1,28 @@
 // Puts the cabin, the sky and the wolf together in one picture.
 import ./cabin
 import ./days { minute_of }
-import ./pup { Pup }
+import ./journal { Care }
+import ./pup { Activity, Pup }
 import ./sky
 import ./story
+import ./wolf { Wolf }
+
+// Where the wolf stands. It leaves for a walk, and comes back, by the door.
+table spot(activity: Activity) -> (Int, Int) {
+  :waiting or :howling or :walking => (684, 346)
+  :napping or :sleeping            => (156, 386)
+  :playing                         => (400, 388)
+  :eating                          => (490, 404)
+}
 
 pub view Scene(name: Str, pup: Pup) {
   live darkness = sky.darkness(minute_of(pup.now))
+
+  action pet() {
+    skip if running
+
+    await sleep(1500ms)
+  }
 
   <svg
     class="scene"
@@ -18,9 +34,34 @@ pub view Scene(name: Str, pup: Pup) {
     <cabin.Door/>
     <cabin.Stove/>
     <cabin.Bed/>
-    <rect width="800" height="430" fill="#1c1740" opacity={0.45 * @darkness}/>
-    <cabin.PictureWindow><sky.Outdoors minute={minute_of(pup.now)}/></cabin.PictureWindow>
+    <rect class="shade" width="800" height="430" fill="#4a4596" opacity={0.7 * @darkness}/>
+    <cabin.PictureWindow>
+      <sky.Outdoors minute={minute_of(pup.now)}/>
+      if pup.activity == :walking {
+        <g transform="translate(335 224) scale({0.55 * pup.size()})">
+          <g class="roaming"><Wolf activity={:walking} is_petted={false}/></g>
+        </g>
+      }
+    </cabin.PictureWindow>
     <cabin.Fire darkness={@darkness}/>
-    <g transform="translate(548 412)"><cabin.Bowl is_full={pup.activity == :eating}/></g>
+    (x, y) = spot(pup.activity)
+    <g class="spot" style.translate="{x}px {y}px" on.click={pet()}>
+      if pup.activity != :walking {
+        <g transform="scale({pup.size()})">
+          <Wolf activity={pup.activity} is_petted={pet.running}/>
+        </g>
+      }
+    </g>
+    <Belongings activity={pup.activity} wanted={pup.awaited?.care}/>
   </svg>
+}
+
+// The pup brings whatever it's hoping to use to the door.
+view Belongings(activity: Activity, wanted: Care?) {
+  <g class="bowl" class.fetched={wanted == :meal}><cabin.Bowl is_full={activity == :eating}/></g>
+  <g class="leash" class.fetched={wanted == :walk}>
+    if activity != :walking { <cabin.Leash/> }
+  </g>
+  <g class="lamb" class.fetched={wanted == :bedtime}><cabin.ToyLamb/></g>
+  <g transform="translate(296 414)"><g class.bouncing={activity == :playing}><cabin.Ball/></g></g>
 }

@@ -1,4 +1,5 @@
 import test_tabs { css, open_tab, wait }
+import ./browsing { last_week, open_with, saved_key }
 
 with test_tabs
 
@@ -17,4 +18,26 @@ test "the bowl is only full during a meal" {
   expect tab.count(css(".food")) > 0
   wait(10m)
   expect tab.count(css(".food")) == 0
+}
+
+test "the pup brings the right thing to the door, and naps in between" {
+  tab = open_with(last_week())
+  wait(1h)
+  expect tab.count(css(".wolf.waiting")) == 1 and tab.count(css(".leash.fetched")) == 1
+  wait(4h)
+  expect tab.count(css(".wolf.napping")) == 1 and tab.count(css(".fetched, .blanket")) == 0
+  wait(3h + 55m)
+  expect tab.is_visible("Awoooo!") and tab.count(css(".bowl.fetched")) == 1
+  wait(4h)
+  expect tab.count(css(".fetched")) == 1 and tab.count(css(".lamb.fetched")) == 1
+  tab.click("Tuck in")
+  expect tab.count(css(".blanket")) == 1
+}
+
+test "petting pleases it for a moment, and isn't logged" {
+  tab = open_tab("/")
+  tab.click(css(".wolf"))
+  expect tab.count(css(".heart")) == 3
+  wait(2s)
+  expect tab.count(css(".heart")) == 0 and tab.stored(:local, saved_key) is none
 }
