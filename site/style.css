@@ -6,16 +6,22 @@
   --radius: 0.7rem;
   --font-size: 15px;
   --font-heading: "Iowan Old Style", "Palatino Linotype", Palatino, Georgia, serif;
-  --paper: light-dark(#fffcf6, #232230);
-  --line: light-dark(#e8dcc8, #3a384b);
+  --backdrop: #f7efe1;
+  --paper: #fffcf6;
+  --line: #e8dcc8;
 }
 
-/* Each kind of care has one color, wherever it's drawn. */
-.meal { --care: light-dark(#cf5a24, #f59a62); }
-.walk { --care: light-dark(#35875a, #6fcb97); }
-.bedtime { --care: light-dark(#6559c4, #a9a0f5); }
+/* Each kind of care has one color wherever it's drawn, and a brighter one for dark grounds. */
+.meal { --care: #cf5a24; --bright-care: #f59a62; }
+.walk { --care: #35875a; --bright-care: #6fcb97; }
+.bedtime { --care: #6559c4; --bright-care: #a9a0f5; }
 
-body { background: light-dark(#f7efe1, #171622); }
+@media (prefers-color-scheme: dark) {
+  :root { --backdrop: #171622; --paper: #232230; --line: #3a384b; }
+  .meal, .walk, .bedtime { --care: var(--bright-care); }
+}
+
+html, body { background: var(--backdrop); }
 h1, h2 { font-family: var(--font-heading); }
 
 .page { max-width: 76rem; margin-inline: auto; padding: 1rem clamp(0.6rem, 3vw, 1.5rem) 3rem; }
@@ -33,3 +39,9 @@ h1, h2 { font-family: var(--font-heading); }
   background: var(--paper);
 }
 .panel h2 { font-size: 1.25rem; }
+
+.board { display: grid; grid-template-columns: minmax(0, 1fr) 25.5rem; gap: 1rem; }
+
+@media (max-width: 60rem) {
+  .board { grid-template-columns: minmax(0, 1fr); }
+}

@@ -1,5 +1,6 @@
 import ./den { Den }
 import ./home
+import ./routine_panel { RoutinePanel }
 
 view Page() {
   <div class="page">
@@ -9,6 +10,9 @@ view Page() {
         <p>"A pocket pup that learns your day"</p>
       </hgroup>
     </header>
-    <main><Den name={home.name} pup={home.current} on.give={home.give(value)}/></main>
+    <main class="board">
+      <Den name={home.name} pup={home.current} on.give={home.give(value)}/>
+      <RoutinePanel name={home.name} pup={home.current}/>
+    </main>
   </div>
 }

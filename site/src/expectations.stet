@@ -1,5 +1,5 @@
 // Turns habits, which are times of day, into the particular visits that the pup is counting on.
-import ./days { day_length, day_of, hour, into_day, kind_of, minute_of, time_on }
+import ./days { DayKind, Minute, day_of, hour, into_day, kind_of, minute_of, time_on }
 import ./journal { Care, Visit }
 import ./routine { Habit, near }
 
@@ -19,12 +19,17 @@ pub fn Expectation.is_met(self, visits: [Visit]) -> Bool {
   visits.any(visit => visit.care == @care and @due - earliest <= visit.at <= @wait_end())
 }
 
+pub fn Expectation.is_for_dinner(self, habits: [Habit]) -> Bool {
+  is_dinner(@care, kind_of(day_of(@due)), minute_of(@due), habits)
+}
+
 // Dinner is any evening meal, or else the last meal of the day.
-pub fn Expectation.is_dinner(self, habits: [Habit]) -> Bool {
-  how_late = into_day(minute_of(@due))
-  @care == :meal
-    and (how_late >= into_day(evening)
-      or not on_day(habits, day_of(@due)).any(other => other.care == :meal and other.due > @due))
+pub fn is_dinner(care: Care, kind: DayKind, minute: Minute, habits: [Habit]) -> Bool {
+  if care != :meal { return false }
+  if into_day(minute) >= into_day(evening) { return true }
+  not habits.any(
+    it => it.care == :meal and it.kind == kind and into_day(it.minute) > into_day(minute)
+  )
 }
 
 pub fn on_day(habits: [Habit], day: Int) -> List<Expectation> {

@@ -64,7 +64,7 @@ fn choose_activity(habits: [Habit], visits: [Visit], now: Int) -> (Activity, Exp
   }
 
   awaited = expectations.awaited(habits, visits, now)
-  if awaited.first_where(it => 0 < it.due - now <= howl_length and it.is_dinner(habits))
+  if awaited.first_where(it => 0 < it.due - now <= howl_length and it.is_for_dinner(habits))
       is some(dinner) {
     return (:howling, dinner)
   }

@@ -81,7 +81,7 @@ view Land() {
   <path d={mountains} fill="#8297b8"/>
   <path d="M285 105l-19 17 11-2 7 8 8-8 12 3zM365 121l-14 9 9 1 5 5 6-5 9 0z" fill="#f1f5fa"/>
   <path d="M160 180q90-20 180 0t170-6v72H160z" fill="#5f9672"/>
-  for i, x in [184, 232, 206, 300, 392, 418, 444] key i {
+  for i, x in [184, 252, 208, 300, 392, 418, 444] key i {
     <path
       transform="translate({x} 198) scale({0.7 + F64(i * 2 % 3) * 0.17})"
       d="M0-52l11 19h-5l10 17h-6l10 18h-40l10-18h-6l10-17h-5z"

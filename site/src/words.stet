@@ -1,7 +1,7 @@
 // The page's names for times, days and care.
 import locale
 import time
-import ./days { DayKind, Minute, day_length, hour, into_day, minute_of }
+import ./days { Minute, day_length, day_start, hour, into_day, minute_of }
 import ./expectations { Expectation }
 import ./journal { Care }
 
@@ -13,6 +13,12 @@ pub fn time_of(at: Int) -> Text { clock_time(minute_of(at)) }
 
 // The date on a calendar, which turns at midnight as the pup's day doesn't.
 pub fn date_of(at: Int) -> time.Date { time.Date.from_day_number(at.floor_div(day_length)) }
+
+// The small hours go by the name of the evening before, as in "Friday night".
+pub fn day_name(at: Int) -> Text {
+  name = locale.date(date_of(at - day_start), :weekday)
+  if minute_of(at) < day_start { "{name} night" } else { name }
+}
 
 // This names the weekday too, if the time alone might be taken for another day's.
 pub fn when(at: Int, now: Int) -> Text {
