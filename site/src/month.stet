@@ -1,0 +1,69 @@
+// A practice month. Its pup follows the same rules as the real one, on a clock that can be wound.
+import random
+import ./days { day_length, day_of, day_start, hour }
+import ./journal { Care, Journal, Visit }
+import ./lifestyles { Lifestyle }
+import ./pup { Activity, Pup }
+
+pub const length_in_days = 30
+
+// This is January 1, 2024, so the month starts on a Monday and its dates count its days.
+pub const first_day = 19_723
+const start = first_day * day_length + 6 * hour
+pub const last_minute = (first_day + length_in_days) * day_length + day_start - 1 - start
+
+pub type Elapsed = Int where 0 <= it <= last_minute
+
+// The journal has the whole month from the outset. The pup never sees a visit before its time, so
+// the clock can be wound either way.
+pub type Month {
+  pub readonly lifestyle: Lifestyle,
+  pub readonly elapsed: Elapsed = 0,
+  journal: Journal,
+}
+
+pub fn Month.new(lifestyle: Lifestyle, seed: Int) -> Month {
+  var rng = random.new(seed), script = Journal()
+  for days_in in 0..length_in_days {
+    for visit in lifestyle.visits_on(first_day + days_in, days_in, edit rng) { script.log(visit) }
+  }
+
+  Month { lifestyle, journal: script }
+}
+
+pub fn Month.pup(self) -> Pup { Pup.at(@journal, start + @elapsed) }
+
+pub fn Month.day_number(self) -> Int { day_of(start + @elapsed) - first_day + 1 }
+
+pub fn Month.is_over(self) -> Bool { @elapsed == last_minute }
+
+pub fn Month.give(edit self, care: Care) { @journal.log(Visit { care, at: start + @elapsed }) }
+
+pub fn Month.wind(edit self, minutes: Int) { @elapsed = (@elapsed + minutes).clamp(0, last_minute) }
+
+// Playing hurries through the quiet hours, and lingers on what's worth watching.
+table minutes_a_step(activity: Activity) -> Int {
+  :howling or :eating or :walking   => 1
+  :waiting                          => 4
+  :playing or :napping or :sleeping => 20
+}
+
+pub fn Month.step(edit self) { @wind(minutes_a_step(@pup().activity)) }
+
+// Watching time go by in any number of steps ends just where skipping over it does.
+pub proof fn watching_changes_nothing(month: Month, steps: [u16]) {
+  claim watched(month, steps) == skipped(month, min(steps.sum(step => Int(step)), last_minute))
+
+  if steps.size > 0 { watching_changes_nothing(month, steps[..steps.size - 1]) }
+}
+
+spec fn watched(month: Month, steps: [u16]) -> Month {
+  last = steps.last() else return month
+  skipped(watched(month, steps[..steps.size - 1]), last)
+}
+
+spec fn skipped(month: Month, minutes: Int) -> Month {
+  var later = month
+  later.wind(minutes)
+  later
+}
