@@ -1,6 +1,18 @@
+import widgets/tabs
 import ./den { Den }
 import ./home
+import ./journal { Care }
+import ./practice
+import ./practice_panel { PracticePanel }
+import ./pup { Pup }
 import ./routine_panel { RoutinePanel }
+
+table Mode | title: Str {
+  real     | "My pup"
+  practice | "Practice month"
+}
+
+var mode = Mode.real
 
 view Page() {
   <div class="page">
@@ -9,10 +21,33 @@ view Page() {
         <h1>"The Dinnertime Wolf"</h1>
         <p>"A pocket pup that learns your day"</p>
       </hgroup>
+      <tabs.Tabs
+        id="mode"
+        aria-label="Which pup"
+        items={Mode.all}
+        selected={@mode}
+        on.select={@mode = value}
+      >
+        view label(item) { {item.title} }
+      </tabs.Tabs>
     </header>
-    <main class="board">
-      <Den name={home.name} pup={home.current} on.give={home.give(value)}/>
-      <RoutinePanel name={home.name} pup={home.current}/>
+    <main>
+      <tabs.Panel id="mode">
+        match @mode {
+          :real => <Board name={home.name} pup={home.current} on.give={home.give(value)}/>
+          :practice => {
+            <PracticePanel/>
+            <Board name={practice.name} pup={practice.pup} on.give={practice.give(value)}/>
+          }
+        }
+      </tabs.Panel>
     </main>
+  </div>
+}
+
+view Board(name: Str, pup: Pup, on.give: Care) {
+  <div class="board">
+    <Den name={name} pup={pup} on.give={on.give(value)}/>
+    <RoutinePanel name={name} pup={pup}/>
   </div>
 }

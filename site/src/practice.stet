@@ -1,0 +1,49 @@
+// The practice month that's under way. It's never saved, and never touches the real pup.
+import ./journal { Care }
+import ./lifestyles { Lifestyle }
+import ./month { Month }
+
+pub const name = "Pip"
+
+pub table Speed | title: Str | pause: Duration | steps: Int {
+  amble         | "Amble"    | 160ms           | 1
+  trot          | "Trot"     | 50ms            | 1
+  sprint        | "Sprint"   | 50ms            | 4
+}
+
+pub var current = new_month(:office)
+pub var speed = Speed.trot
+var is_paused = false
+
+pub live is_playing = not @is_paused and not @current.is_over()
+pub live pup = @current.pup()
+
+fn new_month(lifestyle: Lifestyle) -> Month { Month(lifestyle, Random.below(1_000_000)) }
+
+pub fn begin(lifestyle: Lifestyle) {
+  @current = new_month(lifestyle)
+  @is_paused = lifestyle == :by_hand
+}
+
+pub fn play() {
+  if @current.is_over() { @current = new_month(@current.lifestyle) }
+  @is_paused = false
+}
+
+pub fn pause() { @is_paused = true }
+
+pub fn set_speed(chosen: Speed) { @speed = chosen }
+
+pub fn advance() {
+  for _ in 0..@speed.steps { @current.step() }
+}
+
+// Someone who moves the clock by hand wants to look at where it lands, so this pauses.
+pub fn wind_to(elapsed: Int) {
+  pause()
+  @current.wind(elapsed - @current.elapsed)
+}
+
+pub fn skip(minutes: Int) { wind_to(@current.elapsed + minutes) }
+
+pub fn give(care: Care) { @current.give(care) }

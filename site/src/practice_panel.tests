@@ -1,0 +1,67 @@
+import test_tabs { BrowserTab, open_tab, wait }
+import ./browsing { last_week, open_with, read, saved_key, story_in }
+
+with test_tabs
+
+fn practice_as(lifestyle: Str) -> BrowserTab {
+  tab = open_tab("/")
+  tab.click("Practice month")
+  tab.click(lifestyle)
+  tab
+}
+
+test "doing as Just me says has the pup at the door on day 4" {
+  tab = practice_as("Just me")
+  tab.click("+1 hour")
+  tab.click("+10 min")
+  for _ in 0..3 {
+    tab.click("Feed")
+    wait(5s)
+    tab.click("+1 day")
+  }
+
+  expect read(tab, ".date") == ["Day 4 of 30 Thursday, 7:10 AM"]
+  expect story_in(tab) == "Pip is waiting at the door. It expects breakfast at about 7:10 AM."
+}
+
+test "a sprint plays the month within a minute, and ends just as skipping to the end does" {
+  set_time_limit(240s)
+  tab = practice_as("New job")
+  tab.type("Time in the month", "{month.last_minute}")
+  skipped = read(tab, ".board")
+  tab.type("Time in the month", "0")
+  expect read(tab, ".routine li").is_empty()
+  tab.click("Sprint")
+  tab.click("Play")
+  wait(1m)
+  expect read(tab, ".board") == skipped
+  expect read(tab, ".habits b") == ["Breakfast", "Walk", "Dinner", "Bedtime"]
+  expect tab.is_disabled("+1 day")
+  tab.click("Again")
+  expect read(tab, ".date b") == ["Day 1 of 30"] and tab.is_visible("Pause")
+}
+
+test "the month stands still while it's paused or out of sight" {
+  tab = practice_as("Night owl")
+  wait(1s)
+  tab.click("Pause")
+  paused_at = read(tab, ".date")
+  expect paused_at != ["Day 1 of 30 Monday, 6:00 AM"]
+  wait(1m)
+  expect read(tab, ".date") == paused_at
+  tab.click("Play")
+  tab.click("My pup")
+  wait(1m)
+  tab.click("Practice month")
+  expect read(tab, ".date b") == ["Day 1 of 30"]
+}
+
+test "practice leaves the real pup alone" {
+  tab = open_with(last_week())
+  (screen, saved) = (tab.screen(), tab.stored(:local, saved_key))
+  tab.click("Practice month")
+  wait(2s)
+  tab.click("Feed")
+  tab.click("My pup")
+  expect tab.screen() == screen and tab.stored(:local, saved_key) == saved
+}
