@@ -40,8 +40,9 @@ h1, h2 { font-family: var(--font-heading); }
 }
 .panel h2 { font-size: 1.25rem; }
 
-.board { display: grid; grid-template-columns: minmax(0, 1fr) 25.5rem; gap: 1rem; }
+.board { display: grid; grid-template: auto 1fr / minmax(0, 1fr) 25.5rem; gap: 1rem; }
+.beside { display: grid; grid-row: span 2; grid-template-rows: 1fr auto; gap: 1rem; }
 
 @media (max-width: 60rem) {
-  .board { grid-template-columns: minmax(0, 1fr); }
+  .board { grid-template: auto / minmax(0, 1fr); }
 }

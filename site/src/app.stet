@@ -6,6 +6,7 @@ import ./practice
 import ./practice_panel { PracticePanel }
 import ./pup { Pup }
 import ./routine_panel { RoutinePanel }
+import ./tracks { Tracks }
 
 table Mode | title: Str {
   real     | "My pup"
@@ -48,6 +49,7 @@ view Page() {
 view Board(name: Str, pup: Pup, on.give: Care) {
   <div class="board">
     <Den name={name} pup={pup} on.give={on.give(value)}/>
-    <RoutinePanel name={name} pup={pup}/>
+    <div class="beside"><RoutinePanel name={name} pup={pup}/></div>
+    <Tracks name={name} pup={pup}/>
   </div>
 }

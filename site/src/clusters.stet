@@ -1,18 +1,20 @@
 // Finds the times of day that visits bunch round. These are only proposals, and routine.stet
 // decides which of them the pup may expect.
-import ./days { Minute, minute_of, time_on }
+import ./days { Minute, day_of, minute_of, time_on }
+
+pub data Cluster { middle: Minute, days: List<Int> }
 
 // The visits in one stretch of the clock. Each day that has any gives one offset, which is how long
 // after `start` its first came.
-data Bunch { start: Minute, offsets: List<Int> }
+data Bunch { start: Minute, days: List<Int> = [], offsets: List<Int> = [] }
 
-// The middle of each cluster of `times` that fall on the days given, with the largest first. No
-// cluster is more than `width` minutes across.
-pub fn middles(times: [Int], on_days: [Int], width: Int) -> List<Minute> {
-  var unclaimed: List<Int> = copy times, found = List<Minute>()
+// The clusters of `times` that fall on the days given, with the largest first. None is more than
+// `width` minutes across, and no time is in two of them.
+pub fn find(times: [Int], on_days: [Int], width: Int) -> List<Cluster> {
+  var unclaimed: List<Int> = copy times, found = List<Cluster>()
   loop {
     best = best_bunch(unclaimed, on_days, width) else return found
-    found.push(minute_of(best.start + best.mean()))
+    found.push(best.cluster())
     unclaimed.retain(time => minute_of(time - best.start) > width)
   }
 }
@@ -27,13 +29,24 @@ fn best_bunch(times: [Int], on_days: [Int], width: Int) -> Bunch? {
 }
 
 fn bunch_from(start: Minute, times: [Int], on_days: [Int], width: Int) -> Bunch {
-  offsets = on_days.filter_map(day => {
+  var bunch = Bunch { start }
+  for day in on_days {
     opens = time_on(day, start)
-    first = try times.filter(time => opens <= time <= opens + width).min()
-    some(first - opens)
-  })
+    first = times.filter(time => opens <= time <= opens + width).min() else continue
+    bunch.days.push(day)
+    bunch.offsets.push(first - opens)
+  }
 
-  Bunch { start, offsets }
+  bunch
+}
+
+// The pup's day may turn between a bunch's start and its middle, and it's the middle that counts.
+fn Bunch.cluster(self) -> Cluster {
+  mean = @mean()
+  Cluster {
+    middle: minute_of(@start + mean),
+    days: @days.map(day => day_of(time_on(day, @start) + mean)),
+  }
 }
 
 // This is rounded to the nearest minute.

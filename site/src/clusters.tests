@@ -8,7 +8,8 @@ fn middles_of(dates: [Str]) -> List<Minute> {
     for time in date.split(' ') { times.push(march(i + 1, time)) }
   }
 
-  middles(times, List.filled_by(dates.size + 1, i => day_of(march(i, "12:00"))), 90)
+  on_days = List.filled_by(dates.size + 1, i => day_of(march(i, "12:00")))
+  find(times, on_days, 90).map(cluster => cluster.middle)
 }
 
 expect middles_of([]).is_empty()

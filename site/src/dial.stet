@@ -1,6 +1,6 @@
 // The round clock. It goes round once a day, with midnight at the top.
 import math { tau }
-import ./days { Minute, day_length, day_of, hour, minute_of }
+import ./days { day_length, day_of, hour, minute_of }
 import ./journal { Care, Visit }
 import ./routine { Habit }
 import ./timetable { Stretch, Timetable, wait_for }
@@ -68,18 +68,11 @@ view Face() {
   for hours in 0..24 {
     if hours % 3 == 0 {
       (x, y) = point(hours * hour, label_radius)
-      <text class="hour" x={x} y={y}>{hour_label(hours * hour)}</text>
+      <text class="hour" x={x} y={y}>{words.hour_label(hours * hour)}</text>
     } else {
       <path class="tick" d="M200 15v8" transform={turned_to(hours * hour)}/>
     }
   }
-}
-
-// This shortens "3:00 PM" to "3pm", and "15:00" to "15".
-fn hour_label(minute: Minute) -> Text {
-  if minute == 0 { return "midnight" }
-  if minute == 12 * hour { return "noon" }
-  words.clock_time(minute).replace(":00", "").replace(" ", "").replace("\u{202f}", "").lower_ascii()
 }
 
 view Nap(nap: Stretch) {

@@ -1,5 +1,5 @@
 // What the pup has learned from its visits. Weekdays and weekends are learned separately.
-import ./clusters
+import ./clusters { Cluster }
 import ./days {
   DayKind, Minute, day_length, day_of, gap, hour, into_day, kind_of, minute_of, time_on,
 }
@@ -37,10 +37,11 @@ pub fn learn(visits: [Visit], today: Int) -> Routine {
     for care in Care.all {
       invariant every habit in found { has_true_days(habit, visits) }
 
-      for minute in usual_times(visits, care, remembered) {
+      for cluster in usual_times(visits, care, remembered) {
         invariant every habit in found { has_true_days(habit, visits) }
 
-        found.push(Habit { care, kind, minute, days: days_near(visits, care, minute, remembered) })
+        seen_on = days_near(visits, care, cluster, remembered)
+        found.push(Habit { care, kind, minute: cluster.middle, days: seen_on })
       }
     }
   }
@@ -69,19 +70,23 @@ pub fn remembered_days(visits: [Visit], kind: DayKind, today: Int) -> List<Int> 
   remembered
 }
 
-fn usual_times(visits: [Visit], care: Care, remembered: [Int]) -> List<Minute> {
+fn usual_times(visits: [Visit], care: Care, remembered: [Int]) -> List<Cluster> {
   oldest = remembered.last() else return []
   recent = visits.filter(visit => visit.care == care and day_of(visit.at) >= oldest)
-  clusters.middles(recent.map(visit => Int(visit.at)), remembered, 2 * near)
+  clusters.find(recent.map(visit => Int(visit.at)), remembered, 2 * near)
 }
 
-fn days_near(visits: [Visit], care: Care, minute: Minute, remembered: [Int]) -> List<Int> {
+// Those of a cluster's days on which the care really came near its middle.
+fn days_near(visits: [Visit], care: Care, cluster: Cluster, remembered: [Int]) -> List<Int> {
   claim if are_different(remembered) { are_different(result) }
-  claim every day in result { remembered.has(day) and came_on(day, visits, care, minute) }
+  claim every day in result {
+    remembered.has(day) and came_on(day, visits, care, cluster.middle)
+  }
 
   var found = List<Int>()
   for day in remembered {
-    time = time_on(day, minute)
+    if not cluster.days.has(day) { continue }
+    time = time_on(day, cluster.middle)
     if visits.any(visit => visit.care == care and (visit.at - time).abs() <= near) {
       found.push(day)
     }

@@ -43,6 +43,11 @@ test "visits on both sides of midnight make one habit, even from Friday into Sat
   expect expected(visits, 6) == [clock("00:00")]
 }
 
+test "visits on both sides of four in the morning make one habit too" {
+  expect expected(on_dates(:meal, [3, 4], "04:04") + on_dates(:meal, [5], "03:52"), 6)
+    == [clock("04:00")]
+}
+
 test "two nights aren't three days, though they touch three dates" {
   visits = on_dates(:meal, [1, 2], "23:55") + on_dates(:meal, [2, 3], "00:05")
   expect expected(visits, 3).is_empty()
@@ -77,6 +82,11 @@ test "one odd meal moves a settled habit by under ten minutes" (odd: Minute) {
   extra = Visit { care: :meal, at: march(15, "04:00") + odd }
   learned = expected(on_dates(:meal, two_working_weeks, "18:00") + [extra], 16)
   expect learned.size == 1 and gap(learned[0], clock("18:00")) < 10
+}
+
+test "a stray meal at a cluster's edge can't borrow the cluster's days" {
+  usual = on_dates(:meal, [1, 2, 3], "07:20") + on_dates(:meal, [4, 5, 8], "08:30")
+  expect expected(usual + on_dates(:meal, [9], "06:50"), 9) == [clock("07:55")]
 }
 
 test "a habit outlasts a holiday, but not five weeks" {

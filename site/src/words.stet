@@ -11,6 +11,13 @@ pub fn clock_time(minute: Minute) -> Text {
 
 pub fn time_of(at: Int) -> Text { clock_time(minute_of(at)) }
 
+// This shortens "3:00 PM" to "3pm", and "15:00" to "15".
+pub fn hour_label(minute: Minute) -> Text {
+  if minute == 0 { return "midnight" }
+  if minute == 12 * hour { return "noon" }
+  clock_time(minute).replace(":00", "").replace(" ", "").replace("\u{202f}", "").lower_ascii()
+}
+
 // The date on a calendar, which turns at midnight as the pup's day doesn't.
 pub fn date_of(at: Int) -> time.Date { time.Date.from_day_number(at.floor_div(day_length)) }
 

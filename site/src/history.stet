@@ -1,0 +1,24 @@
+// Looks back at what the pup expected on earlier days, and at the waits that came to nothing.
+import ./days { day_of }
+import ./expectations { Expectation }
+import ./journal { Visit }
+import ./routine
+
+// `expected` is what the pup had in mind as the day began.
+pub data PastDay { key day: Int, expected: List<Expectation>, visits: List<Visit> }
+
+// The latest days up to today, but no more than `limit`, and none before the first visit.
+pub fn latest_days(visits: [Visit], today: Int, limit: Int) -> List<PastDay> {
+  first_visit = visits.first() else return []
+  var found = List<PastDay>()
+  for day in max(day_of(first_visit.at), today - limit + 1)..=today {
+    known = routine.learn(visits.filter(visit => day_of(visit.at) < day), day)
+    found.push(PastDay {
+      day,
+      expected: expectations.on_day(known.habits, day),
+      visits: visits.filter(visit => day_of(visit.at) == day),
+    })
+  }
+
+  found
+}

@@ -1,0 +1,21 @@
+h2 { margin-inline-end: auto; }
+p, .key { color: var(--muted-foreground); }
+.key::before { content: "● "; color: var(--care); }
+
+/* The padding holds the labels, which are drawn outside the picture's own box. */
+.chart { padding: 0.9rem 0 1.1rem 3.1rem; }
+svg { display: block; width: 100%; height: 17rem; overflow: visible; }
+
+line { stroke: var(--line); }
+text { dominant-baseline: central; fill: var(--muted-foreground); font-size: 11px; }
+.column-date { text-anchor: middle; }
+.row-time { text-anchor: end; }
+
+rect { shape-rendering: crispEdges; }
+.weekend { fill: var(--line); opacity: 0.35; }
+.band { fill: var(--care); opacity: 0.24; }
+.print { fill: var(--care); }
+
+@media (max-width: 36rem) {
+  .minor { display: none; }
+}

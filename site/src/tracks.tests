@@ -1,0 +1,33 @@
+import test_tabs { css, open_tab }
+import ./browsing { last_wednesday_to_friday, open_with, read }
+import ./helpers { on_dates }
+
+with test_tabs
+
+test "a visit is a dot at its day and time, and a band starts on the day after the third" {
+  tab = open_with(
+    on_dates(:walk, last_wednesday_to_friday, "10:00") + on_dates(:bedtime, [0], "01:00")
+  )
+  expect read(tab, ".column-date")[..7] == ["24", "25", "26", "27", "28", "1", "2"]
+  expect tab.count(css(`.print.walk[cy="25%"]`)) == 3
+
+  // One o'clock on Sunday morning is near the foot of Saturday's column, which is the fourth.
+  expect tab.count(css(`.print.bedtime[cx="11.67%"][cy="87.5%"]`)) == 1
+  expect tab.count(css(`.weekend[x="10.00%"], .weekend[x="13.33%"]`)) == 2
+
+  // Only Monday, in the sixth column, has a band.
+  expect tab.attribute(css(".band"), "x") == "16.67%"
+  expect tab.attribute(css(".band.walk"), "y") == "21.875%"
+}
+
+test "the chart keeps to the last 30 days" {
+  tab = open_with(on_dates(:meal, [-29, -28, 0], "18:00"))
+  expect tab.count(css(".print")) == 2 and read(tab, ".column-date").last() == "1"
+}
+
+test "a new pup's chart starts today" {
+  tab = open_tab("/")
+  expect tab.count(css(".print")) == 0 and read(tab, ".column-date").first() == "1"
+  tab.click("Walk")
+  expect tab.attribute(css(".print.walk"), "cx") == "1.67%"
+}
