@@ -2,6 +2,7 @@ import widgets/tabs
 import ./den { Den }
 import ./home
 import ./journal { Care }
+import ./news { News }
 import ./practice
 import ./practice_panel { PracticePanel }
 import ./pup { Pup }
@@ -35,7 +36,9 @@ view Page() {
     <main>
       <tabs.Panel id="mode">
         match @mode {
-          :real => <Board name={home.name} pup={home.current} on.give={home.give(value)}/>
+          :real => <Board name={home.name} pup={home.current} on.give={home.give(value)}>
+            <News name={home.name} pup={home.current} on.practice={@mode = :practice}/>
+          </Board>
           :practice => {
             <PracticePanel/>
             <Board name={practice.name} pup={practice.pup} on.give={practice.give(value)}/>
@@ -46,9 +49,9 @@ view Page() {
   </div>
 }
 
-view Board(name: Str, pup: Pup, on.give: Care) {
+view Board(name: Str, pup: Pup, on.give: Care, children: view()) {
   <div class="board">
-    <Den name={name} pup={pup} on.give={on.give(value)}/>
+    <Den name={name} pup={pup} on.give={on.give(value)}>children()</Den>
     <div class="beside"><RoutinePanel name={name} pup={pup}/></div>
     <Tracks name={name} pup={pup}/>
   </div>

@@ -12,7 +12,7 @@ table verb(care: Care) -> Str {
   :bedtime => "Tuck in"
 }
 
-pub view Den(name: Str, pup: Pup, on.give: Care) {
+pub view Den(name: Str, pup: Pup, on.give: Care, children: view()) {
   <section class="den panel" aria-label="The den">
     <Scene name={name} pup={pup}/>
     <div class="story">
@@ -24,6 +24,7 @@ pub view Den(name: Str, pup: Pup, on.give: Care) {
         <CareButton care={care} pup={pup} on.click={on.give(care)}/>
       }
     </div>
+    children()
   </section>
 }
 

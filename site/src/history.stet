@@ -22,3 +22,18 @@ pub fn latest_days(visits: [Visit], today: Int, limit: Int) -> List<PastDay> {
 
   found
 }
+
+// The waits that have run out since the last visit, oldest first.
+pub fn missed(visits: [Visit], now: Int) -> List<Expectation> {
+  last = visits.last() else return []
+  last_day = day_of(last.at)
+  var found = List<Expectation>()
+
+  // Once the last visit is forgotten, there's nothing left to wait for.
+  for day in last_day..=min(day_of(now), last_day + routine.memory_span) {
+    expected = expectations.on_day(routine.learn(visits, day).habits, day)
+    found.append(expected.filter(it => last.at < it.wait_end() < now and not it.is_met(visits)))
+  }
+
+  found
+}

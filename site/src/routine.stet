@@ -53,6 +53,14 @@ pub fn learn(visits: [Visit], today: Int) -> Routine {
   }
 }
 
+// The habit or hunch that a visit counts toward.
+pub fn Routine.pattern_of(self, visit: Visit) -> Habit? {
+  (@habits + @hunches).first_where(
+    it => it.care == visit.care
+      and it.days.any(day => (visit.at - time_on(day, it.minute)).abs() <= near)
+  )
+}
+
 // The days of one kind that the pup's memory reaches back over, latest first.
 pub fn remembered_days(visits: [Visit], kind: DayKind, today: Int) -> List<Int> {
   claim are_different(result) and every day in result { kind_of(day) == kind }

@@ -1,5 +1,9 @@
 // Says what the pup is doing, and why.
+import locale
+import ./days { minute_of }
+import ./expectations { Expectation }
 import ./pup { Activity, Pup }
+import ./routine { days_to_learn }
 import ./words
 
 pub table headline(activity: Activity) -> Str {
@@ -29,4 +33,25 @@ fn outlook(pup: Pup) -> Text {
     else return "It doesn't know when to expect you. Come at about the same time on three days."
   plan = "Next it expects {words.wish(next)}, {words.when(next.due, pup.now)}."
   if pup.activity == :napping { "You're usually away now. {plan}" } else { plan }
+}
+
+pub fn absence(name: Str, missed: [Expectation], now: Int) -> Text {
+  require not missed.is_empty()
+
+  hopes = missed.map(it => "{words.wish(it)} {words.when(it.due, now)}")
+  if hopes.size <= 3 {
+    return "{name} hoped for {locale.list(hopes)}. All is forgiven."
+  }
+
+  "{name} hoped for {hopes.size} visits, and the last was {hopes[hopes.size - 1]}. All is forgiven."
+}
+
+// What the pup made of the last visit, if there has been one.
+pub fn lesson(pup: Pup) -> Text? {
+  visit = try pup.visits.last()
+  what = "{words.occasion(visit.care, minute_of(visit.at))} {words.when(visit.at, pup.now)}."
+  pattern = pup.routine.pattern_of(visit) else return what
+  seen = pattern.days.size
+  if seen >= days_to_learn { return "{what} It's a habit, seen on {seen} days." }
+  "{what} That's {seen} of the {days_to_learn} days that make a habit."
 }

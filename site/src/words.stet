@@ -27,10 +27,12 @@ pub fn day_name(at: Int) -> Text {
   if minute_of(at) < day_start { "{name} night" } else { name }
 }
 
-// This names the weekday too, if the time alone might be taken for another day's.
+// This names the day too, if the time alone might be taken for another day's.
 pub fn when(at: Int, now: Int) -> Text {
   if date_of(at) == date_of(now) or (at - now).abs() < 6 * hour { return "at {time_of(at)}" }
-  "on {locale.date(date_of(at), :weekday)} at {time_of(at)}"
+  is_this_week = (at - now).abs() < 6 * day_length
+  day = locale.date(date_of(at), if is_this_week { :weekday } else { :month_and_day })
+  "on {day} at {time_of(at)}"
 }
 
 pub fn ago(minutes: Int) -> Text {

@@ -1,0 +1,24 @@
+import ./helpers { journal_of, march, on_dates }
+import ./pup { Pup }
+
+test "the missed visits are just those that someone watching would have seen it wait for" {
+  visits = on_dates(:walk, [-7, -1, 0], "11:00") + on_dates(:meal, [1, 2, 3], "23:50")
+  logged = journal_of(visits)
+  var watched = List<Expectation>()
+  for now in march(3, "23:50")..march(9, "12:00") by 5 {
+    if Pup.at(logged, now).awaited is some(it) and not watched.has(it) { watched.push(it) }
+  }
+
+  expect watched.size == 5 and missed(visits, march(9, "12:00")) == watched
+}
+
+test "a visit isn't missed until its wait is over" {
+  visits = on_dates(:meal, [1, 2, 3], "18:00")
+  expect missed(visits, march(4, "18:45")).is_empty()
+  expect missed(visits, march(4, "18:46")).size == 1
+}
+
+test "in a century away, it only waits until it forgets" {
+  away = missed(on_dates(:meal, [1, 2, 3], "18:00"), march(36_500, "12:00"))
+  expect away.size == 23 and away.last()?.due == march(36, "18:00")
+}
