@@ -1,5 +1,7 @@
 import widgets/tabs
+import widgets/toasts
 import ./den { Den }
+import ./diary { Diary }
 import ./home
 import ./journal { Care }
 import ./news { News }
@@ -36,17 +38,25 @@ view Page() {
     <main>
       <tabs.Panel id="mode">
         match @mode {
-          :real => <Board name={home.name} pup={home.current} on.give={home.give(value)}>
-            <News name={home.name} pup={home.current} on.practice={@mode = :practice}/>
-          </Board>
-          :practice => {
-            <PracticePanel/>
-            <Board name={practice.name} pup={practice.pup} on.give={practice.give(value)}/>
-          }
+          :real => <RealPup/>
+          :practice => <PracticePup/>
         }
       </tabs.Panel>
     </main>
+    <toasts.ToastList/>
   </div>
+}
+
+view RealPup() {
+  <Board name={home.name} pup={home.current} on.give={home.give(value)}>
+    <News name={home.name} pup={home.current} on.practice={@mode = :practice}/>
+  </Board>
+  <Diary/>
+}
+
+view PracticePup() {
+  <PracticePanel/>
+  <Board name={practice.name} pup={practice.pup} on.give={practice.give(value)}/>
 }
 
 view Board(name: Str, pup: Pup, on.give: Care, children: view()) {

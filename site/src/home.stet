@@ -2,6 +2,7 @@
 // the passing of time.
 import json { Json }
 import storage
+import widgets/toasts
 import ./journal { Care, Journal, Visit }
 import ./pup { Pup }
 import ./wall_clock
@@ -12,10 +13,20 @@ Saved is Json
 live saved = storage.slot("dinnertime-wolf", Saved {}, on.outside_change: wall_clock.refresh())
 
 pub live name = @saved.value.name
+pub live visits = @saved.value.journal.visits
 pub live current = Pup.at(@saved.value.journal, wall_clock.now)
 
 pub fn give(care: Care) {
   wall_clock.refresh()
-  visit = Visit { care, at: wall_clock.now }
-  _ = @saved.change(it => it.journal.log(visit))
+  log(Visit { care, at: wall_clock.now })
 }
+
+// Only the latest removal can be undone.
+pub action erase(visit: Visit) {
+  restart if running
+
+  @saved.change(it => it.journal.erase(visit))
+  if await toasts.show_with_button("The visit was removed.", "Undo") { log(visit) }
+}
+
+fn log(visit: Visit) { _ = @saved.change(it => it.journal.log(visit)) }

@@ -1,0 +1,41 @@
+import test_tabs { BrowserTab, css, in_row }
+import ./browsing { last_wednesday_to_friday, open_with, read }
+import ./helpers { on_dates }
+
+with test_tabs
+
+fn open_diary(visits: [Visit]) -> BrowserTab {
+  tab = open_with(visits)
+  tab.click(css(".diary summary"))
+  tab
+}
+
+test "the diary lists visits with the newest first, and a double click only once" {
+  tab = open_diary(on_dates(:walk, [0], "15:00") + on_dates(:bedtime, [-1], "00:20"))
+  tab.double_click("Feed")
+  expect read(tab, ".diary tbody tr") == [
+    "Breakfast Mar 1, 2027, 9:00 AM Monday (weekday)",
+    "Walk Feb 28, 2027, 3:00 PM Sunday (weekend)",
+    "Bedtime Feb 27, 2027, 12:20 AM Friday night (weekday)",
+  ]
+  expect read(tab, ".diary summary") == ["Diary (3 visits)"]
+}
+
+test "removing one of three dinners unlearns the habit, and Undo brings it back" {
+  tab = open_diary(on_dates(:meal, last_wednesday_to_friday, "18:00"))
+  tab.click(in_row("Thursday (weekday)", css("button")))
+  expect read(tab, ".routine li") == ["Dinner 6:00 PM a hunch, 2 of 3 days"]
+  expect not tab.has_text(css(".diary"), "Thursday")
+  tab.click("Undo")
+  tab.reload()
+  expect read(tab, ".routine li") == ["Dinner 6:00 PM seen on 3 days"]
+}
+
+test "a visit logged while the clock was wrong can still be found" {
+  tab = open_diary(on_dates(:meal, [20], "18:00"))
+  expect read(tab, ".diary tbody tr").size == 1 and read(tab, ".care.meal small") == ["not yet"]
+}
+
+test "an empty diary says what it's for" {
+  expect open_diary([]).has_text(css(".diary"), "will be listed here")
+}
