@@ -46,3 +46,5 @@ h1, h2 { font-family: var(--font-heading); }
 @media (max-width: 60rem) {
   .board { grid-template: auto / minmax(0, 1fr); }
 }
+
+.alert { margin-bottom: 1rem; }

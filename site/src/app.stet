@@ -1,15 +1,20 @@
+import widgets/dialog
 import widgets/tabs
 import widgets/toasts
 import ./den { Den }
 import ./diary { Diary }
 import ./home
-import ./journal { Care }
 import ./news { News }
 import ./practice
 import ./practice_panel { PracticePanel }
 import ./pup { Pup }
+import ./pup_menu { PupMenu }
 import ./routine_panel { RoutinePanel }
 import ./tracks { Tracks }
+
+// An open page never changes the saved pup by itself. Only these, which a person asks for, can.
+claim never uses Storage.set except [home.give, home.erase, home.rename, home.start_over]
+claim before home.start_over() { dialog.confirm returned true }
 
 table Mode | title: Str {
   real     | "My pup"
@@ -44,24 +49,36 @@ view Page() {
       </tabs.Panel>
     </main>
     <toasts.ToastList/>
+    <dialog.ConfirmDialog/>
   </div>
 }
 
 view RealPup() {
-  <Board name={home.name} pup={home.current} on.give={home.give(value)}>
-    <News name={home.name} pup={home.current} on.practice={@mode = :practice}/>
+  if home.is_unreadable {
+    <p class="alert warning">
+      "The pup saved in this browser couldn't be read, so this is a new one."
+    </p>
+  }
+  <Board name={home.name} pup={home.current}>
+    <Den name={home.name} pup={home.current} on.give={home.give(value)}>
+      view tools() { <PupMenu/> }
+      <News name={home.name} pup={home.current} on.practice={@mode = :practice}/>
+    </Den>
   </Board>
   <Diary/>
 }
 
 view PracticePup() {
   <PracticePanel/>
-  <Board name={practice.name} pup={practice.pup} on.give={practice.give(value)}/>
+  <Board name={practice.name} pup={practice.pup}>
+    <Den name={practice.name} pup={practice.pup} on.give={practice.give(value)}/>
+  </Board>
 }
 
-view Board(name: Str, pup: Pup, on.give: Care, children: view()) {
+// Lays out the clock and the chart round `children`, which is the den.
+view Board(name: Str, pup: Pup, children: view()) {
   <div class="board">
-    <Den name={name} pup={pup} on.give={on.give(value)}>children()</Den>
+    children()
     <div class="beside"><RoutinePanel name={name} pup={pup}/></div>
     <Tracks name={name} pup={pup}/>
   </div>

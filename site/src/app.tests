@@ -75,3 +75,16 @@ test "visits are logged by the person's own clock" {
   tab.click("Feed")
   expect (tab.stored(:local, saved_key) else "").contains("{march(1, "14:30")}")
 }
+
+test "a save that can't be read is reported, and a new pup takes over" {
+  tab = open_blank_tab()
+  tab.store(
+    :local,
+    saved_key,
+    each("woof", `{"journal": {"visits": [{"care": "meal", "at": -1}]}}`),
+  )
+  tab.visit("/")
+  expect tab.has_text(css(".alert"), "couldn't be read")
+  tab.click("Feed")
+  expect tab.is_visible("Juniper is wolfing it down") and tab.count(css(".alert")) == 0
+}

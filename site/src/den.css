@@ -1,4 +1,5 @@
-.den { padding: 0; overflow: hidden; }
+.den { position: relative; padding: 0; overflow: hidden; }
+.tools { position: absolute; top: 0.6rem; right: 0.6rem; display: flex; gap: 0.35rem; }
 
 .story { padding: 1rem 1.25rem 0; }
 .story h2 { font-size: 1.5rem; }

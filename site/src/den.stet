@@ -12,9 +12,10 @@ table verb(care: Care) -> Str {
   :bedtime => "Tuck in"
 }
 
-pub view Den(name: Str, pup: Pup, on.give: Care, children: view()) {
+pub view Den(name: Str, pup: Pup, on.give: Care, tools: view(), children: view()) {
   <section class="den panel" aria-label="The den">
     <Scene name={name} pup={pup}/>
+    <div class="tools">tools()</div>
     <div class="story">
       <h2>"{name} {story.headline(pup.activity)}"</h2>
       <p>{story.reason(pup)}</p>

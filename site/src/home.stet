@@ -13,6 +13,7 @@ Saved is Json
 live saved = storage.slot("dinnertime-wolf", Saved {}, on.outside_change: wall_clock.refresh())
 
 pub live name = @saved.value.name
+pub live is_unreadable = @saved.is_unreadable
 pub live visits = @saved.value.journal.visits
 pub live current = Pup.at(@saved.value.journal, wall_clock.now)
 
@@ -27,6 +28,13 @@ pub action erase(visit: Visit) {
 
   @saved.change(it => it.journal.erase(visit))
   if await toasts.show_with_button("The visit was removed.", "Undo") { log(visit) }
+}
+
+pub fn rename(new_name: Str) { @saved.change(it => it.name = new_name) }
+
+pub fn start_over() {
+  erase.stop()
+  @saved.set(Saved {})
 }
 
 fn log(visit: Visit) { _ = @saved.change(it => it.journal.log(visit)) }

@@ -1,0 +1,37 @@
+import test_tabs { BrowserTab, css, in_row, open_tab }
+import ./browsing { last_week, open_with, read }
+
+with test_tabs
+
+fn choose(tab: BrowserTab, item: Str) {
+  tab.click("More about Juniper")
+  tab.click(item)
+}
+
+test "a new name is kept along with the diary, but a blank or canceled one isn't" {
+  tab = open_with(last_week())
+  choose(tab, "Rename…")
+  tab.type("Your pup's name", "  ")
+  tab.press("enter")
+  expect tab.is_disabled("Save")
+  tab.type("Your pup's name", "Fang")
+  tab.click("Cancel")
+  choose(tab, "Rename…")
+  expect tab.value("Your pup's name") == "Juniper"
+  tab.type("Your pup's name", " Moss ")
+  tab.press("enter")
+  tab.reload()
+  expect tab.is_visible("What Moss expects") and read(tab, ".diary summary") == ["Diary (9 visits)"]
+}
+
+test "starting over asks first, and leaves nothing to undo" {
+  tab = open_with(last_week())
+  tab.click(css(".diary summary"))
+  tab.click(css(`[aria-label^="Remove Walk, Feb 24"]`))
+  choose(tab, "Start over…")
+  tab.click("Cancel")
+  expect read(tab, ".diary summary") == ["Diary (8 visits)"] and tab.is_visible("Undo")
+  choose(tab, "Start over…")
+  tab.click("Start over")
+  expect read(tab, ".diary summary") == ["Diary (0 visits)"] and not tab.is_visible("Undo")
+}
