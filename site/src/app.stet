@@ -1,8 +1,10 @@
 import widgets/dialog
 import widgets/tabs
 import widgets/toasts
+import widgets/tooltips
 import ./den { Den }
 import ./diary { Diary }
+import ./explainer { Explainer }
 import ./home
 import ./news { News }
 import ./practice
@@ -10,6 +12,7 @@ import ./practice_panel { PracticePanel }
 import ./pup { Pup }
 import ./pup_menu { PupMenu }
 import ./routine_panel { RoutinePanel }
+import ./story
 import ./tracks { Tracks }
 
 // An open page never changes the saved pup by itself. Only these, which a person asks for, can.
@@ -23,8 +26,15 @@ table Mode | title: Str {
 
 var mode = Mode.real
 
+live title: Text = if home.current.awaited is none {
+  "The Dinnertime Wolf"
+} else {
+  "{home.name} {story.headline(home.current.activity)}"
+}
+
 view Page() {
   <div class="page">
+    <title>{@title}</title>
     <header class="masthead">
       <hgroup>
         <h1>"The Dinnertime Wolf"</h1>
@@ -49,6 +59,7 @@ view Page() {
       </tabs.Panel>
     </main>
     <toasts.ToastList/>
+    <tooltips.Tooltips/>
     <dialog.ConfirmDialog/>
   </div>
 }
@@ -79,7 +90,7 @@ view PracticePup() {
 view Board(name: Str, pup: Pup, children: view()) {
   <div class="board">
     children()
-    <div class="beside"><RoutinePanel name={name} pup={pup}/></div>
+    <div class="beside"><RoutinePanel name={name} pup={pup}/><Explainer/></div>
     <Tracks name={name} pup={pup}/>
   </div>
 }

@@ -88,3 +88,19 @@ test "a save that can't be read is reported, and a new pup takes over" {
   tab.click("Feed")
   expect tab.is_visible("Juniper is wolfing it down") and tab.count(css(".alert")) == 0
 }
+
+test "the tab's title calls you to the door, even from the background" {
+  tab = open_with(last_week())
+  expect tab.title() == "The Dinnertime Wolf"
+  tab.hide()
+  wait(1h)
+  expect tab.title() == "Juniper is waiting at the door"
+}
+
+test "the sound starts off, and can be turned on and off" {
+  tab = open_tab("/")
+  for pressed in ["false", "true", "false"] {
+    expect tab.attribute("Howl out loud", "aria-pressed") == pressed
+    tab.click("Howl out loud")
+  }
+}

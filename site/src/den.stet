@@ -4,6 +4,7 @@ import ./journal { Care }
 import ./pup { Pup }
 import ./scene { Scene }
 import ./story
+import ./voice
 import ./words
 
 table verb(care: Care) -> Str {
@@ -13,9 +14,27 @@ table verb(care: Care) -> Str {
 }
 
 pub view Den(name: Str, pup: Pup, on.give: Care, tools: view(), children: view()) {
+  action pet() {
+    skip if running
+
+    await sleep(1500ms)
+  }
+
+  task howl_aloud {
+    run while pup.activity == :howling
+
+    voice.howl()
+  }
+
   <section class="den panel" aria-label="The den">
-    <Scene name={name} pup={pup}/>
-    <div class="tools">tools()</div>
+    <Scene name={name} pup={pup} is_petted={pet.running} on.pet={pet()}/>
+    <div class="tools">
+      <button class="icon" aria-label="Pet {name}" data-tip="Pet" on.click={pet()}>
+        <Icon name={icons.heart}/>
+      </button>
+      <SoundButton/>
+      tools()
+    </div>
     <div class="story">
       <h2>"{name} {story.headline(pup.activity)}"</h2>
       <p>{story.reason(pup)}</p>
@@ -27,6 +46,18 @@ pub view Den(name: Str, pup: Pup, on.give: Care, tools: view(), children: view()
     </div>
     children()
   </section>
+}
+
+view SoundButton() {
+  <button
+    class="icon"
+    aria-label="Howl out loud"
+    data-tip="Howl out loud"
+    aria-pressed={voice.is_on}
+    on.click={voice.toggle()}
+  >
+    <Icon name={if voice.is_on { icons.volume_2 } else { icons.volume_x }}/>
+  </button>
 }
 
 view CareButton(care: Care, pup: Pup, on.click) {

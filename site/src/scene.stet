@@ -15,14 +15,8 @@ table spot(activity: Activity) -> (Int, Int) {
   :eating                          => (490, 404)
 }
 
-pub view Scene(name: Str, pup: Pup) {
+pub view Scene(name: Str, pup: Pup, is_petted: Bool, on.pet) {
   live darkness = sky.darkness(minute_of(pup.now))
-
-  action pet() {
-    skip if running
-
-    await sleep(1500ms)
-  }
 
   <svg
     class="scene"
@@ -39,16 +33,16 @@ pub view Scene(name: Str, pup: Pup) {
       <sky.Outdoors minute={minute_of(pup.now)}/>
       if pup.activity == :walking {
         <g transform="translate(335 224) scale({0.55 * pup.size()})">
-          <g class="roaming"><Wolf activity={:walking} is_petted={false}/></g>
+          <g class="roaming"><Wolf activity={:walking} is_petted={is_petted}/></g>
         </g>
       }
     </cabin.PictureWindow>
     <cabin.Fire darkness={@darkness}/>
     (x, y) = spot(pup.activity)
-    <g class="spot" style.translate="{x}px {y}px" on.click={pet()}>
+    <g class="spot" style.translate="{x}px {y}px" role="presentation" on.click={on.pet()}>
       if pup.activity != :walking {
         <g transform="scale({pup.size()})">
-          <Wolf activity={pup.activity} is_petted={pet.running}/>
+          <Wolf activity={pup.activity} is_petted={is_petted}/>
         </g>
       }
     </g>

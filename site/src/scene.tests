@@ -36,7 +36,7 @@ test "the pup brings the right thing to the door, and naps in between" {
 
 test "petting pleases it for a moment, and isn't logged" {
   tab = open_tab("/")
-  tab.click(css(".wolf"))
+  tab.click(each(css(".wolf"), "Pet Juniper"))
   expect tab.count(css(".heart")) == 3
   wait(2s)
   expect tab.count(css(".heart")) == 0 and tab.stored(:local, saved_key) is none
