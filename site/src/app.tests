@@ -59,6 +59,14 @@ test "time away has the same effect whether the page was open or closed" {
     and reopened.stored(:local, saved_key) == saved
 }
 
+test "every button gets a response, however quickly they're tried" {
+  tab = open_tab("/")
+  for button in ["Feed", "Walk", "Tuck in", "Feed"] { tab.click(button) }
+
+  expect tab.is_visible("Juniper is wolfing it down")
+  expect read(tab, ".diary summary") == ["Diary (3 visits)"]
+}
+
 test "two tabs raise one pup" {
   (first, second) = (open_tab("/"), open_tab("/"))
   first.click("Feed")

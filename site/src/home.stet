@@ -37,4 +37,4 @@ pub fn start_over() {
   @saved.set(Saved {})
 }
 
-fn log(visit: Visit) { _ = @saved.change(it => it.journal.log(visit)) }
+fn log(visit: Visit) { @saved.change(it => it.journal.log(visit)) }

@@ -17,14 +17,13 @@ pub Journal is Json
 
 pub fn Journal.new() -> Journal { Journal {} }
 
-// Returns false if this care was already logged in this minute, as it is after a double click.
-pub fn Journal.log(edit self, visit: Visit) -> ignorable Bool {
-  claim result == not (old @visits).has(visit)
-  claim @visits == if result { old @visits + [visit] } else { old @visits }
+// The same care in the same minute is one visit, as after a double click. It still moves to the
+// end, since the pup responds to whichever came last.
+pub fn Journal.log(edit self, visit: Visit) {
+  claim @visits == (old @visits).filter(other => other != visit) + [visit]
 
-  if @visits.has(visit) { return false }
+  @erase(visit)
   @visits.push(visit)
-  true
 }
 
 pub fn Journal.erase(edit self, visit: Visit) {

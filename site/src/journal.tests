@@ -3,9 +3,9 @@ import ./helpers { march }
 test "a double click is one visit, but another care in that minute is a second" {
   var journal = Journal()
   at = march(1, "18:00")
-  expect journal.log(Visit { care: :walk, at })
-  expect not journal.log(Visit { care: :walk, at })
-  expect journal.log(Visit { care: :meal, at })
+  journal.log(Visit { care: :walk, at })
+  journal.log(Visit { care: :walk, at })
+  journal.log(Visit { care: :meal, at })
   expect journal.until(at).map(visit => visit.care) == [:walk, :meal]
 }
 
