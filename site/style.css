@@ -45,6 +45,8 @@ h1, h2 { font-family: var(--font-heading); }
 
 @media (max-width: 60rem) {
   .board { grid-template: auto / minmax(0, 1fr); }
+  .beside { display: contents; }
+  .beside > :last-child { order: 1; }
 }
 
 .alert { margin-bottom: 1rem; }

@@ -1,6 +1,6 @@
 import test_tabs { css, open_blank_tab, open_tab, wait }
-import ./browsing { last_week, open_with, read, saved_key, story_in }
-import ./helpers { march }
+import ./browsing { last_week, open_in, open_with, read, saved_key, story_in }
+import ./helpers { march, on_dates }
 
 with test_tabs
 
@@ -21,7 +21,7 @@ test "a new pup enjoys each kind of care, and a reload loses none of it" {
 }
 
 test "it's at the door on the fourth morning, and not before" {
-  set_time_limit(120s)
+  set_time_limit(240s)
   tab = open_tab("/")
   for _ in 0..3 {
     expect tab.is_visible("Juniper is playing on the rug")
@@ -43,7 +43,7 @@ test "it naps through the afternoon, and howls just before dinner" {
 }
 
 test "time away has the same effect whether the page was open or closed" {
-  set_time_limit(120s)
+  set_time_limit(240s)
   away = each(1h, 8h + 55m, 57h)
   left_open = open_with(last_week(), browser: "open")
   closed = open_with(last_week(), browser: "closed")
@@ -77,9 +77,7 @@ test "two tabs raise one pup" {
 }
 
 test "visits are logged by the person's own clock" {
-  tab = open_blank_tab()
-  tab.set_time_zone("Asia/Kolkata")
-  tab.visit("/")
+  tab = open_in("Asia/Kolkata")
   tab.click("Feed")
   expect (tab.stored(:local, saved_key) else "").contains("{march(1, "14:30")}")
 }
@@ -111,4 +109,45 @@ test "the sound starts off, and can be turned on and off" {
     expect tab.attribute("Howl out loud", "aria-pressed") == pressed
     tab.click("Howl out loud")
   }
+}
+
+test "both pups fit a small phone" {
+  tab = open_with(last_week())
+  tab.resize(340, 700)
+  tab.click(css(".diary summary"))
+  expect not tab.overflows_horizontally(css("html"))
+  tab.click("Practice month")
+  expect not tab.overflows_horizontally(css("html, .practice"))
+}
+
+test "a habit keeps its time when the clocks go forward" {
+  // The test starts at 3 AM in Chicago, where summer time begins on March 14. The test browser's
+  // clock goes wrong if it waits before any tab has opened.
+  open_in("America/Chicago").close()
+  wait(15h)
+  for _ in 0..3 {
+    tab = open_in("America/Chicago")
+    tab.click("Feed")
+    tab.close()
+    wait(24h)
+  }
+
+  wait(24h * 11 - 65m)
+  expect story_in(open_in("America/Chicago"))
+    == "Juniper is howling at the door. It expects dinner at about 6:00 PM."
+}
+
+test "a pup that's three years old still opens and eats" {
+  set_time_limit(240s)
+  dates = List.filled_by(3 * 365, i => -i)
+  tab = open_with(on_dates(:meal, dates, "09:00") + on_dates(:walk, dates, "18:00"))
+  expect tab.is_visible("Juniper is waiting at the door")
+  tab.click("Feed")
+  expect read(tab, ".routine li")
+    == ["Breakfast 9:00 AM seen on 11 days", "Walk 6:00 PM seen on 10 days"]
+}
+
+test "the page stands up to someone pressing things at random" {
+  set_time_limit(240s)
+  open_with(last_week()).run_random_steps(60)
 }

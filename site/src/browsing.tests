@@ -23,6 +23,13 @@ pub fn open_with(visits: [Visit], browser: Str = "tab") -> BrowserTab {
   tab
 }
 
+pub fn open_in(zone: Str) -> BrowserTab {
+  tab = open_blank_tab()
+  tab.set_time_zone(zone)
+  tab.visit("/")
+  tab
+}
+
 // Some browsers put a narrow space before AM and PM.
 pub fn read(tab: BrowserTab, selector: Str) -> List<Text> {
   tab.texts(css(selector)).map(text => text.replace("\u{202f}", " "))

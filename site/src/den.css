@@ -2,7 +2,7 @@
 .tools { position: absolute; top: 0.6rem; right: 0.6rem; display: flex; gap: 0.35rem; }
 
 .story { padding: 1rem 1.25rem 0; }
-.story h2 { font-size: 1.5rem; }
+.story h2 { font-size: 1.5rem; overflow-wrap: anywhere; }
 
 /* There's always room for the longest sentence, so that the buttons stay where they are. */
 .story p { min-height: 2lh; margin-top: 0.15rem; color: var(--muted-foreground); }
@@ -48,6 +48,7 @@
 .care .care-icon { grid-row: span 2; font-size: 1.3rem; }
 
 @media (max-width: 36rem) {
+  .tools { inset: 0.4rem auto auto 0.4rem; flex-direction: column; }
   .story h2 { font-size: 1.15rem; }
   .story p { min-height: 3lh; }
   .cares { gap: 0.5rem; padding-inline: 0.75rem; }

@@ -6,6 +6,7 @@ text { dominant-baseline: central; fill: #b9bcd9; font-size: 12px; text-anchor: 
 
 .face { fill: #151936; }
 .ring { opacity: 0.09; stroke: var(--bright-care); stroke-width: 24; }
+.ring-name { fill: var(--bright-care); font-size: 11px; letter-spacing: 0.06em; opacity: 0.8; }
 .tick { stroke: #5b608c; stroke-linecap: round; stroke-width: 2; }
 
 .habit { stroke: var(--bright-care); }

@@ -62,9 +62,7 @@ pub view Dial(plan: Timetable, now: Int, is_today: Bool) {
 
 view Face() {
   <circle class="face" cx="200" cy="200" r="199"/>
-  for care in Care.all {
-    <circle class="ring {care.name}" cx="200" cy="200" r={ring(care)}/>
-  }
+  for care in Care.all { <Ring care={care}/> }
   for hours in 0..24 {
     if hours % 3 == 0 {
       (x, y) = point(hours * hour, label_radius)
@@ -73,6 +71,15 @@ view Face() {
       <path class="tick" d="M200 15v8" transform={turned_to(hours * hour)}/>
     }
   }
+}
+
+// Its name is written just before dawn, where few habits will cover it.
+view Ring(care: Care) {
+  <circle class="ring {care.name}" cx="200" cy="200" r={ring(care)}/>
+  <path id="ring-{care.name}" d={arc(Stretch { start: 90, length: 6 * hour }, ring(care))}/>
+  <text class="ring-name {care.name}">
+    <textPath href="#ring-{care.name}" startOffset="50%">{words.plural(care)}</textPath>
+  </text>
 }
 
 view Nap(nap: Stretch) {

@@ -50,7 +50,7 @@ pub view Diary() {
     >
       view cell(entry, field) { <Cell entry={entry} field={field}/> }
     </data_table.Table>
-    <data_table.Footer table={@table}/>
+    <data_table.Footer table={@table} class="pages"/>
   </details>
 }
 

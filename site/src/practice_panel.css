@@ -1,4 +1,4 @@
-.practice { display: grid; gap: 0.5rem; margin-bottom: 1rem; padding-block: 0.75rem; }
+.practice { display: flex; flex-direction: column; gap: 0.5rem; margin-bottom: 1rem; padding-block: 0.75rem; }
 
 .blurb { flex: 1 1 16rem; color: var(--muted-foreground); }
 .play { width: 6.2rem; }
@@ -9,5 +9,6 @@ input { flex: 1 1 12rem; width: auto; }
 
 @media (max-width: 36rem) {
   .practice { padding-inline: 0.75rem; }
-  .segmented button { padding-inline: 0.5rem; }
+  .segmented { flex-wrap: wrap; }
+  .segmented button { padding-inline: 0.4rem; font-size: 0.85rem; }
 }

@@ -35,6 +35,7 @@ pub type Pup {
 }
 
 pub fn Pup.at(journal: Journal, now: Int) -> Pup {
+  claim result.visits == journal.until(now)
   claim every visit in result.visits { journal.visits.has(visit) and visit.at <= now }
   claim every habit in result.routine.habits { routine.is_earned(habit, result.visits) }
   claim behaves(result.activity, result.awaited, result.routine.habits, result.visits, now)

@@ -73,6 +73,13 @@ test "it sleeps for eight hours once it's tucked in, but gets up for breakfast" 
   expect doing(on_dates(:bedtime, [3], "23:00"), 4, "07:00") == :playing
 }
 
+test "a walk keeps it from the door for 20 minutes, and being tucked in for 90" {
+  walked = three_days() + on_dates(:walk, [4], "17:10")
+  expect doing(walked, 4, "17:29") == :walking and doing(walked, 4, "17:30") == :waiting
+  tucked_in = three_days() + on_dates(:bedtime, [4], "16:00")
+  expect doing(tucked_in, 4, "17:29") == :sleeping and doing(tucked_in, 4, "17:30") == :waiting
+}
+
 test "visits that are still to come teach it nothing" {
   expect doing(three_days(), 3, "17:55") == :napping
 }

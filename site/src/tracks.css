@@ -18,4 +18,5 @@ rect { shape-rendering: crispEdges; }
 
 @media (max-width: 36rem) {
   .minor { display: none; }
+  .print { r: 2.5px; }
 }

@@ -8,12 +8,6 @@ import ./words
 
 const column_count = 30
 
-table plural(care: Care) -> Str {
-  :meal    => "meals"
-  :walk    => "walks"
-  :bedtime => "bedtimes"
-}
-
 fn percent_of_day(minutes: Int) -> F64 { F64(100 * minutes) / F64(day_length) }
 
 // How far down the chart a time is drawn, as a percentage.
@@ -31,9 +25,13 @@ pub view Tracks(name: Str, pup: Pup) {
   <section class="tracks panel">
     <header class="row">
       <h2>"Your tracks"</h2>
-      for care in Care.all { <small class="key {care.name}">{plural(care)}</small> }
+      for care in Care.all {
+        <small class="key {care.name}">{words.plural(care)}</small>
+      }
     </header>
-    <p>"Each visit leaves a dot. The bands show when {name} expected you."</p>
+    <p>
+      "Each visit leaves a dot. The bands show when {name} expected you, and weekends are shaded."
+    </p>
     <div class="chart">
       <svg role="img" aria-label="A chart of the visits on each of 30 days, by time of day">
         <Grid first_day={@first_day}/>

@@ -42,6 +42,12 @@ pub fn ago(minutes: Int) -> Text {
   "{minutes / day_length} days ago"
 }
 
+pub table plural(care: Care) -> Str {
+  :meal    => "meals"
+  :walk    => "walks"
+  :bedtime => "bedtimes"
+}
+
 pub fn occasion(care: Care, minute: Minute) -> Str {
   match care {
     :walk => "Walk"
