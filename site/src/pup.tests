@@ -83,3 +83,14 @@ test "a walk keeps it from the door for 20 minutes, and being tucked in for 90" 
 test "visits that are still to come teach it nothing" {
   expect doing(three_days(), 3, "17:55") == :napping
 }
+
+test "after an early dinner, it looks forward to breakfast" {
+  pup = Pup.at(journal_of(three_days() + on_dates(:meal, [4], "16:45")), march(4, "16:50"))
+  expect pup.next_expected() == Expectation { care: :meal, due: march(5, "07:00") }
+}
+
+test "it grows by the day, however often it's fed" {
+  (once_a_day, now) = (journal_of(on_dates(:meal, [1, 2, 3], "18:00")), march(4, "12:00"))
+  expect Pup.at(journal_of(three_days()), now).size() == Pup.at(once_a_day, now).size()
+  expect Pup.at(once_a_day, march(2, "12:00")).size() < Pup.at(once_a_day, now).size()
+}

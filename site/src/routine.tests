@@ -94,3 +94,8 @@ test "a habit outlasts a holiday, but not five weeks" {
   expect expected(visits, 36) == [clock("18:00")]
   expect expected(visits, 37).is_empty()
 }
+
+test "besides today, it remembers ten weekdays and six weekend days" {
+  habits = routine_on(29, on_dates(:meal, List.filled_by(28, i => i + 1), "18:00")).habits
+  expect habits.map(habit => (habit.kind, habit.days.size)) == [(:weekday, 10), (:weekend, 6)]
+}

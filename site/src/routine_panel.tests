@@ -56,3 +56,27 @@ test "an empty clock says what to do, and still tells the time" {
   wait(15h)
   expect read(tab, ".dial .time, .dial .day") == ["12:30 AM", "Monday night"]
 }
+
+test "the four best hunches of this kind of day are listed, the strongest and latest first" {
+  tab = open_with(
+    on_dates(:walk, [-6, -5], "15:00")
+      + on_dates(:meal, [-5], "07:00")
+      + on_dates(:meal, [-4], "12:00")
+      + on_dates(:meal, [-3], "19:00")
+      + on_dates(:bedtime, [-2], "23:00")
+      + on_dates(:meal, [-1, 0], "10:00")
+  )
+  expect read(tab, ".hunches b") == ["Walk", "Bedtime", "Dinner", "Lunch"]
+  expect tab.count(css(".dial .hunch")) == 5
+}
+
+test "the clock turns to weekends on Saturday, and back on Monday" {
+  tab = open_tab("/")
+  tab.click("Practice month")
+  for expected in [
+    "Weekdays", "Weekdays", "Weekdays", "Weekdays", "Weekends", "Weekends", "Weekdays",
+  ] {
+    tab.click("+1 day")
+    expect read(tab, ".routine [aria-selected=true]") == [expected]
+  }
+}
