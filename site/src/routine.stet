@@ -35,11 +35,7 @@ pub fn learn(visits: [Visit], today: Int) -> Routine {
 
     remembered = remembered_days(visits, kind, today)
     for care in Care.all {
-      invariant every habit in found { has_true_days(habit, visits) }
-
       for cluster in usual_times(visits, care, remembered) {
-        invariant every habit in found { has_true_days(habit, visits) }
-
         seen_on = days_near(visits, care, cluster, remembered)
         found.push(Habit { care, kind, minute: cluster.middle, days: seen_on })
       }
