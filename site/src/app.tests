@@ -1,5 +1,5 @@
 import test_tabs { css, open_blank_tab, open_tab, wait }
-import ./browsing { last_week, open_in, open_with, read, saved_key, story_in }
+import ./browsing { last_week, open_in, open_later, open_with, read, saved_key, story_in }
 import ./helpers { march, on_dates }
 
 with test_tabs
@@ -31,6 +31,17 @@ test "it's at the door on the fourth morning, and not before" {
 
   expect story_in(tab) == "Juniper is waiting at the door. It expects breakfast at about 9:00 AM."
   expect read(tab, ".wanted b") == ["Feed"]
+}
+
+test "three uneven dinners near six bring it to the door on the fourth day" {
+  dinners = on_dates(:meal, [1, 2], "17:30") + on_dates(:meal, [3], "18:40")
+  tab = open_later(dinners, march(4, "17:09"))
+  expect read(tab, ".routine li") == ["Dinner 5:55 PM seen on 3 days"]
+  expect tab.is_visible("Juniper is napping by the stove")
+  wait(1m)
+  expect tab.is_visible("Juniper is waiting at the door")
+  wait(40m)
+  expect story_in(tab) == "Juniper is howling at the door. It expects dinner at about 5:55 PM."
 }
 
 test "it naps through the afternoon, and howls just before dinner" {

@@ -1,7 +1,7 @@
 // What the page tests share. Their clock starts on Monday, March 1, 2027, at nine in the morning.
 import json
-import test_tabs { BrowserTab, css, open_blank_tab }
-import ./helpers { journal_of, on_dates }
+import test_tabs { BrowserTab, css, open_blank_tab, wait }
+import ./helpers { journal_of, march, on_dates }
 import ./journal { Visit }
 
 pub const saved_key = "dinnertime-wolf"
@@ -21,6 +21,13 @@ pub fn open_with(visits: [Visit], browser: Str = "tab") -> BrowserTab {
   tab.store(:local, saved_key, "\{\"journal\": {json.encode(journal_of(visits))}}")
   tab.visit("/")
   tab
+}
+
+// Opens the page at a later time, without running it through all the minutes before.
+pub fn open_later(visits: [Visit], now: Int) -> BrowserTab {
+  open_with(visits).close()
+  wait(1m * (now - march(1, "09:00")))
+  open_with(visits)
 }
 
 pub fn open_in(zone: Str) -> BrowserTab {

@@ -9,6 +9,16 @@ fn expected(visits: [Visit], date: Int, kind: DayKind = :weekday) -> List<Minute
   routine_on(date, visits).habits.filter(habit => habit.kind == kind).map(habit => habit.minute)
 }
 
+// The time of each habit or hunch, and how many days it was seen on.
+fn summary(patterns: [Habit]) -> List<(Minute, Int)> {
+  patterns.map(it => (it.minute, Int(it.days.size)))
+}
+
+// One meal a day, from Monday the first.
+fn meals_at(times: [Str]) -> List<Visit> {
+  List.filled_by(times.size, i => Visit { care: :meal, at: march(i + 1, times[i]) })
+}
+
 test "two days make a hunch, and the third makes a habit" {
   twice = on_dates(:meal, [1], "17:50") + on_dates(:meal, [2], "18:20")
   expect expected(twice, 3).is_empty()
@@ -25,6 +35,39 @@ test "three days teach a habit at any time of day" (minute: Minute, wobbles: (u8
   visits = List.filled_by(3, i => Visit { care: :meal, at: tuesday + i * 1440 + offsets[i] })
   learned = expected(visits, 6)
   expect learned.size == 1 and gap(learned[0], minute_of(minute + offsets.sum() / 3)) <= 1
+}
+
+test "if the average is too far from one of three days, the habit is at the nearest time that isn't" {
+  learned = routine_on(3, meals_at(["17:30", "17:30", "18:40"]))
+  expect summary(learned.habits) == [(clock("17:55"), 3)] and learned.hunches.is_empty()
+}
+
+test "a fourth dinner doesn't undo the habit that three made" {
+  visits = meals_at(["17:33", "18:55", "18:27", "17:04"])
+  expect summary(routine_on(4, visits[..3]).habits) == [(clock("18:18"), 3)]
+  expect summary(routine_on(5, visits).habits) == [(clock("17:42"), 3)]
+}
+
+test "uneven bedtimes on both sides of midnight make a habit" {
+  visits = on_dates(:bedtime, [1, 2], "23:20") + on_dates(:bedtime, [4], "00:40")
+  expect summary(routine_on(4, visits).habits) == [(clock("23:55"), 3)]
+}
+
+test "weekend walks 90 minutes apart make a habit at the one time that's near them all" {
+  visits = on_dates(:walk, [6], "09:15") + on_dates(:walk, [7, 13], "10:45")
+  expect expected(visits, 13, kind: :weekend) == [clock("10:00")]
+  expect expected(visits, 13).is_empty()
+}
+
+test "dinners 91 minutes apart are only hunches" {
+  learned = routine_on(3, meals_at(["17:15", "17:15", "18:46"]))
+  expect learned.habits.is_empty()
+  expect summary(learned.hunches) == [(clock("17:15"), 2), (clock("18:46"), 1)]
+}
+
+test "a settled habit stays at its average, though a late day isn't near that" {
+  visits = on_dates(:meal, two_working_weeks, "18:00") + on_dates(:meal, [15], "19:30")
+  expect summary(routine_on(16, visits).habits) == [(clock("18:09"), 9)]
 }
 
 test "many meals on two days, or other care on a third, teach nothing" {
