@@ -28,6 +28,13 @@ pub type Routine { pub readonly habits: List<Habit>, pub readonly hunches: List<
 
 pub fn learn(visits: [Visit], today: Int) -> Routine {
   claim every habit in result.habits { is_earned(habit, visits) }
+  claim every kind: DayKind {
+    every care: Care {
+      if is_regular(visits, care, remembered_days(visits, kind, today)) {
+        any habit in result.habits { habit.care == care and habit.kind == kind }
+      }
+    }
+  }
 
   var found = List<Habit>()
   for kind in DayKind.all {
@@ -121,6 +128,15 @@ spec fn came_on(day: Int, visits: [Visit], care: Care, minute: Minute) -> Bool {
 spec fn are_different(latest_first: [Int]) -> Bool {
   every i in 0..latest_first.size {
     every j in 0..i { latest_first[i] < latest_first[j] }
+  }
+}
+
+// The promise that goes with the rule is that this much is enough. Among the visits that the pup
+// remembers, this care came within 45 minutes of some one time on three remembered days.
+spec fn is_regular(visits: [Visit], care: Care, remembered: [Int]) -> Bool {
+  known = visits.filter(visit => remembered.has(day_of(visit.at)))
+  any minute: Minute {
+    remembered.count(day => came_on(day, known, care, minute)) >= 3
   }
 }
 

@@ -1,5 +1,12 @@
 import ./helpers { clock, march, on_dates }
 
+type Wobble = Int where -45 <= it <= 45
+type Wobbles = List<Wobble> where 3 <= it.size <= 6
+
+// A meal on any day of the first two weeks, and up to two hours from the usual time.
+data Stray { date: Int where 1 <= it <= 14, offset: Int where -120 <= it <= 120 }
+type Strays = List<Stray> where it.size <= 4
+
 const two_working_weeks: List<Int> = [1, 2, 3, 4, 5, 8, 9, 10, 11, 12]
 
 fn routine_on(date: Int, visits: [Visit]) -> Routine { learn(visits, day_of(march(date, "12:00"))) }
@@ -19,6 +26,10 @@ fn meals_at(times: [Str]) -> List<Visit> {
   List.filled_by(times.size, i => Visit { care: :meal, at: march(i + 1, times[i]) })
 }
 
+fn meal_near(minute: Minute, date: Int, offset: Int) -> Visit {
+  Visit { care: :meal, at: time_on(day_of(march(date, "12:00")), minute) + offset }
+}
+
 test "two days make a hunch, and the third makes a habit" {
   twice = on_dates(:meal, [1], "17:50") + on_dates(:meal, [2], "18:20")
   expect expected(twice, 3).is_empty()
@@ -35,6 +46,48 @@ test "three days teach a habit at any time of day" (minute: Minute, wobbles: (u8
   visits = List.filled_by(3, i => Visit { care: :meal, at: tuesday + i * 1440 + offsets[i] })
   learned = expected(visits, 6)
   expect learned.size == 1 and gap(learned[0], minute_of(minute + offsets.sum() / 3)) <= 1
+}
+
+test "any three days near one time make a habit, whatever other meals there are" (
+  minute: Minute,
+  wobbles: (Wobble, Wobble, Wobble),
+  strays: Strays,
+) {
+  (kind, dates) = each((DayKind.weekday, [1, 3, 5]), (DayKind.weekend, [6, 7, 13]))
+  offsets = [wobbles.0, wobbles.1, wobbles.2]
+  usual = List.filled_by(3, i => meal_near(minute, dates[i], offsets[i]))
+
+  // At about 4 AM, a wobble can put a visit on the other kind of day.
+  if usual.any(visit => kind_of(day_of(visit.at)) != kind) { return }
+
+  // A habit on the far side of the clock is no excuse for missing this one.
+  far_side = dates.map(date => meal_near(minute_of(minute + 12 * hour), date, 0))
+  visits = usual + far_side + strays.map(stray => meal_near(minute, stray.date, stray.offset))
+  nearby = expected(visits, 15, kind: kind).count(learned => gap(learned, minute) <= 2 * hour)
+
+  // Each habit takes three visits of its own.
+  expect 1 <= nearby <= 1 + strays.size / 3
+}
+
+test "a habit is at the nearest minute to the average that has three days near it" (
+  minute: Minute,
+  wobbles: Wobbles,
+) {
+  // Midweek days are weekdays on both sides of 4 AM.
+  dates = [2, 3, 4, 9, 10, 11]
+  visits = List.filled_by(wobbles.size, i => meal_near(minute, dates[i], wobbles[i]))
+  average = (2 * wobbles.sum() + wobbles.size).floor_div(2 * wobbles.size)
+  var choices = List<(Int, Int)>()
+  for offset in -90..=90 {
+    seen = wobbles.count(wobble => (wobble - offset).abs() <= 45)
+    if seen >= 3 { choices.push((offset, seen)) }
+  }
+
+  (best, days_seen) = choices.min_by(((offset, _)) => ((offset - average).abs(), offset))
+    else panic("they're all near the time that they wobble round")
+  learned = routine_on(12, visits)
+  expect summary(learned.habits) == [(minute_of(minute + best), days_seen)]
+  expect learned.hunches.is_empty()
 }
 
 test "if the average is too far from one of three days, the habit is at the nearest time that isn't" {
