@@ -9,12 +9,18 @@ pub data Cluster { middle: Minute, days: List<Int> }
 data Bunch { start: Minute, days: List<Int> = [], offsets: List<Int> = [] }
 
 // The clusters of `times` that fall on the days given, with the largest first. None is more than
-// `width` minutes across, and no time is in two of them.
-pub fn find(times: [Int], on_days: [Int], width: Int) -> List<Cluster> {
+// `width` minutes across, and no time is in two of them. A cluster's middle is the nearest minute
+// to its mean at which it would be a habit, or just its mean if there's none.
+pub fn find(
+  times: [Int],
+  on_days: [Int],
+  width: Int,
+  is_habit: fn(Cluster) -> Bool,
+) -> List<Cluster> {
   var unclaimed: List<Int> = copy times, found = List<Cluster>()
   loop {
     best = best_bunch(unclaimed, on_days, width) else return found
-    found.push(best.cluster())
+    found.push(best.cluster_at(best.habit_offset(width, is_habit) else best.mean()))
     unclaimed.retain(time => minute_of(time - best.start) > width)
   }
 }
@@ -40,12 +46,22 @@ fn bunch_from(start: Minute, times: [Int], on_days: [Int], width: Int) -> Bunch 
   bunch
 }
 
-// The pup's day may turn between a bunch's start and its middle, and it's the middle that counts.
-fn Bunch.cluster(self) -> Cluster {
+// The nearest offset to the mean at which the bunch is a habit, or the earlier of two that tie.
+fn Bunch.habit_offset(self, width: Int, is_habit: fn(Cluster) -> Bool) -> Int? {
   mean = @mean()
+  for distance in 0..=width {
+    if is_habit(@cluster_at(mean - distance)) { return mean - distance }
+    if is_habit(@cluster_at(mean + distance)) { return mean + distance }
+  }
+
+  none
+}
+
+// The pup's day may turn between a bunch's start and its middle, and it's the middle that counts.
+fn Bunch.cluster_at(self, offset: Int) -> Cluster {
   Cluster {
-    middle: minute_of(@start + mean),
-    days: @days.map(day => day_of(time_on(day, @start) + mean)),
+    middle: minute_of(@start + offset),
+    days: @days.map(day => day_of(time_on(day, @start) + offset)),
   }
 }
 

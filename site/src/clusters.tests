@@ -9,7 +9,7 @@ fn middles_of(dates: [Str]) -> List<Minute> {
   }
 
   on_days = List.filled_by(dates.size + 1, i => day_of(march(i, "12:00")))
-  find(times, on_days, 90).map(cluster => cluster.middle)
+  find(times, on_days, 90, cluster => cluster.days.size >= 3).map(cluster => cluster.middle)
 }
 
 expect middles_of([]).is_empty()
@@ -31,4 +31,11 @@ test "times on both sides of midnight average to midnight, and not to noon" {
 
 test "the turn of the pup's own day doesn't split a cluster either" {
   expect middles_of(["03:50", "04:13", "03:57"]) == [clock("04:00")]
+}
+
+test "a cluster moves to the nearest minute at which it's a habit, or the earlier of two" {
+  (allowed, nearest) = each((["17:50", "18:09"], "18:09"), (["17:50", "18:10"], "17:50"))
+  six = march(1, "18:00")
+  found = find([six], [day_of(six)], 90, cluster => allowed.any(it => clock(it) == cluster.middle))
+  expect found.map(cluster => cluster.middle) == [clock(nearest)]
 }

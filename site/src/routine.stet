@@ -84,7 +84,10 @@ pub fn remembered_days(visits: [Visit], kind: DayKind, today: Int) -> List<Int> 
 fn usual_times(visits: [Visit], care: Care, remembered: [Int]) -> List<Cluster> {
   oldest = remembered.last() else return []
   recent = visits.filter(visit => visit.care == care and day_of(visit.at) >= oldest)
-  clusters.find(recent.map(visit => Int(visit.at)), remembered, 2 * near)
+  clusters.find(recent.map(visit => Int(visit.at)), remembered, 2 * near, cluster => {
+    cluster.days.size >= days_to_learn
+      and days_near(recent, care, cluster, remembered).size >= days_to_learn
+  })
 }
 
 // Those of a cluster's days on which the care really came near its middle.

@@ -144,6 +144,11 @@ test "visits on both sides of four in the morning make one habit too" {
     == [clock("04:00")]
 }
 
+test "a habit stays just before 4 AM, if its average would put Friday night on Saturday" {
+  visits = on_dates(:meal, [2, 6], "03:58") + on_dates(:meal, [4], "04:03")
+  expect expected(visits, 8) == [clock("03:59")]
+}
+
 test "two nights aren't three days, though they touch three dates" {
   visits = on_dates(:meal, [1, 2], "23:55") + on_dates(:meal, [2, 3], "00:05")
   expect expected(visits, 3).is_empty()
