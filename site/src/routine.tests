@@ -149,6 +149,30 @@ test "a habit stays just before 4 AM, if its average would put Friday night on S
   expect expected(visits, 8) == [clock("03:59")]
 }
 
+test "a breakfast before 4 AM doesn't stop Monday's or Saturday's from counting" {
+  weekdays = on_dates(:meal, [1, 2], "05:00") + on_dates(:meal, [4], "03:55")
+  expect expected(weekdays, 4) == [clock("04:38")]
+
+  weekends = on_dates(:meal, [6, 13], "05:00") + on_dates(:meal, [7], "03:55")
+  expect expected(weekends, 13, kind: :weekend) == [clock("04:38")]
+}
+
+test "a breakfast before 4 AM doesn't stop the oldest remembered day's from counting" {
+  visits = on_dates(:meal, [2, 3], "05:00") + on_dates(:meal, [4], "03:55")
+  expect expected(visits, 37) == [clock("04:38")]
+  expect expected(visits, 38).is_empty()
+}
+
+test "a hunch that runs into Saturday doesn't use up the Friday that a habit needs" {
+  early = on_dates(:meal, [4], "03:50") + on_dates(:meal, [5, 6], "05:10")
+  expect expected(early + on_dates(:meal, [1, 2], "06:40"), 8) == [clock("05:55")]
+}
+
+test "a late Sunday night or an early Saturday isn't borrowed to make a third weekday" {
+  expect routine_on(8, on_dates(:bedtime, [1, 2, 3], "03:50")).habits.is_empty()
+  expect routine_on(8, on_dates(:meal, [4, 5, 6], "04:10")).habits.is_empty()
+}
+
 test "two nights aren't three days, though they touch three dates" {
   visits = on_dates(:meal, [1, 2], "23:55") + on_dates(:meal, [2, 3], "00:05")
   expect expected(visits, 3).is_empty()
