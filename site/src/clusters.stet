@@ -1,6 +1,6 @@
 // Finds the times of day that visits bunch round. These are only proposals, and routine.stet
 // decides which of them the pup may expect.
-import ./days { Minute, day_of, minute_of, time_on }
+import ./days { Minute, day_of, day_start, gap, minute_of, time_on }
 
 pub data Cluster { middle: Minute, days: List<Int> }
 
@@ -8,7 +8,7 @@ pub data Cluster { middle: Minute, days: List<Int> }
 // after `start` its first came.
 data Bunch { start: Minute, days: List<Int> = [], offsets: List<Int> = [] }
 
-// The clusters of `times` that fall on the days given, with the largest first. None is more than
+// The clusters of `times` that fall on the days given, with the habits first. None is more than
 // `width` minutes across, and no time is in two of them. A cluster's middle is the nearest minute
 // to its mean at which it would be a habit, or just its mean if there's none.
 pub fn find(
@@ -19,19 +19,42 @@ pub fn find(
 ) -> List<Cluster> {
   var unclaimed: List<Int> = copy times, found = List<Cluster>()
   loop {
-    best = best_bunch(unclaimed, on_days, width) else return found
-    found.push(best.cluster_at(best.habit_offset(width, is_habit) else best.mean()))
+    (best, offset) = best_bunch(unclaimed, on_days, width, is_habit) else return found
+    found.push(best.cluster_at(offset))
     unclaimed.retain(time => minute_of(time - best.start) > width)
   }
 }
 
-// The stretch with the most days, or the tightest of those that tie. Any stretch can slide later
-// until it starts at a visit without losing one, so only those starts have to be tried.
-fn best_bunch(times: [Int], on_days: [Int], width: Int) -> Bunch? {
+// The best bunch that's a habit, or else the best of all, and the offset of its middle.
+fn best_bunch(
+  times: [Int],
+  on_days: [Int],
+  width: Int,
+  is_habit: fn(Cluster) -> Bool,
+) -> (Bunch, Int)? {
+  bunches = ranked_bunches(times, on_days, width)
+  for bunch in bunches + dawn_bunches(times, on_days, width) {
+    if bunch.habit_offset(width, is_habit) is some(offset) { return (bunch, offset) }
+  }
+
+  best = try bunches.first()
+  (best, best.mean())
+}
+
+// The stretches with the most days come first, and the tightest of those that tie. Any stretch can
+// slide later until it starts at a visit without losing one, so only those starts have to be tried.
+fn ranked_bunches(times: [Int], on_days: [Int], width: Int) -> List<Bunch> {
   times
     .map(time => bunch_from(minute_of(time), times, on_days, width))
     .filter(bunch => not bunch.offsets.is_empty())
-    .min_by(bunch => (-bunch.offsets.size, bunch.scatter(), bunch.start))
+    .sorted_by(bunch => (-bunch.offsets.size, bunch.scatter(), bunch.start))
+}
+
+// A habit soon after 4 AM may have a stretch that opens before that, on the day before its own.
+fn dawn_bunches(times: [Int], on_days: [Int], width: Int) -> List<Bunch> {
+  at_dawn =
+    times.filter(time => gap(minute_of(time), day_start) <= width and on_days.has(day_of(time)))
+  ranked_bunches(at_dawn, on_days.map(day => day - 1), width)
 }
 
 fn bunch_from(start: Minute, times: [Int], on_days: [Int], width: Int) -> Bunch {
