@@ -2,6 +2,12 @@
 // decides which of them the pup may expect.
 import ./days { Minute, day_of, day_start, gap, minute_of, time_on }
 
+// A visit is near a time if it's within this many minutes of it.
+pub const near = 45
+pub const days_to_learn = 3
+
+const width = 2 * near
+
 pub data Cluster { middle: Minute, days: List<Int> }
 
 // The visits in one stretch of the clock. Each day that has any gives one offset, which is how long
@@ -9,32 +15,24 @@ pub data Cluster { middle: Minute, days: List<Int> }
 data Bunch { start: Minute, days: List<Int> = [], offsets: List<Int> = [] }
 
 // The clusters of `times` that fall on the days given, with the habits first. None is more than
-// `width` minutes across, and no time is in two of them. A cluster's middle is the nearest minute
-// to its mean at which it would be a habit, or just its mean if there's none.
-pub fn find(
-  times: [Int],
-  on_days: [Int],
-  width: Int,
-  is_habit: fn(Cluster) -> Bool,
-) -> List<Cluster> {
+// `width` minutes across, and no time is in two of them.
+pub fn find(times: [Int], on_days: [Int]) -> List<Cluster> {
   var unclaimed: List<Int> = copy times, found = List<Cluster>()
   loop {
-    (best, offset) = best_bunch(unclaimed, on_days, width, is_habit) else return found
+    (best, offset) = best_bunch(times, unclaimed, on_days) else return found
     found.push(best.cluster_at(offset))
     unclaimed.retain(time => minute_of(time - best.start) > width)
   }
 }
 
-// The best bunch that's a habit, or else the best of all, and the offset of its middle.
-fn best_bunch(
-  times: [Int],
-  on_days: [Int],
-  width: Int,
-  is_habit: fn(Cluster) -> Bool,
-) -> (Bunch, Int)? {
-  bunches = ranked_bunches(times, on_days, width)
-  for bunch in bunches + dawn_bunches(times, on_days, width) {
-    if bunch.habit_offset(width, is_habit) is some(offset) { return (bunch, offset) }
+// The best bunch that's a habit, or else the best of all, and the offset of its middle. Only
+// unclaimed times can draw that away from the mean, so a bunch can't move in on another habit's.
+fn best_bunch(times: [Int], unclaimed: [Int], on_days: [Int]) -> (Bunch, Int)? {
+  bunches = ranked_bunches(unclaimed, on_days)
+  for bunch in bunches + dawn_bunches(unclaimed, on_days) {
+    if bunch.days.size < days_to_learn { continue }
+    if bunch.is_habit_at(bunch.mean(), times, on_days) { return (bunch, bunch.mean()) }
+    if bunch.nearest_habit(unclaimed, on_days) is some(offset) { return (bunch, offset) }
   }
 
   best = try bunches.first()
@@ -43,21 +41,21 @@ fn best_bunch(
 
 // The stretches with the most days come first, and the tightest of those that tie. Any stretch can
 // slide later until it starts at a visit without losing one, so only those starts have to be tried.
-fn ranked_bunches(times: [Int], on_days: [Int], width: Int) -> List<Bunch> {
+fn ranked_bunches(times: [Int], on_days: [Int]) -> List<Bunch> {
   times
-    .map(time => bunch_from(minute_of(time), times, on_days, width))
+    .map(time => bunch_from(minute_of(time), times, on_days))
     .filter(bunch => not bunch.offsets.is_empty())
     .sorted_by(bunch => (-bunch.offsets.size, bunch.scatter(), bunch.start))
 }
 
 // A habit soon after 4 AM may have a stretch that opens before that, on the day before its own.
-fn dawn_bunches(times: [Int], on_days: [Int], width: Int) -> List<Bunch> {
+fn dawn_bunches(times: [Int], on_days: [Int]) -> List<Bunch> {
   at_dawn =
     times.filter(time => gap(minute_of(time), day_start) <= width and on_days.has(day_of(time)))
-  ranked_bunches(at_dawn, on_days.map(day => day - 1), width)
+  ranked_bunches(at_dawn, on_days.map(day => day - 1))
 }
 
-fn bunch_from(start: Minute, times: [Int], on_days: [Int], width: Int) -> Bunch {
+fn bunch_from(start: Minute, times: [Int], on_days: [Int]) -> Bunch {
   var bunch = Bunch { start }
   for day in on_days {
     opens = time_on(day, start)
@@ -70,14 +68,23 @@ fn bunch_from(start: Minute, times: [Int], on_days: [Int], width: Int) -> Bunch 
 }
 
 // The nearest offset to the mean at which the bunch is a habit, or the earlier of two that tie.
-fn Bunch.habit_offset(self, width: Int, is_habit: fn(Cluster) -> Bool) -> Int? {
+fn Bunch.nearest_habit(self, times: [Int], on_days: [Int]) -> Int? {
   mean = @mean()
   for distance in 0..=width {
-    if is_habit(@cluster_at(mean - distance)) { return mean - distance }
-    if is_habit(@cluster_at(mean + distance)) { return mean + distance }
+    if @is_habit_at(mean - distance, times, on_days) { return mean - distance }
+    if @is_habit_at(mean + distance, times, on_days) { return mean + distance }
   }
 
   none
+}
+
+fn Bunch.is_habit_at(self, offset: Int, times: [Int], on_days: [Int]) -> Bool {
+  seen_on = @days.filter(day => {
+    due = time_on(day, @start) + offset
+    on_days.has(day_of(due)) and times.any(time => (time - due).abs() <= near)
+  })
+
+  seen_on.size >= days_to_learn
 }
 
 // The pup's day may turn between a bunch's start and its middle, and it's the middle that counts.

@@ -9,7 +9,7 @@ fn middles_of(dates: [Str]) -> List<Minute> {
   }
 
   on_days = List.filled_by(dates.size + 1, i => day_of(march(i, "12:00")))
-  find(times, on_days, 90, cluster => cluster.days.size >= 3).map(cluster => cluster.middle)
+  find(times, on_days).map(cluster => cluster.middle)
 }
 
 expect middles_of([]).is_empty()
@@ -33,9 +33,10 @@ test "the turn of the pup's own day doesn't split a cluster either" {
   expect middles_of(["03:50", "04:13", "03:57"]) == [clock("04:00")]
 }
 
-test "a cluster moves to the nearest minute at which it's a habit, or the earlier of two" {
-  (allowed, nearest) = each((["17:50", "18:09"], "18:09"), (["17:50", "18:10"], "17:50"))
-  six = march(1, "18:00")
-  found = find([six], [day_of(six)], 90, cluster => allowed.any(it => clock(it) == cluster.middle))
-  expect found.map(cluster => cluster.middle) == [clock(nearest)]
+test "a second helping counts toward the nearest habit, and the earlier of two that tie wins" {
+  (second_helping, nearest) = each(("18:00", "17:15"), ("18:09", "17:24"), ("18:10", "16:55"))
+  times = [march(1, "16:10"), march(1, second_helping), march(2, "17:40"), march(3, "17:40")]
+  on_days = [3, 2, 1].map(date => day_of(march(date, "12:00")))
+  bunch = bunch_from(clock("16:10"), times, on_days)
+  expect bunch.nearest_habit(times, on_days) == clock(nearest) - bunch.start
 }

@@ -1,7 +1,8 @@
 // Turns habits, which are times of day, into the particular visits that the pup is counting on.
+import ./clusters { near }
 import ./days { DayKind, Minute, day_of, hour, into_day, kind_of, minute_of, time_on }
 import ./journal { Care, Visit }
-import ./routine { Habit, near }
+import ./routine { Habit }
 
 // Care that comes this much early still counts, so an early dinner isn't followed by a howl.
 const earliest = 2 * near

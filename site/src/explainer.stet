@@ -1,4 +1,4 @@
-import ./routine { days_to_learn, near }
+import ./clusters { days_to_learn, near }
 
 pub view Explainer() {
   <section class="panel">

@@ -1,13 +1,9 @@
 // What the pup has learned from its visits. Weekdays and weekends are learned separately.
-import ./clusters { Cluster }
+import ./clusters { Cluster, days_to_learn, near }
 import ./days {
   DayKind, Minute, day_length, day_of, gap, hour, into_day, kind_of, minute_of, time_on,
 }
 import ./journal { Care, Visit }
-
-// A visit is near a time if it's within this many minutes of it.
-pub const near = 45
-pub const days_to_learn = 3
 
 // The pup forgets whatever is more days ago than this.
 pub const memory_span = 35
@@ -84,10 +80,7 @@ pub fn remembered_days(visits: [Visit], kind: DayKind, today: Int) -> List<Int> 
 fn usual_times(visits: [Visit], care: Care, remembered: [Int]) -> List<Cluster> {
   oldest = remembered.last() else return []
   recent = visits.filter(visit => visit.care == care and day_of(visit.at) >= oldest)
-  clusters.find(recent.map(visit => Int(visit.at)), remembered, 2 * near, cluster => {
-    cluster.days.size >= days_to_learn
-      and days_near(recent, care, cluster, remembered).size >= days_to_learn
-  })
+  clusters.find(recent.map(visit => Int(visit.at)), remembered)
 }
 
 // Those of a cluster's days on which the care really came near its middle.

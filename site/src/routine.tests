@@ -214,6 +214,22 @@ test "a stray meal at a cluster's edge can't borrow the cluster's days" {
   expect expected(usual + on_dates(:meal, [9], "06:50"), 9) == [clock("07:55")]
 }
 
+test "a cluster can't move to where another habit's visits give it three days" {
+  late = on_dates(:meal, [2, 3], "02:10") + on_dates(:meal, [4, 5, 6], "03:00")
+  early = on_dates(:meal, [4], "03:50") + on_dates(:meal, [5, 6], "05:10")
+  expect expected(late + early, 8) == [clock("02:40")]
+
+  dinners = on_dates(:meal, [1, 2, 3, 4, 5], "18:00")
+  expect expected(dinners + meals_at(["16:10", "17:40", "17:40"]), 5)
+    == [clock("16:55"), clock("18:00")]
+}
+
+test "a habit stays at its average if any visits on three of its days are near that" {
+  dinners = on_dates(:meal, [1, 2, 3, 4, 5], "18:00")
+  expect expected(dinners + meals_at(["16:30", "17:50", "17:50"]), 5)
+    == [clock("17:23"), clock("18:00")]
+}
+
 test "a habit outlasts a holiday, but not five weeks" {
   visits = on_dates(:meal, [1, 2, 3], "18:00")
   expect expected(visits, 36) == [clock("18:00")]

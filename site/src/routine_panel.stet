@@ -1,10 +1,11 @@
 // The clock, and the same expectations in words.
 import widgets/tabs
+import ./clusters { days_to_learn }
 import ./days { DayKind, day_of, kind_of }
 import ./den { CareIcon }
 import ./dial { Dial }
 import ./pup { Pup }
-import ./routine { Habit, days_to_learn }
+import ./routine { Habit }
 import ./timetable { Timetable }
 import ./words
 

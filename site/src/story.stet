@@ -1,9 +1,9 @@
 // Says what the pup is doing, and why.
 import locale
+import ./clusters { days_to_learn }
 import ./days { minute_of }
 import ./expectations { Expectation }
 import ./pup { Activity, Pup }
-import ./routine { days_to_learn }
 import ./words
 
 pub table headline(activity: Activity) -> Str {

@@ -1,9 +1,9 @@
 // A chart with a column for each day, in which clusters show as rows of dots.
+import ./clusters { near }
 import ./days { day_length, day_of, hour, into_day, kind_of, minute_of }
 import ./history { PastDay }
 import ./journal { Care }
 import ./pup { Pup }
-import ./routine { near }
 import ./words
 
 const column_count = 30
