@@ -2,6 +2,8 @@
 // decides which of them the pup may expect.
 import ./days { Minute, day_of, day_start, gap, minute_of, time_on }
 
+part proofs/clusters
+
 // A visit is near a time if it's within this many minutes of it.
 pub const near = 45
 pub const days_to_learn = 3
@@ -12,13 +14,27 @@ pub data Cluster { middle: Minute, days: List<Int> }
 
 // The visits in one stretch of the clock. Each day that has any gives one offset, which is how long
 // after `start` its first came.
-data Bunch { start: Minute, days: List<Int> = [], offsets: List<Int> = [] }
+type Bunch { start: Minute, days: List<Int> = [], offsets: List<Int> = [] }
+  claim has_no_repeats(@days) and every offset in @offsets { 0 <= offset <= width }
 
 // The clusters of `times` that fall on the days given, with the habits first. None is more than
 // `width` minutes across, and no time is in two of them.
 pub fn find(times: [Int], on_days: [Int]) -> List<Cluster> {
+  proved require has_no_repeats(on_days)
+  claim if is_regular(times, on_days) {
+    any cluster in result {
+      has_three_days(cluster.days, cluster.middle, 0, times, on_days)
+    }
+  }
+
   var unclaimed: List<Int> = copy times, found = List<Cluster>()
   loop {
+    invariant if is_regular(times, on_days) {
+      unclaimed == times or any cluster in found {
+        has_three_days(cluster.days, cluster.middle, 0, times, on_days)
+      }
+    }
+
     (best, offset) = best_bunch(times, unclaimed, on_days) else return found
     found.push(best.cluster_at(offset))
     unclaimed.retain(time => minute_of(time - best.start) > width)
@@ -28,8 +44,19 @@ pub fn find(times: [Int], on_days: [Int]) -> List<Cluster> {
 // The best bunch that's a habit, or else the best of all, and the offset of its middle. Only
 // unclaimed times can draw that away from the mean, so a bunch can't move in on another habit's.
 fn best_bunch(times: [Int], unclaimed: [Int], on_days: [Int]) -> (Bunch, Int)? {
+  proved require has_no_repeats(on_days)
+  claim if is_regular(times, on_days) and unclaimed == times {
+    result is some((best, offset)) and has_three_days(best.days, best.start, offset, times, on_days)
+  }
+
   bunches = ranked_bunches(unclaimed, on_days)
-  for bunch in bunches + dawn_bunches(unclaimed, on_days) {
+  candidates = bunches + dawn_bunches(unclaimed, on_days)
+  prove has_every_stretch(candidates, unclaimed, on_days)
+  prove has_every_dawn_stretch(candidates, unclaimed, on_days)
+  proof some_bunch_is_a_habit(candidates, unclaimed, on_days)
+  for at, bunch in candidates {
+    invariant every other in candidates[..at] { not could_be_habit(other, unclaimed, on_days) }
+
     if bunch.days.size < days_to_learn { continue }
     if bunch.is_habit_at(bunch.mean(), times, on_days) { return (bunch, bunch.mean()) }
     if bunch.nearest_habit(unclaimed, on_days) is some(offset) { return (bunch, offset) }
@@ -42,6 +69,9 @@ fn best_bunch(times: [Int], unclaimed: [Int], on_days: [Int]) -> (Bunch, Int)? {
 // The stretches with the most days come first, and the tightest of those that tie. Any stretch can
 // slide later until it starts at a visit without losing one, so only those starts have to be tried.
 fn ranked_bunches(times: [Int], on_days: [Int]) -> List<Bunch> {
+  proved require has_no_repeats(on_days)
+  claim has_every_stretch(result, times, on_days)
+
   times
     .map(time => bunch_from(minute_of(time), times, on_days))
     .filter(bunch => not bunch.offsets.is_empty())
@@ -50,12 +80,23 @@ fn ranked_bunches(times: [Int], on_days: [Int]) -> List<Bunch> {
 
 // A habit soon after 4 AM may have a stretch that opens before that, on the day before its own.
 fn dawn_bunches(times: [Int], on_days: [Int]) -> List<Bunch> {
+  proved require has_no_repeats(on_days)
+  claim has_every_dawn_stretch(result, times, on_days)
+
   at_dawn =
     times.filter(time => gap(minute_of(time), day_start) <= width and on_days.has(day_of(time)))
   ranked_bunches(at_dawn, on_days.map(day => day - 1))
 }
 
 fn bunch_from(start: Minute, times: [Int], on_days: [Int]) -> Bunch {
+  proved require has_no_repeats(on_days)
+  claim result.start == start and result.days.size == result.offsets.size
+  claim every day in on_days {
+    every time in times {
+      if is_in_stretch(time, day, start) { result.days.has(day) }
+    }
+  }
+
   var bunch = Bunch { start }
   for day in on_days {
     opens = time_on(day, start)
@@ -69,6 +110,9 @@ fn bunch_from(start: Minute, times: [Int], on_days: [Int]) -> Bunch {
 
 // The nearest offset to the mean at which the bunch is a habit, or the earlier of two that tie.
 fn Bunch.nearest_habit(self, times: [Int], on_days: [Int]) -> Int? {
+  claim if result is some(offset) { has_three_days(@days, @start, offset, times, on_days) }
+  claim if could_be_habit(self, times, on_days) { result is not none }
+
   mean = @mean()
   for distance in 0..=width {
     if @is_habit_at(mean - distance, times, on_days) { return mean - distance }
@@ -79,16 +123,33 @@ fn Bunch.nearest_habit(self, times: [Int], on_days: [Int]) -> Int? {
 }
 
 fn Bunch.is_habit_at(self, offset: Int, times: [Int], on_days: [Int]) -> Bool {
+  claim result == has_three_days(@days, @start, offset, times, on_days)
+
   seen_on = @days.filter(day => {
     due = time_on(day, @start) + offset
     on_days.has(day_of(due)) and times.any(time => (time - due).abs() <= near)
   })
+
+  prove has_no_repeats(seen_on)
+  prove every day in seen_on {
+    @days.has(day) and counts(exact_time(day, @start) + offset, times, on_days)
+  }
+
+  prove if seen_on.size >= 3 {
+    seen_on[0] != seen_on[1] and seen_on[0] != seen_on[2] and seen_on[1] != seen_on[2]
+  }
 
   seen_on.size >= days_to_learn
 }
 
 // The pup's day may turn between a bunch's start and its middle, and it's the middle that counts.
 fn Bunch.cluster_at(self, offset: Int) -> Cluster {
+  claim every day in @days {
+    any same in result.days {
+      exact_time(same, result.middle) == exact_time(day, @start) + offset
+    }
+  }
+
   Cluster {
     middle: minute_of(@start + offset),
     days: @days.map(day => day_of(time_on(day, @start) + offset)),
@@ -96,9 +157,66 @@ fn Bunch.cluster_at(self, offset: Int) -> Cluster {
 }
 
 // This is rounded to the nearest minute.
-fn Bunch.mean(self) -> Int { (@offsets.sum() + @offsets.size / 2) / @offsets.size }
+fn Bunch.mean(self) -> Int {
+  claim 0 <= result <= width
+
+  prove 0 <= @offsets.sum() <= width * @offsets.size
+  (@offsets.sum() + @offsets.size / 2) / @offsets.size
+}
 
 fn Bunch.scatter(self) -> Int {
   mean = @mean()
   @offsets.sum(offset => (offset - mean).abs())
+}
+
+// Three of the times are near the same minute on different days. Those are all among `on_days`, and
+// so are the days that the times fall on, which only differ from them at about 4 AM.
+pub spec fn is_regular(times: [Int], on_days: [Int]) -> Bool {
+  any minute: Minute {
+    on_three(on_days, day => is_seen(day, minute, times, on_days))
+  }
+}
+
+pub spec fn is_seen(day: Int, minute: Minute, times: [Int], on_days: [Int]) -> Bool {
+  any time in times {
+    on_days.has(exact_day(time)) and -45 <= time - exact_time(day, minute) <= 45
+  }
+}
+
+// On three of `days`, `offset` minutes after `minute` has a time near it, and is in one of
+// `on_days`.
+pub spec fn has_three_days(
+  days: [Int],
+  minute: Minute,
+  offset: Int,
+  times: [Int],
+  on_days: [Int],
+) -> Bool {
+  on_three(days, day => counts(exact_time(day, minute) + offset, times, on_days))
+}
+
+pub spec fn counts(due: Int, times: [Int], on_days: [Int]) -> Bool {
+  on_days.has(exact_day(due)) and any time in times { -45 <= time - due <= 45 }
+}
+
+pub spec fn exact_time(day: Int, minute: Int) -> Int {
+  day * 1440 + minute + if minute < 240 { 1440 } else { 0 }
+}
+
+pub spec fn exact_day(time: Int) -> Int { (time - 240).floor_div(1440) }
+
+pub spec fn has_no_repeats(days: [Int]) -> Bool {
+  every i in 0..days.size {
+    every j in 0..i { days[i] != days[j] }
+  }
+}
+
+pub spec fn on_three(days: [Int], holds: fn(Int) -> Bool) -> Bool {
+  any a in days {
+    any b in days {
+      any c in days {
+        a != b and a != c and b != c and holds(a) and holds(b) and holds(c)
+      }
+    }
+  }
 }

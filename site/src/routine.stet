@@ -1,5 +1,5 @@
 // What the pup has learned from its visits. Weekdays and weekends are learned separately.
-import ./clusters { Cluster, days_to_learn, near }
+import ./clusters { Cluster, days_to_learn, near, on_three }
 import ./days {
   DayKind, Minute, day_length, day_of, gap, hour, into_day, kind_of, minute_of, time_on,
 }
@@ -33,23 +33,43 @@ pub fn learn(visits: [Visit], today: Int) -> Routine {
   }
 
   var found = List<Habit>()
-  for kind in DayKind.all {
+  for k, kind in DayKind.all {
+    invariant every done in DayKind.all[..k] {
+      every care: Care {
+        is_learned(found, visits, care, done, remembered_days(visits, done, today))
+      }
+    }
+
     invariant every habit in found { has_true_days(habit, visits) }
 
     remembered = remembered_days(visits, kind, today)
-    for care in Care.all {
-      for cluster in usual_times(visits, care, remembered) {
-        seen_on = days_near(visits, care, cluster, remembered)
-        found.push(Habit { care, kind, minute: cluster.middle, days: seen_on })
+    for c, care in Care.all {
+      invariant every done in DayKind.all[..k] {
+        every it: Care {
+          is_learned(found, visits, it, done, remembered_days(visits, done, today))
+        }
       }
+
+      invariant every done in Care.all[..c] { is_learned(found, visits, done, kind, remembered) }
+
+      found.append(patterns(visits, care, kind, remembered))
     }
   }
 
+  spec unsorted = found
   found.sort_by(habit => into_day(habit.minute))
-  Routine {
-    habits: found.filter(habit => habit.days.size >= days_to_learn),
-    hunches: found.filter(habit => 0 < habit.days.size < days_to_learn),
+  habits = found.filter(habit => habit.days.size >= days_to_learn)
+  prove every habit in unsorted {
+    if habit.days.size >= 3 { habits.has(habit) }
   }
+
+  prove every kind: DayKind {
+    every care: Care {
+      is_learned(unsorted, visits, care, kind, remembered_days(visits, kind, today))
+    }
+  }
+
+  Routine { habits, hunches: found.filter(habit => 0 < habit.days.size < days_to_learn) }
 }
 
 // The habit or hunch that a visit counts toward.
@@ -77,21 +97,66 @@ pub fn remembered_days(visits: [Visit], kind: DayKind, today: Int) -> List<Int> 
   remembered
 }
 
+// The habits and hunches of one care, on one kind of day.
+fn patterns(visits: [Visit], care: Care, kind: DayKind, remembered: [Int]) -> List<Habit> {
+  proved require are_different(remembered) and every day in remembered { kind_of(day) == kind }
+  claim every habit in result { has_true_days(habit, visits) }
+  claim is_learned(result, visits, care, kind, remembered)
+
+  usual_times(visits, care, remembered).map(cluster => Habit {
+    care,
+    kind,
+    minute: cluster.middle,
+    days: days_near(visits, care, cluster, remembered),
+  })
+}
+
 fn usual_times(visits: [Visit], care: Care, remembered: [Int]) -> List<Cluster> {
+  proved require are_different(remembered)
+  claim if is_regular(visits, care, remembered) {
+    any cluster in result { is_backed(cluster, visits, care, remembered) }
+  }
+
   oldest = remembered.last() else return []
   recent = visits.filter(visit => visit.care == care and day_of(visit.at) >= oldest)
-  clusters.find(recent.map(visit => Int(visit.at)), remembered)
+  times = recent.map(visit => Int(visit.at))
+  prove every visit in visits {
+    if visit.care == care and remembered.has(day_of(visit.at)) { times.has(visit.at) }
+  }
+
+  spec known = visits.filter(visit => remembered.has(day_of(visit.at)))
+  prove every minute: Minute {
+    every day in remembered {
+      if came_on(day, known, care, minute) { clusters.is_seen(day, minute, times, remembered) }
+    }
+  }
+
+  prove if is_regular(visits, care, remembered) { clusters.is_regular(times, remembered) }
+  prove every day: Int {
+    every minute: Minute {
+      if clusters.counts(clusters.exact_time(day, minute), times, remembered) {
+        remembered.has(day) and came_on(day, visits, care, minute)
+      }
+    }
+  }
+
+  clusters.find(times, remembered)
 }
 
 // Those of a cluster's days on which the care really came near its middle.
 fn days_near(visits: [Visit], care: Care, cluster: Cluster, remembered: [Int]) -> List<Int> {
   claim if are_different(remembered) { are_different(result) }
+  claim if is_backed(cluster, visits, care, remembered) { result.size >= 3 }
   claim every day in result {
     remembered.has(day) and came_on(day, visits, care, cluster.middle)
   }
 
   var found = List<Int>()
-  for day in remembered {
+  for at, day in remembered {
+    invariant every done in remembered[..at] {
+      if cluster.days.has(done) and came_on(done, visits, care, cluster.middle) { found.has(done) }
+    }
+
     if not cluster.days.has(day) { continue }
     time = time_on(day, cluster.middle)
     if visits.any(visit => visit.care == care and (visit.at - time).abs() <= near) {
@@ -132,7 +197,27 @@ spec fn are_different(latest_first: [Int]) -> Bool {
 spec fn is_regular(visits: [Visit], care: Care, remembered: [Int]) -> Bool {
   known = visits.filter(visit => remembered.has(day_of(visit.at)))
   any minute: Minute {
-    remembered.count(day => came_on(day, known, care, minute)) >= 3
+    on_three(remembered, day => came_on(day, known, care, minute))
+  }
+}
+
+spec fn is_backed(cluster: Cluster, visits: [Visit], care: Care, remembered: [Int]) -> Bool {
+  on_three(cluster.days, day => remembered.has(day) and came_on(day, visits, care, cluster.middle))
+}
+
+spec fn is_learned(
+  found: [Habit],
+  visits: [Visit],
+  care: Care,
+  kind: DayKind,
+  remembered: [Int],
+) -> Bool {
+  if is_regular(visits, care, remembered) {
+    any habit in found {
+      habit.care == care and habit.kind == kind and habit.days.size >= 3
+    }
+  } else {
+    true
   }
 }
 
