@@ -1,6 +1,6 @@
 // Finds the times of day that visits bunch round. These are only proposals, and routine.stet
 // decides which of them the pup may expect.
-import ./days { Minute, day_of, day_start, gap, minute_of, time_on }
+import ./days { Minute, day_length, day_of, day_start, gap, minute_of, time_on }
 
 part proofs/clusters
 
@@ -41,8 +41,8 @@ pub fn find(times: [Int], on_days: [Int]) -> List<Cluster> {
   }
 }
 
-// The best bunch that's a habit, or else the best of all, and the offset of its middle. Only
-// unclaimed times can draw that away from the mean, so a bunch can't move in on another habit's.
+// The best bunch that's a habit, or else the best of all, and the offset of its middle. Away from
+// the mean only unclaimed times count, so a bunch can't move over to borrow another habit's visits.
 fn best_bunch(times: [Int], unclaimed: [Int], on_days: [Int]) -> (Bunch, Int)? {
   proved require has_no_repeats(on_days)
   claim if is_regular(times, on_days) and unclaimed == times {
@@ -51,8 +51,6 @@ fn best_bunch(times: [Int], unclaimed: [Int], on_days: [Int]) -> (Bunch, Int)? {
 
   bunches = ranked_bunches(unclaimed, on_days)
   candidates = bunches + dawn_bunches(unclaimed, on_days)
-  prove has_every_stretch(candidates, unclaimed, on_days)
-  prove has_every_dawn_stretch(candidates, unclaimed, on_days)
   proof some_bunch_is_a_habit(candidates, unclaimed, on_days)
   for at, bunch in candidates {
     invariant every other in candidates[..at] { not could_be_habit(other, unclaimed, on_days) }
@@ -160,63 +158,10 @@ fn Bunch.cluster_at(self, offset: Int) -> Cluster {
 fn Bunch.mean(self) -> Int {
   claim 0 <= result <= width
 
-  prove 0 <= @offsets.sum() <= width * @offsets.size
   (@offsets.sum() + @offsets.size / 2) / @offsets.size
 }
 
 fn Bunch.scatter(self) -> Int {
   mean = @mean()
   @offsets.sum(offset => (offset - mean).abs())
-}
-
-// Three of the times are near the same minute on different days. Those are all among `on_days`, and
-// so are the days that the times fall on, which only differ from them at about 4 AM.
-pub spec fn is_regular(times: [Int], on_days: [Int]) -> Bool {
-  any minute: Minute {
-    on_three(on_days, day => is_seen(day, minute, times, on_days))
-  }
-}
-
-pub spec fn is_seen(day: Int, minute: Minute, times: [Int], on_days: [Int]) -> Bool {
-  any time in times {
-    on_days.has(exact_day(time)) and -45 <= time - exact_time(day, minute) <= 45
-  }
-}
-
-// On three of `days`, `offset` minutes after `minute` has a time near it, and is in one of
-// `on_days`.
-pub spec fn has_three_days(
-  days: [Int],
-  minute: Minute,
-  offset: Int,
-  times: [Int],
-  on_days: [Int],
-) -> Bool {
-  on_three(days, day => counts(exact_time(day, minute) + offset, times, on_days))
-}
-
-pub spec fn counts(due: Int, times: [Int], on_days: [Int]) -> Bool {
-  on_days.has(exact_day(due)) and any time in times { -45 <= time - due <= 45 }
-}
-
-pub spec fn exact_time(day: Int, minute: Int) -> Int {
-  day * 1440 + minute + if minute < 240 { 1440 } else { 0 }
-}
-
-pub spec fn exact_day(time: Int) -> Int { (time - 240).floor_div(1440) }
-
-pub spec fn has_no_repeats(days: [Int]) -> Bool {
-  every i in 0..days.size {
-    every j in 0..i { days[i] != days[j] }
-  }
-}
-
-pub spec fn on_three(days: [Int], holds: fn(Int) -> Bool) -> Bool {
-  any a in days {
-    any b in days {
-      any c in days {
-        a != b and a != c and b != c and holds(a) and holds(b) and holds(c)
-      }
-    }
-  }
 }

@@ -44,12 +44,6 @@ pub fn learn(visits: [Visit], today: Int) -> Routine {
 
     remembered = remembered_days(visits, kind, today)
     for c, care in Care.all {
-      invariant every done in DayKind.all[..k] {
-        every it: Care {
-          is_learned(found, visits, it, done, remembered_days(visits, done, today))
-        }
-      }
-
       invariant every done in Care.all[..c] { is_learned(found, visits, done, kind, remembered) }
 
       found.append(patterns(visits, care, kind, remembered))
@@ -131,7 +125,6 @@ fn usual_times(visits: [Visit], care: Care, remembered: [Int]) -> List<Cluster> 
     }
   }
 
-  prove if is_regular(visits, care, remembered) { clusters.is_regular(times, remembered) }
   prove every day: Int {
     every minute: Minute {
       if clusters.counts(clusters.exact_time(day, minute), times, remembered) {
@@ -201,10 +194,12 @@ spec fn is_regular(visits: [Visit], care: Care, remembered: [Int]) -> Bool {
   }
 }
 
+// The cluster has three days that `days_near` will keep.
 spec fn is_backed(cluster: Cluster, visits: [Visit], care: Care, remembered: [Int]) -> Bool {
   on_three(cluster.days, day => remembered.has(day) and came_on(day, visits, care, cluster.middle))
 }
 
+// If this care is regular, then `found` has a habit of it.
 spec fn is_learned(
   found: [Habit],
   visits: [Visit],

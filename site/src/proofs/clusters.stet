@@ -1,6 +1,59 @@
 // Why trying only the stretches that start at a visit never misses a habit.
 part of clusters
 
+// Three of the times are near the same minute on different days. Those are all among `on_days`, and
+// so are the days that the times fall on, which only differ from them at about 4 AM.
+pub spec fn is_regular(times: [Int], on_days: [Int]) -> Bool {
+  any minute: Minute {
+    on_three(on_days, day => is_seen(day, minute, times, on_days))
+  }
+}
+
+pub spec fn is_seen(day: Int, minute: Minute, times: [Int], on_days: [Int]) -> Bool {
+  any time in times {
+    on_days.has(exact_day(time)) and -45 <= time - exact_time(day, minute) <= 45
+  }
+}
+
+// On three of `days`, `offset` minutes after `minute` has a time near it, and is in one of
+// `on_days`.
+pub spec fn has_three_days(
+  days: [Int],
+  minute: Minute,
+  offset: Int,
+  times: [Int],
+  on_days: [Int],
+) -> Bool {
+  on_three(days, day => counts(exact_time(day, minute) + offset, times, on_days))
+}
+
+pub spec fn counts(due: Int, times: [Int], on_days: [Int]) -> Bool {
+  on_days.has(exact_day(due)) and any time in times { -45 <= time - due <= 45 }
+}
+
+// These are `time_on` and `day_of`, for a proof's numbers, which have no limit.
+pub spec fn exact_time(day: Int, minute: Int) -> Int {
+  day * day_length + minute + if minute < day_start { day_length } else { 0 }
+}
+
+pub spec fn exact_day(time: Int) -> Int { (time - day_start).floor_div(day_length) }
+
+pub spec fn has_no_repeats(days: [Int]) -> Bool {
+  every i in 0..days.size {
+    every j in 0..i { days[i] != days[j] }
+  }
+}
+
+pub spec fn on_three(days: [Int], holds: fn(Int) -> Bool) -> Bool {
+  any a in days {
+    any b in days {
+      any c in days {
+        a != b and a != c and b != c and holds(a) and holds(b) and holds(c)
+      }
+    }
+  }
+}
+
 spec fn is_in_stretch(time: Int, day: Int, start: Int) -> Bool {
   0 <= time - exact_time(day, start) <= width
 }
@@ -12,9 +65,10 @@ spec fn could_be_habit(bunch: Bunch, times: [Int], on_days: [Int]) -> Bool {
 }
 
 spec fn is_at_dawn(time: Int, on_days: [Int]) -> Bool {
-  150 <= time.floor_mod(1440) <= 330 and on_days.has(exact_day(time))
+  (time.floor_mod(day_length) - day_start).abs() <= width and on_days.has(exact_day(time))
 }
 
+// The bunch has every day on which there's a time in its stretch.
 spec fn is_complete(bunch: Bunch, times: [Int], on_days: [Int]) -> Bool {
   every day in on_days {
     every time in times {
@@ -37,7 +91,7 @@ spec fn has_every_stretch(bunches: [Bunch], times: [Int], on_days: [Int]) -> Boo
   every first in times {
     if on_days.has(exact_day(first)) {
       any bunch in bunches {
-        bunch.start == first.floor_mod(1440) and is_complete(bunch, times, on_days)
+        bunch.start == first.floor_mod(day_length) and is_complete(bunch, times, on_days)
       }
     }
   }
@@ -47,7 +101,7 @@ spec fn has_every_dawn_stretch(bunches: [Bunch], times: [Int], on_days: [Int]) -
   every first in times {
     if is_at_dawn(first, on_days) and on_days.has(exact_day(first) + 1) {
       any bunch in bunches {
-        bunch.start == first.floor_mod(1440) and is_complete_at_dawn(bunch, times, on_days)
+        bunch.start == first.floor_mod(day_length) and is_complete_at_dawn(bunch, times, on_days)
       }
     }
   }
@@ -133,14 +187,19 @@ proof fn the_earliest_starts_a_bunch(
   require lateness(first, minute) <= min(lateness(second, minute), lateness(third, minute))
   claim any bunch in bunches { could_be_habit(bunch, times, on_days) }
 
-  start = first.time.floor_mod(1440)
+  start = first.time.floor_mod(day_length)
   late = lateness(first, minute)
+
+  // The stretch opens on the day before or after `minute`'s, if 4 AM comes between them.
   shift = exact_day(first.time) - first.day
-  prove -1 <= shift <= 1
-  prove exact_time(first.day + shift, start) == first.time
+
+  // On each of the three days, it opens just as late as the first time came.
+  prove exact_time(first.day + shift, start) == exact_time(first.day, minute) + late
   prove exact_time(second.day + shift, start) == exact_time(second.day, minute) + late
   prove exact_time(third.day + shift, start) == exact_time(third.day, minute) + late
-  offset = if shift == -1 { -late } else if shift == 1 { 0 } else { max(-late, 0) }
+
+  // The habit can be at `minute`, or at the stretch's start if that's later.
+  offset = max(-late, 0)
   prove counts(exact_time(first.day + shift, start) + offset, times, on_days)
   prove counts(exact_time(second.day + shift, start) + offset, times, on_days)
   prove counts(exact_time(third.day + shift, start) + offset, times, on_days)
@@ -148,27 +207,18 @@ proof fn the_earliest_starts_a_bunch(
     prove is_at_dawn(first.time, on_days)
     prove is_at_dawn(second.time, on_days)
     prove is_at_dawn(third.time, on_days)
-    prove any bunch in bunches {
-      bunch.start == start and is_complete_at_dawn(bunch, times, on_days)
-    }
-
-    if bunches.first_where(it => it.start == start and is_complete_at_dawn(it, times, on_days))
-        is some(bunch) {
-      prove bunch.days.has(first.day + shift)
-      prove bunch.days.has(second.day + shift)
-      prove bunch.days.has(third.day + shift)
-      prove has_three_days(bunch.days, bunch.start, offset, times, on_days)
-      prove could_be_habit(bunch, times, on_days)
-    }
-  } else {
-    prove any bunch in bunches { bunch.start == start and is_complete(bunch, times, on_days) }
-    if bunches.first_where(it => it.start == start and is_complete(it, times, on_days))
-        is some(bunch) {
-      prove bunch.days.has(first.day + shift)
-      prove bunch.days.has(second.day + shift)
-      prove bunch.days.has(third.day + shift)
-      prove has_three_days(bunch.days, bunch.start, offset, times, on_days)
-      prove could_be_habit(bunch, times, on_days)
-    }
   }
+
+  bunch = bunches.first_where(
+    it => it.start == start
+      and if shift == -1 {
+        is_complete_at_dawn(it, times, on_days)
+      } else {
+        is_complete(it, times, on_days)
+      }
+  ) else return
+  prove bunch.days.has(first.day + shift)
+  prove bunch.days.has(second.day + shift)
+  prove bunch.days.has(third.day + shift)
+  prove has_three_days(bunch.days, bunch.start, offset, times, on_days)
 }
