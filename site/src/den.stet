@@ -72,7 +72,7 @@ view CareButton(care: Care, pup: Pup, on.click) {
     <b>{verb(care)}</b>
     <small id="last-{care.name}">
       if pup.visits.last_where(visit => visit.care == care) is some(last) {
-        {words.ago(pup.now - last.at)}
+        {words.ago(last.at, pup.now)}
       } else {
         "not yet"
       }

@@ -1,7 +1,7 @@
 // The page's names for times, days and care.
 import locale
 import time
-import ./days { Minute, day_length, day_start, hour, into_day, minute_of }
+import ./days { Minute, day_length, day_of, day_start, hour, into_day, minute_of }
 import ./expectations { Expectation }
 import ./journal { Care }
 
@@ -35,11 +35,17 @@ pub fn when(at: Int, now: Int) -> Text {
   "on {day} at {time_of(at)}"
 }
 
-pub fn ago(minutes: Int) -> Text {
+pub fn ago(at: Int, now: Int) -> Text {
+  minutes = now - at
   if minutes == 0 { return "just now" }
   if minutes < hour { return "{minutes} min ago" }
   if minutes < 2 * day_length { return "{(minutes / hour).with_noun("hour", "hours")} ago" }
   "{minutes / day_length} days ago"
+}
+
+pub proof fn one_day_has_one_age(earlier: Int, later: Int, now: Int) {
+  require earlier <= later <= now - 48 * hour and day_of(earlier) == day_of(later)
+  claim ago(earlier, now) == ago(later, now)
 }
 
 pub table plural(care: Care) -> Str {
