@@ -40,7 +40,7 @@ pub fn ago(at: Int, now: Int) -> Text {
   if minutes == 0 { return "just now" }
   if minutes < hour { return "{minutes} min ago" }
   if minutes < 2 * day_length { return "{(minutes / hour).with_noun("hour", "hours")} ago" }
-  "{minutes / day_length} days ago"
+  "{day_of(now) - day_of(at)} days ago"
 }
 
 pub proof fn one_day_has_one_age(earlier: Int, later: Int, now: Int) {
