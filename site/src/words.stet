@@ -3,7 +3,7 @@ import locale
 import time
 import ./days { Minute, day_length, day_of, day_start, hour, into_day, minute_of }
 import ./expectations { Expectation }
-import ./journal { Care }
+import ./journal { Care, Time }
 
 pub fn clock_time(minute: Minute) -> Text {
   locale.time(time.TimeOfDay.from_ms_since_midnight(minute * 60_000))
@@ -43,7 +43,7 @@ pub fn ago(at: Int, now: Int) -> Text {
   "{day_of(now) - day_of(at)} days ago"
 }
 
-pub proof fn one_day_has_one_age(earlier: Int, later: Int, now: Int) {
+pub proof fn one_day_has_one_age(earlier: Time, later: Time, now: Time) {
   require earlier <= later <= now - 48 * hour and day_of(earlier) == day_of(later)
   claim ago(earlier, now) == ago(later, now)
 }
