@@ -59,6 +59,11 @@ test "it expects nothing of a weekend that it doesn't know, and looks forward to
   expect pup.next_expected() == Expectation { care: :meal, due: march(8, "07:00") }
 }
 
+test "early breakfasts on weekdays don't have it howling on Sunday" {
+  usual = on_dates(:meal, [1, 2, 3, 4, 5, 8, 9, 11, 12, 15, 16, 17, 18, 19], "04:30")
+  expect doing(usual + on_dates(:meal, [10], "03:55"), 21, "03:55") == :playing
+}
+
 test "a wait carries on through midnight, even from Friday into Saturday" {
   visits = on_dates(:meal, [2, 3, 4], "00:05")
   expect doing(visits, 5, "23:58") == :howling and doing(visits, 6, "00:02") == :howling

@@ -43,10 +43,11 @@ pub fn learn(visits: [Visit], today: Int) -> Routine {
     invariant every habit in found { has_true_days(habit, visits) }
 
     remembered = remembered_days(visits, kind, today)
+    known = visits_on(remembered, visits)
     for c, care in Care.all {
       invariant every done in Care.all[..c] { is_learned(found, visits, done, kind, remembered) }
 
-      found.append(patterns(visits, care, kind, remembered))
+      found.append(patterns(known, care, kind, remembered))
     }
   }
 
@@ -70,6 +71,7 @@ pub fn learn(visits: [Visit], today: Int) -> Routine {
 pub fn Routine.pattern_of(self, visit: Visit) -> Habit? {
   (@habits + @hunches).first_where(
     it => it.care == visit.care
+      and it.kind == kind_of(day_of(visit.at))
       and it.days.any(day => (visit.at - time_on(day, it.minute)).abs() <= near)
   )
 }
@@ -89,6 +91,12 @@ pub fn remembered_days(visits: [Visit], kind: DayKind, today: Int) -> List<Int> 
   }
 
   remembered
+}
+
+// Each kind of day is learned from its own visits alone, or one near 4 AM could teach both.
+fn visits_on(remembered: [Int], visits: [Visit]) -> List<Visit> {
+  oldest = remembered.min() else return []
+  visits.filter(visit => day_of(visit.at) >= oldest and remembered.has(day_of(visit.at)))
 }
 
 // The habits and hunches of one care, on one kind of day.
@@ -111,9 +119,7 @@ fn usual_times(visits: [Visit], care: Care, remembered: [Int]) -> List<Cluster> 
     any cluster in result { is_backed(cluster, visits, care, remembered) }
   }
 
-  oldest = remembered.last() else return []
-  recent = visits.filter(visit => visit.care == care and day_of(visit.at) >= oldest)
-  times = recent.map(visit => Int(visit.at))
+  times = visits.filter(visit => visit.care == care).map(visit => Int(visit.at))
   prove every visit in visits {
     if visit.care == care and remembered.has(day_of(visit.at)) { times.has(visit.at) }
   }
