@@ -1,6 +1,6 @@
 // Finds the times of day that visits bunch round. These are only proposals, and routine.stet
 // decides which of them the pup may expect.
-import ./days { Minute, day_length, day_of, day_start, gap, minute_of, time_on }
+import ./days { Minute, day_length, day_of, day_start, gap, into_day, minute_of, time_on }
 
 part proofs/clusters
 
@@ -64,8 +64,9 @@ fn best_bunch(times: [Int], unclaimed: [Int], on_days: [Int]) -> (Bunch, Int)? {
   (best, best.mean())
 }
 
-// The stretches with the most days come first, and the tightest of those that tie. Any stretch can
-// slide later until it starts at a visit without losing one, so only those starts have to be tried.
+// The stretches with the most days come first, then the tightest, then the earliest in the pup's
+// day. Any stretch can slide later until it starts at a visit without losing one, so only those
+// starts have to be tried.
 fn ranked_bunches(times: [Int], on_days: [Int]) -> List<Bunch> {
   proved require has_no_repeats(on_days)
   claim has_every_stretch(result, times, on_days)
@@ -73,7 +74,7 @@ fn ranked_bunches(times: [Int], on_days: [Int]) -> List<Bunch> {
   times
     .map(time => bunch_from(minute_of(time), times, on_days))
     .filter(bunch => not bunch.offsets.is_empty())
-    .sorted_by(bunch => (-bunch.offsets.size, bunch.scatter(), bunch.start))
+    .sorted_by(bunch => (-bunch.offsets.size, bunch.scatter(), into_day(bunch.start)))
 }
 
 // A habit soon after 4 AM may have a stretch that opens before that, on the day before its own.

@@ -11,6 +11,16 @@ type Strays = List<Stray> where it.size <= 4
 data DawnMeal { date: Int where 1 <= it <= 21, offset: Int where -60 <= it <= 60 }
 type DawnMeals = List<DawnMeal> where it.size <= 12
 
+// Meals on a few weekdays running, up to three hours from the usual time. The offset is in tens of
+// minutes, so that clusters often tie.
+data Run {
+  from: Int where 1 <= it <= 3,
+  days: Int where 1 <= it <= 3,
+  tens: Int where -18 <= it <= 18,
+}
+
+type Runs = List<Run> where it.size <= 6
+
 const two_working_weeks: List<Int> = [1, 2, 3, 4, 5, 8, 9, 10, 11, 12]
 
 fn routine_on(date: Int, visits: [Visit]) -> Routine { learn(visits, day_of(march(date, "12:00"))) }
@@ -141,6 +151,24 @@ test "near means within 45 minutes" {
 test "visits on both sides of midnight make one habit, even from Friday into Saturday" {
   visits = on_dates(:meal, [3, 4], "23:55") + on_dates(:meal, [6], "00:10")
   expect expected(visits, 6) == [clock("00:00")]
+}
+
+test "a second helping just after midnight doesn't make a second habit" {
+  visits = on_dates(:meal, [1, 2, 3], "23:55") + on_dates(:meal, [2, 3, 4], "00:05")
+  expect expected(visits, 5) == [clock("23:55")]
+}
+
+// What these meals teach, with each time counted from the one that they're round.
+fn learned_round(usual: Minute, runs: [Run]) -> List<Habit> {
+  visits = runs.flat_map(
+    run => List.filled_by(run.days, i => meal_near(usual, run.from + i, 10 * run.tens))
+  )
+  learned = routine_on(8, visits)
+  (learned.habits + learned.hunches).map(it => Habit { ..it, minute: minute_of(it.minute - usual) })
+}
+
+test "meals round midnight teach just what the same meals round noon do" (runs: Runs) {
+  expect learned_round(clock("00:00"), runs) == learned_round(clock("12:00"), runs)
 }
 
 test "visits on both sides of four in the morning make one habit too" {
