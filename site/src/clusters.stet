@@ -107,15 +107,17 @@ fn bunch_from(start: Minute, times: [Int], on_days: [Int]) -> Bunch {
   bunch
 }
 
-// The nearest offset to the mean at which the bunch is a habit, or the earlier of two that tie.
+// The nearest offset to the mean at which the bunch is a habit, or the earlier of two that tie. It
+// stays inside the stretch, since those are the visits that the habit will use up.
 fn Bunch.nearest_habit(self, times: [Int], on_days: [Int]) -> Int? {
   claim if result is some(offset) { has_three_days(@days, @start, offset, times, on_days) }
   claim if could_be_habit(self, times, on_days) { result is not none }
 
   mean = @mean()
   for distance in 0..=width {
-    if @is_habit_at(mean - distance, times, on_days) { return mean - distance }
-    if @is_habit_at(mean + distance, times, on_days) { return mean + distance }
+    (earlier, later) = (mean - distance, mean + distance)
+    if earlier >= 0 and @is_habit_at(earlier, times, on_days) { return earlier }
+    if later <= width and @is_habit_at(later, times, on_days) { return later }
   }
 
   none

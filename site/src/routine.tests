@@ -292,6 +292,12 @@ test "a cluster can't move to where another habit's visits give it three days" {
     == [clock("16:55"), clock("18:00")]
 }
 
+test "a habit can't leave its cluster, and take the visits that another needs with it" {
+  late = on_dates(:meal, [5], "02:20") + on_dates(:meal, [6, 13], "03:50")
+  early = on_dates(:meal, [5, 8], "05:15") + on_dates(:meal, [9], "06:45")
+  expect expected(late + early, 15) == [clock("06:00"), clock("03:05")]
+}
+
 test "a habit stays at its average if any visits on three of its days are near that" {
   dinners = on_dates(:meal, [1, 2, 3, 4, 5], "18:00")
   expect expected(dinners + meals_at(["16:30", "17:50", "17:50"]), 5)
