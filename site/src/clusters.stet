@@ -1,6 +1,8 @@
 // Finds the times of day that visits bunch round. These are only proposals, and routine.stet
 // decides which of them the pup may expect.
-import ./days { Minute, day_length, day_of, day_start, gap, into_day, minute_of, time_on }
+import ./days {
+  Minute, day_length, day_of, day_start, exact_day, exact_time, gap, into_day, minute_of, time_on,
+}
 
 part proofs/clusters
 

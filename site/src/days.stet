@@ -13,9 +13,17 @@ pub type Minute = Int where 0 <= it < day_length
 
 pub type DayKind = weekday | weekend
 
-pub fn minute_of(time: Int) -> Minute { time.floor_mod(day_length) }
+pub fn minute_of(time: Int) -> Minute {
+  claim result == time.floor_mod(1440)
 
-pub fn day_of(time: Int) -> Int { (time - day_start).floor_div(day_length) }
+  time.floor_mod(day_length)
+}
+
+pub fn day_of(time: Int) -> Int {
+  claim result == exact_day(time)
+
+  (time - day_start).floor_div(day_length)
+}
 
 // How far into the pup's day a reading comes, which puts 1 AM after 11 PM.
 pub fn into_day(minute: Minute) -> Minute { minute_of(minute - day_start) }
@@ -23,11 +31,14 @@ pub fn into_day(minute: Minute) -> Minute { minute_of(minute - day_start) }
 // The time at which the clock shows `minute` during one of the pup's days.
 pub fn time_on(day: Int, minute: Minute) -> Int {
   claim day_of(result) == day and minute_of(result) == minute
+  claim result == exact_time(day, minute)
 
   day * day_length + day_start + into_day(minute)
 }
 
 pub fn kind_of(day: Int) -> DayKind {
+  claim result == exact_kind(day)
+
   // Day 0 was a Thursday, so days 2 and 3 were the first weekend.
   if day.floor_mod(7) is 2 | 3 { :weekend } else { :weekday }
 }
@@ -38,6 +49,19 @@ pub fn gap(a: Minute, b: Minute) -> Int {
 
   direct = (a - b).abs()
   min(direct, day_length - direct)
+}
+
+// The calendar as the claims see it. It shares nothing with the code above, so that one slip can't
+// change both, and its numbers have no limit.
+pub spec fn exact_day(time: Int) -> Int { (time - 240).floor_div(1440) }
+
+pub spec fn exact_time(day: Int, minute: Int) -> Int {
+  day * 1440 + minute + if minute < 240 { 1440 } else { 0 }
+}
+
+// Day 19,723 was Monday, January 1, 2024.
+pub spec fn exact_kind(day: Int) -> DayKind {
+  if (day - 19_723).floor_mod(7) < 5 { :weekday } else { :weekend }
 }
 
 // Five to midnight and five past are ten minutes apart, and likewise for six hours either side.

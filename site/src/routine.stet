@@ -1,7 +1,8 @@
 // What the pup has learned from its visits. Weekdays and weekends are learned separately.
 import ./clusters { Cluster, days_to_learn, near, on_three }
 import ./days {
-  DayKind, Minute, day_length, day_of, gap, hour, into_day, kind_of, minute_of, time_on,
+  DayKind, Minute, day_length, day_of, exact_day, exact_kind, exact_time, gap, hour, into_day,
+  kind_of, minute_of, time_on,
 }
 import ./journal { Care, Visit }
 
@@ -79,11 +80,19 @@ pub fn Routine.pattern_of(self, visit: Visit) -> Habit? {
 // The days of one kind that the pup's memory reaches back over, latest first.
 pub fn remembered_days(visits: [Visit], kind: DayKind, today: Int) -> List<Int> {
   claim are_different(result) and every day in result { kind_of(day) == kind }
+  claim every day: Int { result.has(day) == is_remembered(day, kind, visits, today) }
 
   visited = Set.of(visits.map(visit => day_of(visit.at)))
   var remembered = List<Int>(), room = visited_days_kept(kind)
-  for age in 0..=memory_span {
+  for age in 0..memory_span + 1 {
+    invariant room
+      == max(0, visited_days_kept(kind) - visited_since(today - age, kind, visits, today))
+    invariant every day: Int {
+      remembered.has(day) == (day > today - age and is_remembered(day, kind, visits, today))
+    }
+
     day = today - age
+    prove visited.has(day) == was_visited(day, visits)
     if room > 0 and kind_of(day) == kind {
       remembered.push(day)
       if age > 0 and visited.has(day) { room -= 1 }
@@ -133,7 +142,7 @@ fn usual_times(visits: [Visit], care: Care, remembered: [Int]) -> List<Cluster> 
 
   prove every day: Int {
     every minute: Minute {
-      if clusters.counts(clusters.exact_time(day, minute), times, remembered) {
+      if clusters.counts(exact_time(day, minute), times, remembered) {
         remembered.has(day) and came_on(day, visits, care, minute)
       }
     }
@@ -164,6 +173,27 @@ fn days_near(visits: [Visit], care: Care, cluster: Cluster, remembered: [Int]) -
   }
 
   found
+}
+
+// Besides today, the pup's memory reaches back over ten weekdays and six weekend days that had a
+// visit, for up to five weeks.
+pub spec fn is_remembered(day: Int, kind: DayKind, visits: [Visit], today: Int) -> Bool {
+  exact_kind(day) == kind
+    and today - 35 <= day <= today
+    and visited_since(day, kind, visits, today) < if kind == :weekday { 10 } else { 6 }
+}
+
+spec fn visited_since(day: Int, kind: DayKind, visits: [Visit], today: Int) -> Int {
+  claim result >= 0
+
+  next = day + 1
+  if next >= today { return 0 }
+  visited_since(next, kind, visits, today)
+    + if exact_kind(next) == kind and was_visited(next, visits) { 1 } else { 0 }
+}
+
+spec fn was_visited(day: Int, visits: [Visit]) -> Bool {
+  any visit in visits { exact_day(visit.at) == day }
 }
 
 // The rule. There are three different days of the habit's own kind, and on each of them this care

@@ -31,13 +31,6 @@ pub spec fn counts(due: Int, times: [Int], on_days: [Int]) -> Bool {
   on_days.has(exact_day(due)) and any time in times { -45 <= time - due <= 45 }
 }
 
-// These are `time_on` and `day_of`, for a proof's numbers, which have no limit.
-pub spec fn exact_time(day: Int, minute: Int) -> Int {
-  day * day_length + minute + if minute < day_start { day_length } else { 0 }
-}
-
-pub spec fn exact_day(time: Int) -> Int { (time - day_start).floor_div(day_length) }
-
 pub spec fn has_no_repeats(days: [Int]) -> Bool {
   every i in 0..days.size {
     every j in 0..i { days[i] != days[j] }
