@@ -1,8 +1,10 @@
 // Finds the times of day that visits bunch round. These are only proposals, and routine.stet
 // decides which of them the pup may expect.
 import ./days {
-  Minute, day_length, day_of, day_start, exact_day, exact_time, gap, into_day, minute_of, time_on,
+  Minute, day_length, day_of, day_start, exact_day, exact_time, gap, into_day, is_within, minute_of,
+  time_on,
 }
+import ./trios { Sighting, Trio }
 
 part proofs/clusters
 
@@ -23,23 +25,45 @@ type Bunch { start: Minute, days: List<Int> = [], offsets: List<Int> = [] }
 // `width` minutes across, and no time is in two of them.
 pub fn find(times: [Int], on_days: [Int]) -> List<Cluster> {
   proved require has_no_repeats(on_days)
-  claim if is_regular(times, on_days) {
-    any cluster in result {
-      has_three_days(cluster.days, cluster.middle, 0, times, on_days)
-    }
+  claim every trio: Trio {
+    if is_among(trio, times, on_days) { is_gathered(trio, result, times, on_days) }
   }
 
   var unclaimed: List<Int> = copy times, found = List<Cluster>()
   loop {
-    invariant if is_regular(times, on_days) {
-      unclaimed == times or any cluster in found {
-        has_three_days(cluster.days, cluster.middle, 0, times, on_days)
+    invariant every time in unclaimed { times.has(time) }
+
+    // A trio stays whole until a habit beside it takes one of its times.
+    invariant every trio: Trio {
+      if is_among(trio, times, on_days) {
+        is_among(trio, unclaimed, on_days) or is_gathered(trio, found, times, on_days)
       }
     }
 
     (best, offset) = best_bunch(times, unclaimed, on_days) else return found
+    spec before = unclaimed
+    spec found_before = found
     found.push(best.cluster_at(offset))
+    spec cluster = found[found.size - 1]
+    prove if is_regular(unclaimed, on_days) {
+      has_three_days(cluster.days, cluster.middle, 0, times, on_days)
+    }
+
     unclaimed.retain(time => minute_of(time - best.start) > width)
+    prove every time in before { unclaimed.has(time) or is_within(90, time, cluster.middle) }
+    prove every trio: Trio {
+      if is_gathered(trio, found_before, times, on_days) {
+        is_gathered(trio, found, times, on_days)
+      }
+    }
+
+    prove every trio: Trio {
+      if is_among(trio, before, on_days) {
+        is_among(trio, unclaimed, on_days) or trio.is_beside(cluster.middle)
+      }
+    }
+
+    prove found.has(cluster)
   }
 }
 
@@ -47,7 +71,9 @@ pub fn find(times: [Int], on_days: [Int]) -> List<Cluster> {
 // the mean only unclaimed times count, so a bunch can't move over to borrow another habit's visits.
 fn best_bunch(times: [Int], unclaimed: [Int], on_days: [Int]) -> (Bunch, Int)? {
   proved require has_no_repeats(on_days)
-  claim if is_regular(times, on_days) and unclaimed == times {
+  proved require every time in unclaimed { times.has(time) }
+  claim if result is some((_, offset)) { 0 <= offset <= width }
+  claim if is_regular(unclaimed, on_days) {
     result is some((best, offset)) and has_three_days(best.days, best.start, offset, times, on_days)
   }
 
@@ -86,7 +112,20 @@ fn dawn_bunches(times: [Int], on_days: [Int]) -> List<Bunch> {
 
   at_dawn =
     times.filter(time => gap(minute_of(time), day_start) <= width and on_days.has(day_of(time)))
-  ranked_bunches(at_dawn, on_days.map(day => day - 1))
+  eves = on_days.map(day => day - 1)
+  prove every time in times {
+    if is_at_dawn(time, on_days) { at_dawn.has(time) }
+  }
+
+  prove every day in on_days { eves.has(day - 1) }
+  bunches = ranked_bunches(at_dawn, eves)
+
+  // Without this step, the proof takes a long search.
+  prove every bunch in bunches {
+    if is_complete(bunch, at_dawn, eves) { is_complete_at_dawn(bunch, times, on_days) }
+  }
+
+  bunches
 }
 
 fn bunch_from(start: Minute, times: [Int], on_days: [Int]) -> Bunch {
@@ -113,10 +152,17 @@ fn bunch_from(start: Minute, times: [Int], on_days: [Int]) -> Bunch {
 // stays inside the stretch, since those are the visits that the habit will use up.
 fn Bunch.nearest_habit(self, times: [Int], on_days: [Int]) -> Int? {
   claim if result is some(offset) { has_three_days(@days, @start, offset, times, on_days) }
+  claim if result is some(offset) { 0 <= offset <= width }
   claim if could_be_habit(self, times, on_days) { result is not none }
 
   mean = @mean()
-  for distance in 0..=width {
+  for distance in 0..width + 1 {
+    invariant every offset in 0..=width {
+      if mean - distance < offset < mean + distance {
+        not has_three_days(@days, @start, offset, times, on_days)
+      }
+    }
+
     (earlier, later) = (mean - distance, mean + distance)
     if earlier >= 0 and @is_habit_at(earlier, times, on_days) { return earlier }
     if later <= width and @is_habit_at(later, times, on_days) { return later }
@@ -147,6 +193,7 @@ fn Bunch.is_habit_at(self, offset: Int, times: [Int], on_days: [Int]) -> Bool {
 
 // The pup's day may turn between a bunch's start and its middle, and it's the middle that counts.
 fn Bunch.cluster_at(self, offset: Int) -> Cluster {
+  claim result.middle == (@start + offset).floor_mod(day_length)
   claim every day in @days {
     any same in result.days {
       exact_time(same, result.middle) == exact_time(day, @start) + offset

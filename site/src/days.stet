@@ -64,6 +64,11 @@ pub spec fn exact_kind(day: Int) -> DayKind {
   if (day - 19_723).floor_mod(7) < 5 { :weekday } else { :weekend }
 }
 
+// On whatever day it falls, the time is no further than `limit` from this reading of the clock.
+pub spec fn is_within(limit: Int, time: Int, minute: Int) -> Bool {
+  (time - minute + limit).floor_mod(1440) <= 2 * limit
+}
+
 // Five to midnight and five past are ten minutes apart, and likewise for six hours either side.
 pub proof fn midnight_is_no_barrier(before: Minute, after: Minute) {
   require 0 < before <= 6 * hour and after <= 6 * hour

@@ -1,6 +1,6 @@
 // What the pup is doing. Nothing about it is stored or ticks along. It's worked out afresh from the
 // journal and the time, so it can't matter whether anyone was watching in between.
-import ./days { day_of, hour, kind_of, minute_of }
+import ./days { day_of, exact_day, hour, kind_of, minute_of }
 import ./expectations { Expectation }
 import ./journal { Care, Journal, Visit }
 import ./routine { Habit, Routine }
@@ -37,7 +37,11 @@ pub type Pup {
 pub fn Pup.at(journal: Journal, now: Int) -> Pup {
   claim result.visits == journal.until(now)
   claim every visit in result.visits { journal.visits.has(visit) and visit.at <= now }
-  claim every habit in result.routine.habits { routine.is_earned(habit, result.visits) }
+  claim every habit in result.routine.habits {
+    routine.is_earned(habit, result.visits, exact_day(now))
+  }
+
+  claim routine.misses_nothing(result.routine.habits, result.visits, exact_day(now))
   claim behaves(result.activity, result.awaited, result.routine.habits, result.visits, now)
 
   // It's never left at the door for something that it hasn't had three times at about this hour.
@@ -50,7 +54,7 @@ pub fn Pup.at(journal: Journal, now: Int) -> Pup {
   prove every habit in learned.habits {
     routine.came_three_times(visits, habit.care, habit.minute)
   } by {
-    routine.no_habit_is_learned_overnight(habit, visits)
+    routine.no_habit_is_learned_overnight(habit, visits, exact_day(now))
   }
 
   (activity, awaited) = choose_activity(learned.habits, visits, now)

@@ -1,10 +1,11 @@
 // What the pup has learned from its visits. Weekdays and weekends are learned separately.
-import ./clusters { Cluster, days_to_learn, near, on_three }
+import ./clusters { Cluster, days_to_learn, near }
 import ./days {
   DayKind, Minute, day_length, day_of, exact_day, exact_kind, exact_time, gap, hour, into_day,
   kind_of, minute_of, time_on,
 }
 import ./journal { Care, Visit }
+import ./trios { Sighting, Trio }
 
 // The pup forgets whatever is more days ago than this.
 pub const memory_span = 35
@@ -24,31 +25,32 @@ pub data Habit { care: Care, kind: DayKind, minute: Minute, days: List<Int> }
 pub type Routine { pub readonly habits: List<Habit>, pub readonly hunches: List<Habit> }
 
 pub fn learn(visits: [Visit], today: Int) -> Routine {
-  claim every habit in result.habits { is_earned(habit, visits) }
-  claim every kind: DayKind {
-    every care: Care {
-      if is_regular(visits, care, remembered_days(visits, kind, today)) {
-        any habit in result.habits { habit.care == care and habit.kind == kind }
-      }
-    }
-  }
+  claim every habit in result.habits { is_earned(habit, visits, today) }
+  claim misses_nothing(result.habits, visits, today)
 
   var found = List<Habit>()
   for k, kind in DayKind.all {
     invariant every done in DayKind.all[..k] {
-      every care: Care {
-        is_learned(found, visits, care, done, remembered_days(visits, done, today))
-      }
+      every care: Care { is_learned(found, care, done, visits, today) }
     }
 
-    invariant every habit in found { has_true_days(habit, visits) }
+    invariant every habit in found { has_true_days(habit, visits, today) }
 
     remembered = remembered_days(visits, kind, today)
-    known = visits_on(remembered, visits)
     for c, care in Care.all {
-      invariant every done in Care.all[..c] { is_learned(found, visits, done, kind, remembered) }
+      invariant every done in Care.all[..c] { is_learned(found, done, kind, visits, today) }
 
-      found.append(patterns(known, care, kind, remembered))
+      times = remembered_times(visits, care, remembered)
+      more = patterns(care, kind, times, remembered)
+      prove every seen: Sighting {
+        if is_logged(seen, care, kind, visits, today) {
+          clusters.is_sighting(seen, times, remembered)
+        }
+      }
+
+      prove is_learned(more, care, kind, visits, today)
+      prove every habit in more { has_true_days(habit, visits, today) }
+      found.append(more)
     }
   }
 
@@ -60,9 +62,7 @@ pub fn learn(visits: [Visit], today: Int) -> Routine {
   }
 
   prove every kind: DayKind {
-    every care: Care {
-      is_learned(unsorted, visits, care, kind, remembered_days(visits, kind, today))
-    }
+    every care: Care { is_learned(unsorted, care, kind, visits, today) }
   }
 
   Routine { habits, hunches: found.filter(habit => 0 < habit.days.size < days_to_learn) }
@@ -70,6 +70,10 @@ pub fn learn(visits: [Visit], today: Int) -> Routine {
 
 // The habit or hunch that a visit counts toward.
 pub fn Routine.pattern_of(self, visit: Visit) -> Habit? {
+  claim if result is some(habit) {
+    any day in habit.days { teaches(visit, habit, day) }
+  }
+
   (@habits + @hunches).first_where(
     it => it.care == visit.care
       and it.kind == kind_of(day_of(visit.at))
@@ -103,76 +107,81 @@ pub fn remembered_days(visits: [Visit], kind: DayKind, today: Int) -> List<Int> 
 }
 
 // Each kind of day is learned from its own visits alone, or one near 4 AM could teach both.
-fn visits_on(remembered: [Int], visits: [Visit]) -> List<Visit> {
+fn remembered_times(visits: [Visit], care: Care, remembered: [Int]) -> List<Int> {
+  claim every visit in visits {
+    if visit.care == care and remembered.has(exact_day(visit.at)) { result.has(visit.at) }
+  }
+
+  claim every time in result {
+    came_at(time, care, visits) and remembered.has(exact_day(time))
+  }
+
   oldest = remembered.min() else return []
-  visits.filter(visit => day_of(visit.at) >= oldest and remembered.has(day_of(visit.at)))
+  visits
+    .filter(
+      visit => visit.care == care
+        and day_of(visit.at) >= oldest
+        and remembered.has(day_of(visit.at))
+    )
+    .map(visit => Int(visit.at))
 }
 
 // The habits and hunches of one care, on one kind of day.
-fn patterns(visits: [Visit], care: Care, kind: DayKind, remembered: [Int]) -> List<Habit> {
-  proved require are_different(remembered) and every day in remembered { kind_of(day) == kind }
-  claim every habit in result { has_true_days(habit, visits) }
-  claim is_learned(result, visits, care, kind, remembered)
+fn patterns(care: Care, kind: DayKind, times: [Int], remembered: [Int]) -> List<Habit> {
+  proved require are_different(remembered)
+  claim every habit in result {
+    habit.care == care
+      and habit.kind == kind
+      and are_different(habit.days)
+      and every day in habit.days {
+        remembered.has(day) and has_time_near(day, habit.minute, times)
+      }
+  }
 
-  usual_times(visits, care, remembered).map(cluster => Habit {
+  claim every trio: Trio {
+    if clusters.is_among(trio, times, remembered) { has_habit_beside(trio, result, care, kind) }
+  }
+
+  found = clusters.find(times, remembered)
+  found.map(cluster => Habit {
     care,
     kind,
     minute: cluster.middle,
-    days: days_near(visits, care, cluster, remembered),
+    days: days_near(cluster, times, remembered),
   })
 }
 
-fn usual_times(visits: [Visit], care: Care, remembered: [Int]) -> List<Cluster> {
-  proved require are_different(remembered)
-  claim if is_regular(visits, care, remembered) {
-    any cluster in result { is_backed(cluster, visits, care, remembered) }
-  }
-
-  times = visits.filter(visit => visit.care == care).map(visit => Int(visit.at))
-  prove every visit in visits {
-    if visit.care == care and remembered.has(day_of(visit.at)) { times.has(visit.at) }
-  }
-
-  spec known = visits.filter(visit => remembered.has(day_of(visit.at)))
-  prove every minute: Minute {
-    every day in remembered {
-      if came_on(day, known, care, minute) { clusters.is_seen(day, minute, times, remembered) }
-    }
-  }
-
-  prove every day: Int {
-    every minute: Minute {
-      if clusters.counts(exact_time(day, minute), times, remembered) {
-        remembered.has(day) and came_on(day, visits, care, minute)
-      }
-    }
-  }
-
-  clusters.find(times, remembered)
-}
-
 // Those of a cluster's days on which the care really came near its middle.
-fn days_near(visits: [Visit], care: Care, cluster: Cluster, remembered: [Int]) -> List<Int> {
+fn days_near(cluster: Cluster, times: [Int], remembered: [Int]) -> List<Int> {
   claim if are_different(remembered) { are_different(result) }
-  claim if is_backed(cluster, visits, care, remembered) { result.size >= 3 }
+  claim if clusters.has_three_days(cluster.days, cluster.middle, 0, times, remembered) {
+    result.size >= 3
+  }
+
   claim every day in result {
-    remembered.has(day) and came_on(day, visits, care, cluster.middle)
+    remembered.has(day) and has_time_near(day, cluster.middle, times)
   }
 
   var found = List<Int>()
   for at, day in remembered {
     invariant every done in remembered[..at] {
-      if cluster.days.has(done) and came_on(done, visits, care, cluster.middle) { found.has(done) }
+      if cluster.days.has(done) and has_time_near(done, cluster.middle, times) { found.has(done) }
     }
 
     if not cluster.days.has(day) { continue }
-    time = time_on(day, cluster.middle)
-    if visits.any(visit => visit.care == care and (visit.at - time).abs() <= near) {
-      found.push(day)
-    }
+    due = time_on(day, cluster.middle)
+    if times.any(time => (time - due).abs() <= near) { found.push(day) }
+  }
+
+  prove every day in cluster.days {
+    if clusters.counts(exact_time(day, cluster.middle), times, remembered) { found.has(day) }
   }
 
   found
+}
+
+spec fn has_time_near(day: Int, minute: Minute, times: [Int]) -> Bool {
+  any time in times { -45 <= time - exact_time(day, minute) <= 45 }
 }
 
 // Besides today, the pup's memory reaches back over ten weekdays and six weekend days that had a
@@ -196,23 +205,25 @@ spec fn was_visited(day: Int, visits: [Visit]) -> Bool {
   any visit in visits { exact_day(visit.at) == day }
 }
 
-// The rule. There are three different days of the habit's own kind, and on each of them this care
-// came within 45 minutes of the habit's time.
-pub spec fn is_earned(habit: Habit, visits: [Visit]) -> Bool {
-  habit.days.size >= 3 and has_true_days(habit, visits)
+// The rule. There are three different remembered days of the habit's own kind, and on each of them
+// a visit taught it.
+pub spec fn is_earned(habit: Habit, visits: [Visit], today: Int) -> Bool {
+  habit.days.size >= 3 and has_true_days(habit, visits, today)
 }
 
-spec fn has_true_days(habit: Habit, visits: [Visit]) -> Bool {
+spec fn has_true_days(habit: Habit, visits: [Visit], today: Int) -> Bool {
   are_different(habit.days) and every day in habit.days {
-    kind_of(day) == habit.kind and came_on(day, visits, habit.care, habit.minute)
+    is_remembered(day, habit.kind, visits, today)
+      and any visit in visits { teaches(visit, habit, day) }
   }
 }
 
-spec fn came_on(day: Int, visits: [Visit], care: Care, minute: Minute) -> Bool {
-  date = if minute < 4 * hour { day + 1 } else { day }
-  any visit in visits {
-    visit.care == care and -45 <= visit.at - (date * day_length + minute) <= 45
-  }
+// The visit is this care, within 45 minutes of the habit's time on that day. It has to fall on the
+// habit's kind of day itself, so no visit teaches both a weekday and a weekend habit.
+pub spec fn teaches(visit: Visit, habit: Habit, day: Int) -> Bool {
+  visit.care == habit.care
+    and -45 <= visit.at - exact_time(day, habit.minute) <= 45
+    and exact_kind(exact_day(visit.at)) == habit.kind
 }
 
 spec fn are_different(latest_first: [Int]) -> Bool {
@@ -221,34 +232,48 @@ spec fn are_different(latest_first: [Int]) -> Bool {
   }
 }
 
-// The promise that goes with the rule is that this much is enough. Among the visits that the pup
-// remembers, this care came within 45 minutes of some one time on three remembered days.
-spec fn is_regular(visits: [Visit], care: Care, remembered: [Int]) -> Bool {
-  known = visits.filter(visit => remembered.has(day_of(visit.at)))
-  any minute: Minute {
-    on_three(remembered, day => came_on(day, known, care, minute))
+// The promise that goes with the rule is that this much is enough. Any three remembered visits that
+// are near one time on different days have a habit beside them, whatever other habits there are.
+pub spec fn misses_nothing(habits: [Habit], visits: [Visit], today: Int) -> Bool {
+  every kind: DayKind {
+    every care: Care { is_learned(habits, care, kind, visits, today) }
   }
 }
 
-// The cluster has three days that `days_near` will keep.
-spec fn is_backed(cluster: Cluster, visits: [Visit], care: Care, remembered: [Int]) -> Bool {
-  on_three(cluster.days, day => remembered.has(day) and came_on(day, visits, care, cluster.middle))
-}
-
-// If this care is regular, then `found` has a habit of it.
 spec fn is_learned(
-  found: [Habit],
-  visits: [Visit],
+  habits: [Habit],
   care: Care,
   kind: DayKind,
-  remembered: [Int],
+  visits: [Visit],
+  today: Int,
 ) -> Bool {
-  if is_regular(visits, care, remembered) {
-    any habit in found {
-      habit.care == care and habit.kind == kind and habit.days.size >= 3
+  every trio: Trio {
+    if trio.is_regular()
+        and is_logged(trio.first, care, kind, visits, today)
+        and is_logged(trio.second, care, kind, visits, today)
+        and is_logged(trio.third, care, kind, visits, today) {
+      has_habit_beside(trio, habits, care, kind)
     }
-  } else {
-    true
+  }
+}
+
+// The two days here only differ if 4 AM comes between the visit and the trio's time.
+spec fn is_logged(seen: Sighting, care: Care, kind: DayKind, visits: [Visit], today: Int) -> Bool {
+  came_at(seen.time, care, visits)
+    and is_remembered(seen.day, kind, visits, today)
+    and is_remembered(exact_day(seen.time), kind, visits, today)
+}
+
+spec fn came_at(time: Int, care: Care, visits: [Visit]) -> Bool {
+  any visit in visits { visit.care == care and visit.at == time }
+}
+
+spec fn has_habit_beside(trio: Trio, habits: [Habit], care: Care, kind: DayKind) -> Bool {
+  any habit in habits {
+    habit.care == care
+      and habit.kind == kind
+      and habit.days.size >= 3
+      and trio.is_beside(habit.minute)
   }
 }
 
@@ -272,7 +297,7 @@ spec fn is_like(visit: Visit, care: Care, minute: Minute) -> Bool {
   visit.care == care and gap(minute_of(visit.at), minute) <= 45
 }
 
-pub proof fn no_habit_is_learned_overnight(habit: Habit, visits: [Visit]) {
-  require is_earned(habit, visits)
+pub proof fn no_habit_is_learned_overnight(habit: Habit, visits: [Visit], today: Int) {
+  require is_earned(habit, visits, today)
   claim came_three_times(visits, habit.care, habit.minute)
 }

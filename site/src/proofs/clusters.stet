@@ -1,17 +1,27 @@
 // Why trying only the stretches that start at a visit never misses a habit.
 part of clusters
 
-// Three of the times are near the same minute on different days. Those are all among `on_days`, and
-// so are the days that the times fall on, which only differ from them at about 4 AM.
-pub spec fn is_regular(times: [Int], on_days: [Int]) -> Bool {
-  any minute: Minute {
-    on_three(on_days, day => is_seen(day, minute, times, on_days))
-  }
+// The trio is made of `times`. Its days are all among `on_days`, and so are the days that its times
+// fall on, which only differ from them at about 4 AM.
+pub spec fn is_among(trio: Trio, times: [Int], on_days: [Int]) -> Bool {
+  trio.is_regular()
+    and is_sighting(trio.first, times, on_days)
+    and is_sighting(trio.second, times, on_days)
+    and is_sighting(trio.third, times, on_days)
 }
 
-pub spec fn is_seen(day: Int, minute: Minute, times: [Int], on_days: [Int]) -> Bool {
-  any time in times {
-    on_days.has(exact_day(time)) and -45 <= time - exact_time(day, minute) <= 45
+pub spec fn is_sighting(seen: Sighting, times: [Int], on_days: [Int]) -> Bool {
+  times.has(seen.time) and on_days.has(seen.day) and on_days.has(exact_day(seen.time))
+}
+
+spec fn is_regular(times: [Int], on_days: [Int]) -> Bool {
+  any trio: Trio { is_among(trio, times, on_days) }
+}
+
+pub spec fn is_gathered(trio: Trio, found: [Cluster], times: [Int], on_days: [Int]) -> Bool {
+  any cluster in found {
+    trio.is_beside(cluster.middle)
+      and has_three_days(cluster.days, cluster.middle, 0, times, on_days)
   }
 }
 
@@ -107,81 +117,36 @@ proof fn some_bunch_is_a_habit(bunches: [Bunch], times: [Int], on_days: [Int]) {
     any bunch in bunches { could_be_habit(bunch, times, on_days) }
   }
 
-  prove every minute: Minute {
-    if on_three(on_days, day => is_seen(day, minute, times, on_days)) {
+  prove every trio: Trio {
+    if is_among(trio, times, on_days) {
       any bunch in bunches { could_be_habit(bunch, times, on_days) }
     }
   } by {
-    three_days_are_a_bunch(bunches, times, on_days, minute)
+    the_earliest_starts_a_bunch(bunches, times, on_days, earliest_first(trio))
   }
 }
 
-// A time that came near a minute on one day.
-spec data Sighting { day: Int, time: Int }
-
-spec fn is_sighting(seen: Sighting, minute: Minute, times: [Int], on_days: [Int]) -> Bool {
-  times.has(seen.time)
-    and on_days.has(seen.day)
-    and on_days.has(exact_day(seen.time))
-    and -45 <= lateness(seen, minute) <= 45
+spec fn starts_with_earliest(trio: Trio) -> Bool {
+  Trio { minute, first, second, third } = trio
+  first.lateness(minute) <= min(second.lateness(minute), third.lateness(minute))
 }
 
-spec fn lateness(seen: Sighting, minute: Minute) -> Int { seen.time - exact_time(seen.day, minute) }
-
-spec fn sighting(day: Int, minute: Minute, times: [Int], on_days: [Int]) -> Sighting {
-  claim result.day == day
-  claim if on_days.has(day) and is_seen(day, minute, times, on_days) {
-    is_sighting(result, minute, times, on_days)
-  }
-
-  time = times.first_where(
-    it => on_days.has(exact_day(it)) and -45 <= it - exact_time(day, minute) <= 45
-  ) else 0
-  Sighting { day, time }
+spec fn earliest_first(trio: Trio) -> Trio {
+  swapped = Trio { ..trio, first: trio.second, second: trio.first }
+  if starts_with_earliest(trio) { return trio }
+  if starts_with_earliest(swapped) { return swapped }
+  Trio { ..trio, first: trio.third, third: trio.first }
 }
 
-proof fn three_days_are_a_bunch(bunches: [Bunch], times: [Int], on_days: [Int], minute: Minute) {
+proof fn the_earliest_starts_a_bunch(bunches: [Bunch], times: [Int], on_days: [Int], trio: Trio) {
   require has_every_stretch(bunches, times, on_days)
   require has_every_dawn_stretch(bunches, times, on_days)
-  require on_three(on_days, day => is_seen(day, minute, times, on_days))
+  require is_among(trio, times, on_days) and starts_with_earliest(trio)
   claim any bunch in bunches { could_be_habit(bunch, times, on_days) }
 
-  a = on_days.first_where(day => is_seen(day, minute, times, on_days)) else return
-  b = on_days.first_where(day => day != a and is_seen(day, minute, times, on_days)) else return
-  c = on_days.first_where(day => day != a and day != b and is_seen(day, minute, times, on_days))
-    else return
-  x = sighting(a, minute, times, on_days)
-  y = sighting(b, minute, times, on_days)
-  z = sighting(c, minute, times, on_days)
-  if lateness(x, minute) <= min(lateness(y, minute), lateness(z, minute)) {
-    the_earliest_starts_a_bunch(bunches, times, on_days, minute, x, y, z)
-  } else if lateness(y, minute) <= lateness(z, minute) {
-    the_earliest_starts_a_bunch(bunches, times, on_days, minute, y, x, z)
-  } else {
-    the_earliest_starts_a_bunch(bunches, times, on_days, minute, z, x, y)
-  }
-}
-
-proof fn the_earliest_starts_a_bunch(
-  bunches: [Bunch],
-  times: [Int],
-  on_days: [Int],
-  minute: Minute,
-  first: Sighting,
-  second: Sighting,
-  third: Sighting,
-) {
-  require has_every_stretch(bunches, times, on_days)
-  require has_every_dawn_stretch(bunches, times, on_days)
-  require first.day != second.day and first.day != third.day and second.day != third.day
-  require is_sighting(first, minute, times, on_days)
-    and is_sighting(second, minute, times, on_days)
-    and is_sighting(third, minute, times, on_days)
-  require lateness(first, minute) <= min(lateness(second, minute), lateness(third, minute))
-  claim any bunch in bunches { could_be_habit(bunch, times, on_days) }
-
+  Trio { minute, first, second, third } = trio
   start = first.time.floor_mod(day_length)
-  late = lateness(first, minute)
+  late = first.lateness(minute)
 
   // The stretch opens on the day before or after `minute`'s, if 4 AM comes between them.
   shift = exact_day(first.time) - first.day
