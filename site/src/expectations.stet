@@ -1,6 +1,6 @@
 // Turns habits, which are times of day, into the particular visits that the pup is counting on.
 import ./clusters { near }
-import ./days { DayKind, Minute, day_of, hour, into_day, kind_of, minute_of, time_on }
+import ./days { DayKind, Minute, day_of, exact_day, exact_kind, exact_time, hour, into_day, kind_of, minute_of, time_on }
 import ./journal { Care, Visit }
 import ./routine { Habit }
 
@@ -21,6 +21,8 @@ pub fn Expectation.is_met(self, visits: [Visit]) -> Bool {
 }
 
 pub fn Expectation.is_for_dinner(self, habits: [Habit]) -> Bool {
+  claim result == counts_as_dinner(self, habits)
+
   is_dinner(@care, kind_of(day_of(@due)), minute_of(@due), habits)
 }
 
@@ -74,7 +76,16 @@ pub spec fn is_awaited(expected: Expectation, habits: [Habit], visits: [Visit], 
   Expectation { care, due } = expected
   -45 <= due - now <= 45
     and any habit in habits {
-      habit.care == care and habit.minute == minute_of(due) and habit.kind == kind_of(day_of(due))
+      habit.care == care and habit.minute == due.floor_mod(1440) and habit.kind == exact_kind(exact_day(due))
     }
     and every visit in visits { visit.care != care or not (-90 <= visit.at - due <= 45) }
+}
+
+// It's a meal from 4 PM on, or else the last meal that's expected on its day.
+pub spec fn counts_as_dinner(expected: Expectation, habits: [Habit]) -> Bool {
+  day = exact_day(expected.due)
+  is_last = every habit in habits {
+    if habit.care == :meal and habit.kind == exact_kind(day) { exact_time(day, habit.minute) <= expected.due }
+  }
+  expected.care == :meal and (expected.due >= exact_time(day, 16 * 60) or is_last)
 }

@@ -1,6 +1,6 @@
 // What the pup is doing. Nothing about it is stored or ticks along. It's worked out afresh from the
 // journal and the time, so it can't matter whether anyone was watching in between.
-import ./days { day_of, exact_day, hour, kind_of, minute_of }
+import ./days { day_of, exact_day, exact_kind, hour, kind_of, minute_of }
 import ./expectations { Expectation }
 import ./journal { Care, Journal, Visit }
 import ./routine { Habit, Routine }
@@ -49,6 +49,11 @@ pub fn Pup.at(journal: Journal, now: Int) -> Pup {
     routine.came_three_times(result.visits, it.care, minute_of(it.due))
   }
 
+  // It never howls when it has just been fed.
+  claim if result.activity == :howling {
+    every visit in journal.visits { visit.care != :meal or not (now - 80 <= visit.at <= now) }
+  }
+
   visits = journal.until(now)
   learned = routine.learn(visits, day_of(now))
   prove every habit in learned.habits {
@@ -62,6 +67,8 @@ pub fn Pup.at(journal: Journal, now: Int) -> Pup {
 }
 
 fn choose_activity(habits: [Habit], visits: [Visit], now: Int) -> (Activity, Expectation?) {
+  proved require every visit in visits { visit.at <= visits[visits.size - 1].at }
+  proved require habits.is_empty() or not visits.is_empty()
   claim behaves(result.0, result.1, habits, visits, now)
 
   if visits.last() is some(last) and now - last.at < busy_for(last.care) {
@@ -94,8 +101,8 @@ pub fn Pup.size(self) -> F64 { 0.95 + 0.008 * F64(min(@days_together(), 30)) }
 
 pub fn Pup.next_expected(self) -> Expectation? { expectations.next(@routine.habits, @visits, @now) }
 
-// The pup is at the door exactly when it awaits a visit and isn't busy with the last one. It only
-// howls in the ten minutes before a meal is due.
+// What the pup does in every case. This calls none of the code that it checks, and has its own
+// copy of each number.
 spec fn behaves(
   activity: Activity,
   awaited: Expectation?,
@@ -103,14 +110,36 @@ spec fn behaves(
   visits: [Visit],
   now: Int,
 ) -> Bool {
-  is_busy = visits.last() is some(last) and now - last.at < busy_for(last.care)
-  match awaited {
-    some(it) => not is_busy
-      and expectations.is_awaited(it, habits, visits, now)
-      and (activity == :waiting
-        or (activity == :howling and it.care == :meal and 0 < it.due - now <= 10))
-    none => activity is not (:waiting | :howling)
-      and (is_busy
-        or every it: Expectation { not expectations.is_awaited(it, habits, visits, now) })
+  if was_last(:meal, 10, visits, now) { return activity == :eating and awaited is none }
+  if was_last(:walk, 20, visits, now) { return activity == :walking and awaited is none }
+  if was_last(:bedtime, 90, visits, now) { return activity == :sleeping and awaited is none }
+
+  if any it: Expectation { is_nearly_dinner(it, habits, visits, now) } {
+    return activity == :howling
+      and awaited is some(it)
+      and is_nearly_dinner(it, habits, visits, now)
   }
+
+  if any it: Expectation { expectations.is_awaited(it, habits, visits, now) } {
+    return activity == :waiting
+      and awaited is some(it)
+      and expectations.is_awaited(it, habits, visits, now)
+  }
+
+  if was_last(:bedtime, 8 * 60, visits, now) { return activity == :sleeping and awaited is none }
+
+  is_alone = every visit in visits { now - visit.at >= 45 }
+  knows_the_day = any habit in habits { habit.kind == exact_kind(exact_day(now)) }
+  awaited is none and activity == if is_alone and knows_the_day { :napping } else { :playing }
+}
+
+// The last visit was this care, less than so many minutes ago.
+spec fn was_last(care: Care, minutes: Int, visits: [Visit], now: Int) -> Bool {
+  visits.last() is some(last) and last.care == care and now - last.at < minutes
+}
+
+spec fn is_nearly_dinner(it: Expectation, habits: [Habit], visits: [Visit], now: Int) -> Bool {
+  expectations.is_awaited(it, habits, visits, now)
+    and expectations.counts_as_dinner(it, habits)
+    and 0 < it.due - now <= 10
 }
