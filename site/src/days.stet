@@ -70,7 +70,7 @@ pub spec fn is_within(limit: Int, time: Int, minute: Int) -> Bool {
 }
 
 // Five to midnight and five past are ten minutes apart, and likewise for six hours either side.
-pub proof fn midnight_is_no_barrier(before: Minute, after: Minute) {
+pub proof fn gap_goes_round_midnight(before: Minute, after: Minute) {
   require 0 < before <= 6 * hour and after <= 6 * hour
   claim gap(day_length - before, after) == before + after
 }

@@ -1,6 +1,9 @@
 // Turns habits, which are times of day, into the particular visits that the pup is counting on.
 import ./clusters { near }
-import ./days { DayKind, Minute, day_of, exact_day, exact_kind, exact_time, hour, into_day, kind_of, minute_of, time_on }
+import ./days {
+  DayKind, Minute, day_of, exact_day, exact_kind, exact_time, hour, into_day, kind_of, minute_of,
+  time_on,
+}
 import ./journal { Care, Visit }
 import ./routine { Habit }
 
@@ -76,7 +79,9 @@ pub spec fn is_awaited(expected: Expectation, habits: [Habit], visits: [Visit], 
   Expectation { care, due } = expected
   -45 <= due - now <= 45
     and any habit in habits {
-      habit.care == care and habit.minute == due.floor_mod(1440) and habit.kind == exact_kind(exact_day(due))
+      habit.care == care
+        and habit.minute == due.floor_mod(1440)
+        and habit.kind == exact_kind(exact_day(due))
     }
     and every visit in visits { visit.care != care or not (-90 <= visit.at - due <= 45) }
 }
@@ -85,7 +90,10 @@ pub spec fn is_awaited(expected: Expectation, habits: [Habit], visits: [Visit], 
 pub spec fn counts_as_dinner(expected: Expectation, habits: [Habit]) -> Bool {
   day = exact_day(expected.due)
   is_last = every habit in habits {
-    if habit.care == :meal and habit.kind == exact_kind(day) { exact_time(day, habit.minute) <= expected.due }
+    if habit.care == :meal and habit.kind == exact_kind(day) {
+      exact_time(day, habit.minute) <= expected.due
+    }
   }
+
   expected.care == :meal and (expected.due >= exact_time(day, 16 * 60) or is_last)
 }

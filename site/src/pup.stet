@@ -1,9 +1,12 @@
 // What the pup is doing. Nothing about it is stored or ticks along. It's worked out afresh from the
 // journal and the time, so it can't matter whether anyone was watching in between.
-import ./days { day_of, exact_day, exact_kind, hour, kind_of, minute_of }
+import ./days { DayKind, day_of, exact_day, exact_kind, hour, is_within, kind_of, minute_of }
 import ./expectations { Expectation }
 import ./journal { Care, Journal, Visit }
 import ./routine { Habit, Routine }
+import ./trios { Sighting, Trio }
+
+part proofs/pup
 
 pub const howl_length = 10
 const play_length = 45
@@ -33,16 +36,14 @@ pub type Pup {
   // This is what it's at the door for, if it's there.
   pub readonly awaited: Expectation?,
 }
+  // Any code that makes a Pup has to prove these, including code that's added later.
+  claim every habit in @routine.habits { routine.is_earned(habit, @visits, exact_day(@now)) }
+  claim routine.misses_nothing(@routine.habits, @visits, exact_day(@now))
+  claim behaves(@activity, @awaited, @routine.habits, @visits, @now)
 
 pub fn Pup.at(journal: Journal, now: Int) -> Pup {
-  claim result.visits == journal.until(now)
+  claim result.now == now and result.visits == journal.until(now)
   claim every visit in result.visits { journal.visits.has(visit) and visit.at <= now }
-  claim every habit in result.routine.habits {
-    routine.is_earned(habit, result.visits, exact_day(now))
-  }
-
-  claim routine.misses_nothing(result.routine.habits, result.visits, exact_day(now))
-  claim behaves(result.activity, result.awaited, result.routine.habits, result.visits, now)
 
   // It's never left at the door for something that it hasn't had three times at about this hour.
   claim if result.awaited is some(it) {

@@ -277,6 +277,23 @@ spec fn has_habit_beside(trio: Trio, habits: [Habit], care: Care, kind: DayKind)
   }
 }
 
+pub proof fn a_trio_has_a_habit(
+  trio: Trio,
+  habits: [Habit],
+  care: Care,
+  kind: DayKind,
+  visits: [Visit],
+  today: Int,
+) {
+  require misses_nothing(habits, visits, today) and trio.is_regular()
+  require is_logged(trio.first, care, kind, visits, today)
+  require is_logged(trio.second, care, kind, visits, today)
+  require is_logged(trio.third, care, kind, visits, today)
+  claim has_habit_beside(trio, habits, care, kind)
+
+  prove is_learned(habits, care, kind, visits, today)
+}
+
 // The harm to rule out is that one busy evening teaches the pup a habit, say by straddling
 // midnight. This doesn't rely on where a day ends, and just asks for most of a day between visits.
 pub spec fn came_three_times(visits: [Visit], care: Care, minute: Minute) -> Bool {

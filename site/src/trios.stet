@@ -21,5 +21,7 @@ pub spec fn Trio.is_regular(self) -> Bool {
 // One of the three is within 90 minutes of this time. That's the width of a cluster, and a busier
 // one may have taken the visit in at its edge.
 pub spec fn Trio.is_beside(self, minute: Minute) -> Bool {
-  is_within(90, @first.time, minute) or is_within(90, @second.time, minute) or is_within(90, @third.time, minute)
+  is_within(90, @first.time, minute)
+    or is_within(90, @second.time, minute)
+    or is_within(90, @third.time, minute)
 }

@@ -1,0 +1,100 @@
+// What follows from a Pup's claims, about midnight and weekends.
+part of pup
+
+// Three nights' visits near midnight have a habit beside them, whichever side of midnight each is
+// on. If that care has come at no other time, then that one habit is near all three.
+pub proof fn midnight_is_no_barrier(pup: Pup, kind: DayKind, a: Visit, b: Visit, c: Visit) {
+  require a.care == b.care and b.care == c.care
+  require exact_day(a.at) < exact_day(b.at) < exact_day(c.at)
+  require is_remembered_at_midnight(a, kind, pup)
+  require is_remembered_at_midnight(b, kind, pup)
+  require is_remembered_at_midnight(c, kind, pup)
+  claim any habit in pup.routine.habits {
+    habit.care == a.care
+      and habit.kind == kind
+      and at_midnight(a, b, c).is_beside(habit.minute)
+      and if are_the_only_ones(a, b, c, pup.visits) { is_near_all(habit, a, b, c) }
+  }
+
+  prove at_midnight(a, b, c).is_regular()
+
+  routine.a_trio_has_a_habit(
+    at_midnight(a, b, c),
+    pup.routine.habits,
+    a.care,
+    kind,
+    pup.visits,
+    exact_day(pup.now),
+  )
+  prove every habit in pup.routine.habits {
+    if habit.care == a.care and are_the_only_ones(a, b, c, pup.visits) {
+      is_near_all(habit, a, b, c)
+    }
+  } by {
+    a_habit_needs_all_three(habit, pup.visits, exact_day(pup.now), a, b, c)
+  }
+}
+
+// Someone who only gives some care on weekdays is never expected to at the weekend, or vice versa.
+pub proof fn days_off_stay_quiet(pup: Pup, care: Care, kind: DayKind) {
+  require every visit in pup.visits {
+    if visit.care == care { exact_kind(exact_day(visit.at)) == kind }
+  }
+
+  claim every habit in pup.routine.habits {
+    if habit.care == care { habit.kind == kind }
+  }
+
+  claim if pup.awaited is some(it) and it.care == care { exact_kind(exact_day(it.due)) == kind }
+
+  prove every habit in pup.routine.habits {
+    any visit in pup.visits { routine.teaches(visit, habit, habit.days[0]) }
+  }
+}
+
+spec fn is_remembered_at_midnight(visit: Visit, kind: DayKind, pup: Pup) -> Bool {
+  pup.visits.has(visit)
+    and is_within(45, visit.at, 0)
+    and routine.is_remembered(exact_day(visit.at), kind, pup.visits, exact_day(pup.now))
+}
+
+spec fn at_midnight(a: Visit, b: Visit, c: Visit) -> Trio {
+  Trio { minute: 0, first: on_its_day(a), second: on_its_day(b), third: on_its_day(c) }
+}
+
+spec fn on_its_day(visit: Visit) -> Sighting {
+  Sighting { day: exact_day(visit.at), time: visit.at }
+}
+
+spec fn are_the_only_ones(a: Visit, b: Visit, c: Visit, visits: [Visit]) -> Bool {
+  every visit in visits {
+    visit.care != a.care or visit == a or visit == b or visit == c
+  }
+}
+
+spec fn is_near_all(habit: Habit, a: Visit, b: Visit, c: Visit) -> Bool {
+  is_within(45, a.at, habit.minute)
+    and is_within(45, b.at, habit.minute)
+    and is_within(45, c.at, habit.minute)
+}
+
+proof fn a_habit_needs_all_three(
+  habit: Habit,
+  visits: [Visit],
+  today: Int,
+  a: Visit,
+  b: Visit,
+  c: Visit,
+) {
+  require routine.is_earned(habit, visits, today)
+  require habit.care == a.care and are_the_only_ones(a, b, c, visits)
+  claim is_near_all(habit, a, b, c)
+
+  x = visits.first_where(visit => routine.teaches(visit, habit, habit.days[0])) else return
+  y = visits.first_where(visit => routine.teaches(visit, habit, habit.days[1])) else return
+  z = visits.first_where(visit => routine.teaches(visit, habit, habit.days[2])) else return
+  prove z.at < y.at < x.at
+  prove is_within(45, x.at, habit.minute)
+  prove is_within(45, y.at, habit.minute)
+  prove is_within(45, z.at, habit.minute)
+}
