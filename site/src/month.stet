@@ -5,6 +5,8 @@ import ./journal { Care, Journal, Visit }
 import ./lifestyles { Lifestyle }
 import ./pup { Activity, Pup }
 
+part proofs/month
+
 pub const length_in_days = 30
 
 // This is January 1, 2024, so the month starts on a Monday and its dates count its days.
@@ -31,15 +33,32 @@ pub fn Month.new(lifestyle: Lifestyle, seed: Int) -> Month {
   Month { lifestyle, journal: script }
 }
 
-pub fn Month.pup(self) -> Pup { Pup.at(@journal, start + @elapsed) }
+pub fn Month.pup(self) -> Pup {
+  claim result.now == start + @elapsed and result.visits == @journal.until(result.now)
+
+  Pup.at(@journal, start + @elapsed)
+}
 
 pub fn Month.day_number(self) -> Int { day_of(start + @elapsed) - first_day + 1 }
 
 pub fn Month.is_over(self) -> Bool { @elapsed == last_minute }
 
-pub fn Month.give(edit self, care: Care) { @journal.log(Visit { care, at: start + @elapsed }) }
+pub fn Month.give(edit self, care: Care) {
+  claim identical(self, Month { ..old self, journal: @journal })
+  claim every visit: Visit {
+    @journal.visits.has(visit)
+      == ((old @journal).visits.has(visit) or (visit.care == care and visit.at == start + @elapsed))
+  }
 
-pub fn Month.wind(edit self, minutes: Int) { @elapsed = (@elapsed + minutes).clamp(0, last_minute) }
+  @journal.log(Visit { care, at: start + @elapsed })
+}
+
+pub fn Month.wind(edit self, minutes: Int) {
+  claim identical(self, Month { ..old self, elapsed: @elapsed })
+  claim @elapsed == max(0, min(old @elapsed + minutes, last_minute))
+
+  @elapsed = (@elapsed + minutes).clamp(0, last_minute)
+}
 
 // Playing hurries through the quiet hours, and lingers on what's worth watching.
 table minutes_a_step(activity: Activity) -> Int {
@@ -48,22 +67,9 @@ table minutes_a_step(activity: Activity) -> Int {
   :playing or :napping or :sleeping => 20
 }
 
-pub fn Month.step(edit self) { @wind(minutes_a_step(@pup().activity)) }
+pub fn Month.step(edit self) {
+  claim identical(self, Month { ..old self, elapsed: @elapsed })
+  claim @elapsed > old @elapsed or @elapsed == last_minute
 
-// Watching time go by in any number of steps ends just where skipping over it does.
-pub proof fn watching_changes_nothing(month: Month, steps: [u16]) {
-  claim watched(month, steps) == skipped(month, min(steps.sum(step => Int(step)), last_minute))
-
-  if steps.size > 0 { watching_changes_nothing(month, steps[..steps.size - 1]) }
-}
-
-spec fn watched(month: Month, steps: [u16]) -> Month {
-  last = steps.last() else return month
-  skipped(watched(month, steps[..steps.size - 1]), last)
-}
-
-spec fn skipped(month: Month, minutes: Int) -> Month {
-  var later = month
-  later.wind(minutes)
-  later
+  @wind(minutes_a_step(@pup().activity))
 }

@@ -7,6 +7,9 @@ import ./practice { Speed }
 import ./words
 
 pub view PracticePanel() {
+  // Playing or winding the month can't change the saved pup.
+  claim never uses Storage.set
+
   live day = "Day {practice.current.day_number()} of {month.length_in_days}"
   live moment = "{words.day_name(practice.pup.now)}, {words.time_of(practice.pup.now)}"
 

@@ -14,7 +14,10 @@ fn read_clock() -> Time {
 
 pub fn refresh() { @now = read_clock() }
 
+// The page's own claim would let a task save by giving care, so each of these has one too.
 task tick {
+  claim never uses Storage.set
+
   loop {
     await sleep(Duration.from_ms(minute_ms - Clock.now().ms().floor_mod(minute_ms)))
     refresh()
@@ -23,6 +26,8 @@ task tick {
 
 // Timers stop while a device sleeps, so look at the clock as soon as the person is back.
 task catch_up {
+  claim never uses Storage.set
+
   loop {
     await Window.wait_for(["focus", "pageshow", "visibilitychange"])
     refresh()
