@@ -1,4 +1,6 @@
+import ./days { Minute, time_on }
 import ./helpers { journal_of, march, on_dates }
+import ./journal { Care }
 import ./pup { Pup }
 
 test "the missed visits are just those that someone watching would have seen it wait for" {
@@ -10,6 +12,18 @@ test "the missed visits are just those that someone watching would have seen it 
   }
 
   expect watched.size == 5 and missed(visits, march(9, "12:00")) == watched
+}
+
+test "that holds for any care at any time of day" (care: Care, minute: Minute) {
+  visits = [1, 2, 3].map(date => Visit { care, at: time_on(day_of(march(date, "12:00")), minute) })
+  (logged, leaves) = (journal_of(visits), visits[2].at)
+  returns = leaves + 5 * 1440 + 46
+  var watched = List<Expectation>()
+  for now in leaves..returns by 30 {
+    if Pup.at(logged, now).awaited is some(it) and not watched.has(it) { watched.push(it) }
+  }
+
+  expect watched.size == 3 and missed(visits, returns) == watched
 }
 
 test "a visit isn't missed until its wait is over" {
