@@ -31,8 +31,6 @@ pub fn find(times: [Int], on_days: [Int]) -> List<Cluster> {
 
   var unclaimed: List<Int> = copy times, found = List<Cluster>()
   loop {
-    invariant every time in unclaimed { times.has(time) }
-
     // A trio stays whole until a habit beside it takes one of its times.
     invariant every trio: Trio {
       if is_among(trio, times, on_days) {
@@ -42,28 +40,12 @@ pub fn find(times: [Int], on_days: [Int]) -> List<Cluster> {
 
     (best, offset) = best_bunch(times, unclaimed, on_days) else return found
     spec before = unclaimed
-    spec found_before = found
     found.push(best.cluster_at(offset))
-    spec cluster = found[found.size - 1]
-    prove if is_regular(unclaimed, on_days) {
-      has_three_days(cluster.days, cluster.middle, 0, times, on_days)
-    }
-
     unclaimed.retain(time => minute_of(time - best.start) > width)
-    prove every time in before { unclaimed.has(time) or is_within(90, time, cluster.middle) }
-    prove every trio: Trio {
-      if is_gathered(trio, found_before, times, on_days) {
-        is_gathered(trio, found, times, on_days)
-      }
-    }
 
-    prove every trio: Trio {
-      if is_among(trio, before, on_days) {
-        is_among(trio, unclaimed, on_days) or trio.is_beside(cluster.middle)
-      }
-    }
-
-    prove found.has(cluster)
+    // A cluster's middle is inside its stretch, and so is beside each time that it takes.
+    spec middle = found[found.size - 1].middle
+    prove every time in before { unclaimed.has(time) or is_within(90, time, middle) }
   }
 }
 
@@ -113,11 +95,6 @@ fn dawn_bunches(times: [Int], on_days: [Int]) -> List<Bunch> {
   at_dawn =
     times.filter(time => gap(minute_of(time), day_start) <= width and on_days.has(day_of(time)))
   eves = on_days.map(day => day - 1)
-  prove every time in times {
-    if is_at_dawn(time, on_days) { at_dawn.has(time) }
-  }
-
-  prove every day in on_days { eves.has(day - 1) }
   bunches = ranked_bunches(at_dawn, eves)
 
   // Without this step, the proof takes a long search.

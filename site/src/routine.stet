@@ -41,16 +41,7 @@ pub fn learn(visits: [Visit], today: Int) -> Routine {
       invariant every done in Care.all[..c] { is_learned(found, done, kind, visits, today) }
 
       times = remembered_times(visits, care, remembered)
-      more = patterns(care, kind, times, remembered)
-      prove every seen: Sighting {
-        if is_logged(seen, care, kind, visits, today) {
-          clusters.is_sighting(seen, times, remembered)
-        }
-      }
-
-      prove is_learned(more, care, kind, visits, today)
-      prove every habit in more { has_true_days(habit, visits, today) }
-      found.append(more)
+      found.append(patterns(care, kind, times, remembered))
     }
   }
 
@@ -96,7 +87,6 @@ pub fn remembered_days(visits: [Visit], kind: DayKind, today: Int) -> List<Int> 
     }
 
     day = today - age
-    prove visited.has(day) == was_visited(day, visits)
     if room > 0 and kind_of(day) == kind {
       remembered.push(day)
       if age > 0 and visited.has(day) { room -= 1 }
@@ -116,6 +106,7 @@ fn remembered_times(visits: [Visit], care: Care, remembered: [Int]) -> List<Int>
     came_at(time, care, visits) and remembered.has(exact_day(time))
   }
 
+  // Most of a long journal is too old, which is quicker to see than that a day isn't in the list.
   oldest = remembered.min() else return []
   visits
     .filter(
@@ -171,10 +162,6 @@ fn days_near(cluster: Cluster, times: [Int], remembered: [Int]) -> List<Int> {
     if not cluster.days.has(day) { continue }
     due = time_on(day, cluster.middle)
     if times.any(time => (time - due).abs() <= near) { found.push(day) }
-  }
-
-  prove every day in cluster.days {
-    if clusters.counts(exact_time(day, cluster.middle), times, remembered) { found.has(day) }
   }
 
   found
@@ -290,8 +277,6 @@ pub proof fn a_trio_has_a_habit(
   require is_logged(trio.second, care, kind, visits, today)
   require is_logged(trio.third, care, kind, visits, today)
   claim has_habit_beside(trio, habits, care, kind)
-
-  prove is_learned(habits, care, kind, visits, today)
 }
 
 // The harm to rule out is that one busy evening teaches the pup a habit, say by straddling

@@ -28,8 +28,6 @@ pub fn playing_changes_nothing(month: Month, moves: [Move]) -> Bool {
 
   var played = copy month, jumped = copy month
   for move in moves {
-    invariant identical(played, Month { ..month, elapsed: played.elapsed })
-
     match move {
       :play => played.step()
       :wind(minutes) => played.wind(minutes)

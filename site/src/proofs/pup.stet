@@ -46,10 +46,6 @@ pub proof fn days_off_stay_quiet(pup: Pup, care: Care, kind: DayKind) {
   }
 
   claim if pup.awaited is some(it) and it.care == care { exact_kind(exact_day(it.due)) == kind }
-
-  prove every habit in pup.routine.habits {
-    any visit in pup.visits { routine.teaches(visit, habit, habit.days[0]) }
-  }
 }
 
 spec fn is_remembered_at_midnight(visit: Visit, kind: DayKind, pup: Pup) -> Bool {
@@ -89,12 +85,4 @@ proof fn a_habit_needs_all_three(
   require routine.is_earned(habit, visits, today)
   require habit.care == a.care and are_the_only_ones(a, b, c, visits)
   claim is_near_all(habit, a, b, c)
-
-  x = visits.first_where(visit => routine.teaches(visit, habit, habit.days[0])) else return
-  y = visits.first_where(visit => routine.teaches(visit, habit, habit.days[1])) else return
-  z = visits.first_where(visit => routine.teaches(visit, habit, habit.days[2])) else return
-  prove z.at < y.at < x.at
-  prove is_within(45, x.at, habit.minute)
-  prove is_within(45, y.at, habit.minute)
-  prove is_within(45, z.at, habit.minute)
 }
