@@ -239,6 +239,12 @@ test "3:55 AM on a Monday counts toward Sunday night, and not toward Monday's br
   expect learned.pattern_of(early)?.kind == :weekend
 }
 
+test "a Saturday meal doesn't turn the weekdays' second helpings into a habit" {
+  weekdays = on_dates(:meal, [1, 2, 3], "18:00") + on_dates(:meal, [1, 2, 3], "19:00")
+  expect expected(weekdays, 8) == [clock("18:00")]
+  expect expected(weekdays + on_dates(:meal, [6], "17:00"), 8) == [clock("18:00")]
+}
+
 test "what it learns of one kind of day doesn't depend on the other kind's visits" (
   weekly: Wobble,
   others: DawnMeals,
