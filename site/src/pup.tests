@@ -41,6 +41,12 @@ test "it howls for dinner even while a walk is overdue" {
   expect doing(three_days() + on_dates(:walk, [1, 2, 3], "17:30"), 4, "17:55") == :howling
 }
 
+test "of two visits that are due, it waits for the earlier" {
+  logged = journal_of(three_days() + on_dates(:walk, [1, 2, 3], "17:30"))
+  expect Pup.at(logged, march(4, "18:15")).awaited?.care == :walk
+  expect Pup.at(logged, march(4, "18:16")).awaited?.care == :meal
+}
+
 test "once it's fed, it eats, plays and naps" {
   visits = three_days() + on_dates(:meal, [4], "17:45")
   expect ["17:54", "17:55", "18:29", "18:30"].map(time => doing(visits, 4, time))
