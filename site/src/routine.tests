@@ -158,6 +158,11 @@ test "a second helping just after midnight doesn't make a second habit" {
   expect expected(visits, 5) == [clock("23:55")]
 }
 
+test "a second helping that's more punctual than the first doesn't make a second habit" {
+  visits = meals_at(["17:45", "17:50", "17:48"]) + on_dates(:meal, [1, 2, 3], "18:00")
+  expect expected(visits, 4) == [clock("18:00")]
+}
+
 // What these meals teach, with each time counted from the one that they're round.
 fn learned_round(usual: Minute, runs: [Run]) -> List<Habit> {
   visits = runs.flat_map(
