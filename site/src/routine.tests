@@ -21,6 +21,11 @@ data Run {
 
 type Runs = List<Run> where it.size <= 6
 
+// One day's meal, and the second helping that may follow it so many minutes later.
+data Sitting { offset: Wobble, more_after: Pause? }
+type Pause = Int where 1 <= it <= 90
+type Sittings = List<Sitting> where 3 <= it.size <= 14
+
 const two_working_weeks: List<Int> = [1, 2, 3, 4, 5, 8, 9, 10, 11, 12]
 
 fn routine_on(date: Int, visits: [Visit]) -> Routine { learn(visits, day_of(march(date, "12:00"))) }
@@ -161,6 +166,28 @@ test "a second helping just after midnight doesn't make a second habit" {
 test "a second helping that's more punctual than the first doesn't make a second habit" {
   visits = meals_at(["17:45", "17:50", "17:48"]) + on_dates(:meal, [1, 2, 3], "18:00")
   expect expected(visits, 4) == [clock("18:00")]
+}
+
+test "nothing else that it learns of a care is within 45 minutes of a habit" (
+  minute: Minute,
+  sittings: Sittings,
+) {
+  usual = each(minute, clock("00:00"), clock("04:00"))
+  var visits = List<Visit>()
+  for i, sitting in sittings {
+    visits.push(meal_near(usual, i + 1, sitting.offset))
+    if sitting.more_after is some(pause) {
+      visits.push(meal_near(usual, i + 1, sitting.offset + pause))
+    }
+  }
+
+  learned = routine_on(15, visits)
+  for habit in learned.habits {
+    nearby = (learned.habits + learned.hunches).filter(
+      it => it.kind == habit.kind and gap(it.minute, habit.minute) <= 45
+    )
+    expect nearby == [habit]
+  }
 }
 
 // What these meals teach, with each time counted from the one that they're round.
