@@ -21,8 +21,8 @@ pub data Cluster { middle: Minute, days: List<Int> }
 type Bunch { start: Minute, days: List<Int> = [], offsets: List<Int> = [] }
   claim has_no_repeats(@days) and every offset in @offsets { 0 <= offset <= width }
 
-// The clusters of `times` that fall on the days given, with the habits first. None is more than
-// `width` minutes across, and no time is in two of them.
+// The clusters of `times` that fall on the days given, with the habits first. Each is found in a
+// stretch that's `width` minutes across, and no time is in two of them.
 pub fn find(times: [Int], on_days: [Int]) -> List<Cluster> {
   proved require has_no_repeats(on_days)
   claim every trio: Trio {
@@ -43,8 +43,13 @@ pub fn find(times: [Int], on_days: [Int]) -> List<Cluster> {
     found.push(best.cluster_at(offset))
     unclaimed.retain(time => minute_of(time - best.start) > width)
 
+    // A habit may be at the edge of its stretch, and the times just past that are its own too.
+    middle = minute_of(best.start + offset)
+    if best.is_habit_at(offset, times, on_days) {
+      unclaimed.retain(time => gap(minute_of(time), middle) > near)
+    }
+
     // A cluster's middle is inside its stretch, and so is beside each time that it takes.
-    spec middle = found[found.size - 1].middle
     prove every time in before { unclaimed.has(time) or is_within(90, time, middle) }
   }
 }

@@ -254,8 +254,7 @@ test "one early Wednesday doesn't turn three Monday breakfasts into a weekend ha
   usual = on_dates(:meal, [1, 2, 3, 4, 5, 8, 9, 11, 12, 15, 16, 17, 18, 19], "04:30")
   learned = routine_on(20, usual + on_dates(:meal, [10], "03:55"))
   expect summary(learned.habits) == [(clock("04:30"), 10)]
-  expect summary(learned.hunches) == [(clock("03:55"), 1)]
-  expect (learned.habits + learned.hunches).all(it => it.kind == :weekday)
+  expect learned.habits[0].kind == :weekday and learned.hunches.is_empty()
 }
 
 test "one late Wednesday doesn't turn three Friday nights into a weekend habit" {
@@ -325,9 +324,9 @@ test "a cluster can't move to where another habit's visits give it three days" {
   early = on_dates(:meal, [4], "03:50") + on_dates(:meal, [5, 6], "05:10")
   expect expected(late + early, 8) == [clock("02:40")]
 
-  dinners = on_dates(:meal, [1, 2, 3, 4, 5], "18:00")
+  dinners = on_dates(:meal, [1], "18:00") + on_dates(:meal, [2, 3, 4, 5], "18:50")
   expect expected(dinners + meals_at(["16:10", "17:40", "17:40"]), 5)
-    == [clock("16:55"), clock("18:00")]
+    == [clock("16:55"), clock("18:40")]
 }
 
 test "a habit can't leave its cluster, and take the visits that another needs with it" {
@@ -337,9 +336,17 @@ test "a habit can't leave its cluster, and take the visits that another needs wi
 }
 
 test "a habit stays at its average if any visits on three of its days are near that" {
-  dinners = on_dates(:meal, [1, 2, 3, 4, 5], "18:00")
+  dinners = on_dates(:meal, [1], "18:00") + on_dates(:meal, [2, 3, 4, 5], "18:50")
   expect expected(dinners + meals_at(["16:30", "17:50", "17:50"]), 5)
-    == [clock("17:23"), clock("18:00")]
+    == [clock("17:23"), clock("18:40")]
+}
+
+test "meals within 45 minutes of a habit don't help to start another, but earlier ones do" {
+  dinners = on_dates(:meal, [1, 2, 3, 4, 5], "18:00")
+  (snack, early) = each(("16:10", "17:40"), ("16:30", "17:50"), ("16:14", "17:15"))
+  expect expected(dinners + meals_at([snack, early, early]), 5) == [clock("18:00")]
+  expect expected(dinners + meals_at(["16:14", "17:14", "17:14"]), 5)
+    == [clock("16:54"), clock("18:00")]
 }
 
 test "a habit outlasts a holiday, but not five weeks" {
