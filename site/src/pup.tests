@@ -100,6 +100,16 @@ test "after an early dinner, it looks forward to breakfast" {
   expect pup.next_expected() == Expectation { care: :meal, due: march(5, "07:00") }
 }
 
+test "it doesn't look forward to a dinner that it will have forgotten by then" {
+  moved = on_dates(:meal, [1, 2, 3, 4, 5, 8, 9, 10, 11, 12], "18:00")
+    + on_dates(:meal, [15, 16, 17, 18, 19, 22, 23, 24], "21:00")
+  expect doing(moved, 25, "18:00") == :napping
+  expect Pup.at(journal_of(moved), march(24, "22:00")).next_expected()?.due == march(25, "21:00")
+
+  five_weeks_old = journal_of(on_dates(:meal, [1, 2, 3], "18:00"))
+  expect Pup.at(five_weeks_old, march(36, "22:00")).next_expected() is none
+}
+
 test "it grows by the day, however often it's fed" {
   (once_a_day, now) = (journal_of(on_dates(:meal, [1, 2, 3], "18:00")), march(4, "12:00"))
   expect Pup.at(journal_of(three_days()), now).size() == Pup.at(once_a_day, now).size()
