@@ -1,4 +1,22 @@
+import ./days { Minute }
 import ./helpers { journal_of, march, on_dates }
+
+// Some care at one time of day, on a few dates running.
+data Spell {
+  care: Care,
+  minute: Minute,
+  from: Int where 1 <= it <= 21,
+  days: Int where 3 <= it <= 14,
+}
+
+type Spells = List<Spell> where it.size <= 4
+
+fn journal_with(spells: [Spell]) -> Journal {
+  journal_of(spells.flat_map(it => List.filled_by(it.days, i => Visit {
+    care: it.care,
+    at: march(it.from + i, "00:00") + it.minute,
+  })))
+}
 
 // Breakfast at 7, a walk at noon and dinner at 6, from Monday to Wednesday.
 fn three_days() -> List<Visit> {
@@ -108,6 +126,24 @@ test "it doesn't look forward to a dinner that it will have forgotten by then" {
 
   five_weeks_old = journal_of(on_dates(:meal, [1, 2, 3], "18:00"))
   expect Pup.at(five_weeks_old, march(36, "22:00")).next_expected() is none
+}
+
+test "on every day of a routine's life, what it says is next is due when the time comes" (
+  spells: Spells,
+  minute: Minute,
+) {
+  logged = journal_with(spells)
+  for date in 1..=70 {
+    pup = Pup.at(logged, march(date, "00:00") + minute)
+    said = pup.next_expected() else {
+      expect routine.learn(pup.visits, day_of(pup.now) + 7).habits.is_empty()
+      continue
+    }
+
+    later = Pup.at(journal_of(pup.visits), said.due)
+    due = expectations.awaited(later.routine.habits, later.visits, later.now)
+    expect due.any(it => it.care == said.care)
+  }
 }
 
 test "it grows by the day, however often it's fed" {

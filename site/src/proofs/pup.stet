@@ -1,4 +1,4 @@
-// What follows from a Pup's claims, about midnight and weekends.
+// What follows from a Pup's claims, about midnight, weekends and what it says is next.
 part of pup
 
 // Three nights' visits near midnight have a habit beside them, whichever side of midnight each is
@@ -46,6 +46,14 @@ pub proof fn days_off_stay_quiet(pup: Pup, care: Care, kind: DayKind) {
   }
 
   claim if pup.awaited is some(it) and it.care == care { exact_kind(exact_day(it.due)) == kind }
+}
+
+// Whoever next comes at the time that the pup said finds it at the door, or else just tucked in.
+pub proof fn it_keeps_its_word(journal: Journal, now: Int, said: Expectation) {
+  require Pup.at(journal, now).next_expected() == said
+  require journal.until(said.due) == journal.until(now)
+  claim Pup.at(journal, said.due).awaited is not none
+    or was_last(:bedtime, 90, journal.until(now), said.due)
 }
 
 spec fn is_remembered_at_midnight(visit: Visit, kind: DayKind, pup: Pup) -> Bool {
