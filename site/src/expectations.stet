@@ -65,9 +65,25 @@ pub fn awaited(habits: [Habit], visits: [Visit], now: Int) -> List<Expectation> 
 
 // The first visit that the pup hasn't yet begun to wait for. A week always has both kinds of day.
 pub fn next(habits: [Habit], visits: [Visit], now: Int) -> Expectation? {
+  claim if result is some(said) {
+    said.due > now + 45 and any it: Expectation {
+      it.care == said.care
+        and is_awaited(it, routine.learn(visits, day_of(said.due)).habits, visits, said.due)
+    }
+  }
+
   for day in day_of(now)..=day_of(now) + 7 {
-    for expected in on_day(habits, day) {
-      if expected.wait_start() > now and not expected.is_met(visits) { return expected }
+    // By that day it may have forgotten one of today's habits, or moved it.
+    for expected in on_day(routine.learn(visits, day).habits, day) {
+      if expected.wait_start() <= now or expected.is_met(visits) { continue }
+
+      // If it has only moved a little, the time that's on the clock today is still good.
+      on_the_clock = on_day(habits, day).first_where(
+        it => it.care == expected.care
+          and it.wait_start() > now
+          and (it.due - expected.due).abs() <= near
+      )
+      return on_the_clock else expected
     }
   }
 

@@ -128,6 +128,14 @@ test "it doesn't look forward to a dinner that it will have forgotten by then" {
   expect Pup.at(five_weeks_old, march(36, "22:00")).next_expected() is none
 }
 
+test "if a habit will only shift overnight, it names the time that's on the clock" {
+  visits =
+    on_dates(:meal, [1], "18:44") + on_dates(:meal, [2, 3, 4, 5, 8, 9, 10, 11, 12, 15], "18:00")
+  (tonight, tomorrow) = (march(15, "22:00"), march(16, "12:00"))
+  expect Pup.at(journal_of(visits), tonight).next_expected()?.due == march(16, "18:04")
+  expect Pup.at(journal_of(visits), tomorrow).next_expected()?.due == march(16, "18:00")
+}
+
 test "on every day of a routine's life, what it says is next is due when the time comes" (
   spells: Spells,
   minute: Minute,
