@@ -102,6 +102,11 @@ pub fn Pup.size(self) -> F64 { 0.95 + 0.008 * F64(min(@days_together(), 30)) }
 
 pub fn Pup.next_expected(self) -> Expectation? { expectations.next(@routine.habits, @visits, @now) }
 
+// No visit is due about now, not even one that has already come.
+pub fn Pup.is_usually_alone(self) -> Bool {
+  expectations.awaited(@routine.habits, [], @now).is_empty()
+}
+
 // What the pup does in every case. This calls none of the code that it checks, and has its own
 // copy of each number.
 spec fn behaves(

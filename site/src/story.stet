@@ -32,7 +32,11 @@ fn outlook(pup: Pup) -> Text {
   next = pup.next_expected()
     else return "It doesn't know when to expect you. Come at about the same time on three days."
   plan = "Next it expects {words.wish(next)}, {words.when(next.due, pup.now)}."
-  if pup.activity == :napping { "You're usually away now. {plan}" } else { plan }
+  if pup.activity == :napping and pup.is_usually_alone() {
+    "You're usually away now. {plan}"
+  } else {
+    plan
+  }
 }
 
 pub fn absence(name: Str, missed: [Expectation], now: Int) -> Text {
