@@ -31,6 +31,15 @@ test "removing one of three dinners unlearns the habit, and Undo brings it back"
   expect read(tab, ".routine li") == ["Dinner 6:00 PM seen on 3 days"]
 }
 
+test "removing a meal and undoing that doesn't wake a pup that was tucked in after it" {
+  tab = open_diary([])
+  tab.click("Feed")
+  tab.click("Tuck in")
+  tab.click(in_row("Breakfast", css("button")))
+  tab.click("Undo")
+  expect read(tab, ".story h2") == ["Juniper is tucked up in bed"]
+}
+
 test "a visit logged while the clock was wrong can still be found" {
   tab = open_diary(on_dates(:meal, [20], "18:00"))
   expect read(tab, ".diary tbody tr").size == 1 and read(tab, ".care.meal small") == ["not yet"]
