@@ -1,8 +1,12 @@
 import test_tabs { BrowserTab, css, in_row }
-import ./browsing { last_wednesday_to_friday, open_with, read }
-import ./helpers { on_dates }
+import ./browsing { last_wednesday_to_friday, open_with, read, saved_key }
+import ./helpers { march, on_dates }
 
 with test_tabs
+
+// These are so close together that many share a minute.
+data Recent { care: Care, minutes_ago: Int where 1 <= it <= 3 }
+type Recents = List<Recent> where 1 <= it.size <= 6
 
 fn open_diary(visits: [Visit]) -> BrowserTab {
   tab = open_with(visits)
@@ -38,6 +42,25 @@ test "removing a meal and undoing that doesn't wake a pup that was tucked in aft
   tab.click(in_row("Breakfast", css("button")))
   tab.click("Undo")
   expect read(tab, ".story h2") == ["Juniper is tucked up in bed"]
+}
+
+test "removing any visit and undoing that leaves just what was saved before" (
+  recents: Recents,
+  row: u8,
+) {
+  tab = open_diary(recents.map(it => Visit {
+    care: it.care,
+    at: march(1, "09:00") - it.minutes_ago,
+  }))
+
+  // This has the page save the journal in its own spelling.
+  tab.click("Feed")
+  saved = tab.stored(:local, saved_key)
+  chosen = 1 + row % tab.count(css(".diary tbody tr"))
+  tab.click(css(".diary tbody tr:nth-child({chosen}) button"))
+  expect tab.stored(:local, saved_key) != saved
+  tab.click("Undo")
+  expect tab.stored(:local, saved_key) == saved
 }
 
 test "a visit logged while the clock was wrong can still be found" {
