@@ -1,4 +1,4 @@
-import test_tabs { BrowserTab, css, in_row }
+import test_tabs { BrowserTab, css, in_row, open_tab }
 import ./browsing { last_wednesday_to_friday, open_with, read, saved_key }
 import ./helpers { march, on_dates }
 
@@ -61,6 +61,18 @@ test "removing any visit and undoing that leaves just what was saved before" (
   expect tab.stored(:local, saved_key) != saved
   tab.click("Undo")
   expect tab.stored(:local, saved_key) == saved
+}
+
+test "Undo keeps another tab's care, and doesn't double a visit that was made again" {
+  tab = open_diary([])
+  tab.click("Feed")
+  tab.click(in_row("Breakfast", css("button")))
+  other = open_tab("/")
+  other.click("Feed")
+  other.click("Walk")
+  tab.click("Undo")
+  expect read(other, ".story h2, .diary summary")
+    == ["Juniper is out in the meadow", "Diary (2 visits)"]
 }
 
 test "a visit logged while the clock was wrong can still be found" {

@@ -19,15 +19,17 @@ pub live current = Pup.at(@saved.value.journal, wall_clock.now)
 
 pub fn give(care: Care) {
   wall_clock.refresh()
-  log(Visit { care, at: wall_clock.now })
+  visit = Visit { care, at: wall_clock.now }
+  @saved.change(it => it.journal.log(visit))
 }
 
 // Only the latest removal can be undone.
 pub action erase(visit: Visit) {
   restart if running
 
+  place = @visits.find(visit) else return
   @saved.change(it => it.journal.erase(visit))
-  if await toasts.show_with_button("The visit was removed.", "Undo") { log(visit) }
+  if await toasts.show_with_button("The visit was removed.", "Undo") { @saved.change(it => it.journal.restore(visit, place)) }
 }
 
 pub fn rename(new_name: Str) { @saved.change(it => it.name = new_name) }
@@ -36,5 +38,3 @@ pub fn start_over() {
   erase.stop()
   @saved.set(Saved {})
 }
-
-fn log(visit: Visit) { @saved.change(it => it.journal.log(visit)) }

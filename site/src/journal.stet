@@ -32,6 +32,14 @@ pub fn Journal.erase(edit self, visit: Visit) {
   @visits.retain(other => other != visit)
 }
 
+// Puts an erased visit back at the place that it had. The journal may have changed since, so that
+// it's shorter or has that visit again.
+pub fn Journal.restore(edit self, visit: Visit, place: Size) {
+  claim every it: Visit { @visits.has(it) == ((old @visits).has(it) or it == visit) }
+
+  if not @visits.has(visit) { @visits.insert(min(place, @visits.size), visit) }
+}
+
 // The visits that have happened by `now`, oldest first.
 pub fn Journal.until(self, now: Int) -> List<Visit> {
   claim is_permutation(result, @visits.filter(visit => visit.at <= now))
