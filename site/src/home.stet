@@ -29,7 +29,9 @@ pub action erase(visit: Visit) {
 
   place = @visits.find(visit) else return
   @saved.change(it => it.journal.erase(visit))
-  if await toasts.show_with_button("The visit was removed.", "Undo") { @saved.change(it => it.journal.restore(visit, place)) }
+  if await toasts.show_with_button("The visit was removed.", "Undo") {
+    @saved.change(it => it.journal.restore(visit, place))
+  }
 }
 
 pub fn rename(new_name: Str) { @saved.change(it => it.name = new_name) }
