@@ -1,4 +1,4 @@
-import test_tabs { css, open_blank_tab, open_tab, wait }
+import test_tabs { TabStorageArea, css, open_blank_tab, open_tab, wait }
 import ./browsing { last_week, open_in, open_later, open_with, read, saved_key, story_in }
 import ./helpers { march, on_dates }
 
@@ -60,14 +60,14 @@ test "time away has the same effect whether the page was open or closed" {
   closed = open_with(last_week(), browser: "closed")
   left_open.click("Feed")
   closed.click("Feed")
-  saved = left_open.stored(:local, saved_key)
+  saved = left_open.stored(:unsent, saved_key)
   closed.close()
 
   wait(away)
   reopened = open_tab("/", browser: "closed")
   expect reopened.screen() == left_open.screen()
-  expect left_open.stored(:local, saved_key) == saved
-    and reopened.stored(:local, saved_key) == saved
+  expect left_open.stored(:unsent, saved_key) == saved
+    and reopened.stored(:unsent, saved_key) == saved
 }
 
 test "every button gets a response, however quickly they're tried" {
@@ -90,17 +90,17 @@ test "two tabs raise one pup" {
 test "visits are logged by the person's own clock" {
   tab = open_in("Asia/Kolkata")
   tab.click("Feed")
-  expect (tab.stored(:local, saved_key) else "").contains("{march(1, "14:30")}")
+  expect (tab.stored(:unsent, saved_key) else "").contains("{march(1, "14:30")}")
 }
 
 test "a save that can't be read is reported, and a new pup takes over" {
-  tab = open_blank_tab()
+  tab = open_tab("/")
   tab.store(
-    :local,
+    each(TabStorageArea.unsent, TabStorageArea.local),
     saved_key,
     each("woof", `{"journal": {"visits": [{"care": "meal", "at": -1}]}}`),
   )
-  tab.visit("/")
+  tab.reload()
   expect tab.has_text(css(".alert"), "couldn't be read")
   tab.click("Feed")
   expect tab.is_visible("Juniper is wolfing it down") and tab.count(css(".alert")) == 0

@@ -1,6 +1,6 @@
 // What the page tests share. Their clock starts on Monday, March 1, 2027, at nine in the morning.
 import json
-import test_tabs { BrowserTab, css, open_blank_tab, wait }
+import test_tabs { BrowserTab, css, open_blank_tab, open_tab, wait }
 import ./helpers { journal_of, march, on_dates }
 import ./journal { Visit }
 
@@ -17,9 +17,9 @@ pub fn last_week() -> List<Visit> {
 }
 
 pub fn open_with(visits: [Visit], browser: Str = "tab") -> BrowserTab {
-  tab = open_blank_tab(browser: browser)
-  tab.store(:local, saved_key, "\{\"journal\": {json.encode(journal_of(visits))}}")
-  tab.visit("/")
+  tab = open_tab("/", browser: browser)
+  tab.store(:unsent, saved_key, "\{\"journal\": {json.encode(journal_of(visits))}}")
+  tab.reload()
   tab
 }
 
@@ -27,7 +27,7 @@ pub fn open_with(visits: [Visit], browser: Str = "tab") -> BrowserTab {
 pub fn open_later(visits: [Visit], now: Int) -> BrowserTab {
   open_with(visits).close()
   wait(1m * (now - march(1, "09:00")))
-  open_with(visits)
+  open_tab("/")
 }
 
 pub fn open_in(zone: Str) -> BrowserTab {

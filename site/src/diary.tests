@@ -55,12 +55,12 @@ test "removing any visit and undoing that leaves just what was saved before" (
 
   // This has the page save the journal in its own spelling.
   tab.click("Feed")
-  saved = tab.stored(:local, saved_key)
+  saved = tab.stored(:unsent, saved_key)
   chosen = 1 + row % tab.count(css(".diary tbody tr"))
   tab.click(css(".diary tbody tr:nth-child({chosen}) button"))
-  expect tab.stored(:local, saved_key) != saved
+  expect tab.stored(:unsent, saved_key) != saved
   tab.click("Undo")
-  expect tab.stored(:local, saved_key) == saved
+  expect tab.stored(:unsent, saved_key) == saved
 }
 
 test "Undo keeps another tab's care, and doesn't double a visit that was made again" {

@@ -10,10 +10,17 @@ import ./wall_clock
 data Saved { name: Text = "Juniper", journal: Journal = Journal() }
 Saved is Json
 
-live saved = storage.slot("dinnertime-wolf", Saved {}, on.outside_change: wall_clock.refresh())
+const slot_name = "dinnertime-wolf"
+
+// Earlier versions kept the pup here, and it stands in until this one first saves.
+live earlier = storage.slot(slot_name, Saved {})
+
+// This is the one area that outlasts a browser that's killed just after a visit.
+live saved =
+  storage.slot(slot_name, @earlier.value, area: :unsent, on.outside_change: wall_clock.refresh())
 
 pub live name = @saved.value.name
-pub live is_unreadable = @saved.is_unreadable
+pub live is_unreadable = @saved.is_unreadable or (@saved.found is none and @earlier.is_unreadable)
 pub live visits = @saved.value.journal.visits
 pub live current = Pup.at(@saved.value.journal, wall_clock.now)
 
@@ -38,5 +45,6 @@ pub fn rename(new_name: Str) { @saved.change(it => it.name = new_name) }
 
 pub fn start_over() {
   erase.stop()
+  @earlier.set(Saved {})
   @saved.set(Saved {})
 }

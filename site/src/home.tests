@@ -1,14 +1,14 @@
-import test_tabs { BrowserTab, open_blank_tab, open_tab }
-import ./browsing { read }
+import test_tabs { BrowserTab, css, in_row, open_blank_tab, open_tab }
+import ./browsing { read, saved_key }
 
 with test_tabs
 
 // A test can't kill its browser, so this opens a new one with only the area that outlasts a crash.
 fn open_after_a_crash(killed: BrowserTab) -> BrowserTab {
-  tab = open_blank_tab(browser: "restarted")
+  tab = open_tab("/", browser: "restarted")
   for key in killed.stored_keys(:unsent) { tab.store(:unsent, key, killed.stored(:unsent, key)) }
 
-  tab.visit("/")
+  tab.reload()
   tab
 }
 
@@ -16,4 +16,51 @@ test "a meal isn't lost if the browser is killed straight afterward" {
   tab = open_tab("/")
   tab.click("Feed")
   expect read(open_after_a_crash(tab), ".diary summary") == ["Diary (1 visit)"]
+}
+
+// Moss was walked and fed last Friday.
+const earlier_save = `{"name":"Moss","journal":{"visits":[{"care":"walk","at":30060600},{"care":"meal","at":30061080}]}}`
+
+fn open_earlier_save() -> BrowserTab {
+  tab = open_blank_tab()
+  tab.store(:local, saved_key, earlier_save)
+  tab.visit("/")
+  tab
+}
+
+test "a pup that an earlier version saved is carried over whole by its next change" {
+  tab = open_earlier_save()
+  expect read(tab, ".routine h2, .diary summary") == ["What Moss expects", "Diary (2 visits)"]
+  expect tab.stored_keys(:unsent).is_empty()
+
+  (button, diary) =
+    each(("Feed", "Diary (3 visits)"), (in_row("Dinner", css("button")), "Diary (1 visit)"))
+  tab.click(css(".diary summary"))
+  tab.click(button)
+  expect read(open_after_a_crash(tab), ".routine h2, .diary summary")
+    == ["What Moss expects", diary]
+  expect tab.stored(:local, saved_key) == earlier_save
+}
+
+test "two tabs that opened an earlier version's save raise one pup" {
+  (first, second) = (open_earlier_save(), open_tab("/"))
+  first.click("Feed")
+  second.click("Walk")
+  expect read(first, ".diary summary") == ["Diary (4 visits)"] and second.screen() == first.screen()
+}
+
+test "what an earlier version's tab saves before the first change is carried over too" {
+  tab = open_tab("/")
+  tab.store(:local, saved_key, earlier_save)
+  tab.click("Feed")
+  expect read(tab, ".routine h2, .diary summary") == ["What Moss expects", "Diary (3 visits)"]
+}
+
+test "starting over erases an earlier version's save too" {
+  tab = open_earlier_save()
+  for button in ["More about Moss", "Start over…", "Start over"] { tab.click(button) }
+
+  tab.store(:unsent, saved_key, none)
+  tab.reload()
+  expect read(tab, ".routine h2, .diary summary") == ["What Juniper expects", "Diary (0 visits)"]
 }

@@ -58,10 +58,10 @@ test "the month stands still while it's paused or out of sight" {
 
 test "practice leaves the real pup alone" {
   tab = open_with(last_week())
-  (screen, saved) = (tab.screen(), tab.stored(:local, saved_key))
+  (screen, saved) = (tab.screen(), tab.stored(:unsent, saved_key))
   tab.click("Practice month")
   wait(2s)
   tab.click("Feed")
   tab.click("My pup")
-  expect tab.screen() == screen and tab.stored(:local, saved_key) == saved
+  expect tab.screen() == screen and tab.stored(:unsent, saved_key) == saved
 }

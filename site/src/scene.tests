@@ -39,5 +39,5 @@ test "petting pleases it for a moment, and isn't logged" {
   tab.click(each(css(".wolf"), "Pet Juniper"))
   expect tab.count(css(".heart")) == 3
   wait(2s)
-  expect tab.count(css(".heart")) == 0 and tab.stored(:local, saved_key) is none
+  expect tab.count(css(".heart")) == 0 and tab.stored(:unsent, saved_key) is none
 }

@@ -34,19 +34,20 @@ fn shown_in(tab: BrowserTab) -> (Text, Text, List<Text?>) {
 fn reopen(saved: Text?, zone: Str = "UTC") -> BrowserTab {
   tab = open_blank_tab(browser: "closed")
   tab.set_time_zone(zone)
-  tab.store(:local, saved_key, saved else panic("nothing was saved"))
   tab.visit("/")
+  tab.store(:unsent, saved_key, saved else panic("nothing was saved"))
+  tab.reload()
   tab
 }
 
 // Leaves the page open for a while, and compares it with one that was closed for that long.
 fn expect_same_after(away: Duration, left_open: BrowserTab, zone: Str = "UTC") {
-  saved = left_open.stored(:local, saved_key)
+  saved = left_open.stored(:unsent, saved_key)
   wait(away)
   reopened = reopen(saved, zone: zone)
   expect shown_in(left_open) == shown_in(reopened)
-  expect left_open.stored(:local, saved_key) == saved
-  expect reopened.stored(:local, saved_key) == saved
+  expect left_open.stored(:unsent, saved_key) == saved
+  expect reopened.stored(:unsent, saved_key) == saved
   reopened.close()
 }
 
