@@ -14,6 +14,9 @@ import ./pup_menu { PupMenu }
 import ./routine_panel { RoutinePanel }
 import ./story
 import ./tracks { Tracks }
+import ./wall_clock { Device, ThisDevice }
+
+with Device = ThisDevice {}
 
 // An open page never changes the saved pup by itself. Only these, which a person asks for, can.
 claim never uses Storage.set except [home.give, home.erase, home.rename, home.start_over]

@@ -16,9 +16,14 @@ pub fn last_week() -> List<Visit> {
     + on_dates(:bedtime, last_wednesday_to_friday, "22:30")
 }
 
+// The page hears this as another tab's save.
+pub fn save_visits(tab: BrowserTab, visits: [Visit]) {
+  tab.store(:unsent, saved_key, "\{\"journal\": {json.encode(journal_of(visits))}}")
+}
+
 pub fn open_with(visits: [Visit], browser: Str = "tab") -> BrowserTab {
   tab = open_tab("/", browser: browser)
-  tab.store(:unsent, saved_key, "\{\"journal\": {json.encode(journal_of(visits))}}")
+  save_visits(tab, visits)
   tab.reload()
   tab
 }

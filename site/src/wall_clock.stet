@@ -4,10 +4,21 @@ import ./journal { Time }
 
 const minute_ms = 60_000
 
+// A test's page can't be given a fake Clock, but it can be given one of these that jumps.
+pub port Device {
+  moment() -> Moment
+}
+
+pub data ThisDevice {}
+
+pub ThisDevice is Device {
+  fn moment(self) -> Moment { Clock.now() }
+}
+
 pub var now = read_clock()
 
 fn read_clock() -> Time {
-  moment = Clock.now()
+  moment = Device.moment()
   offset = locale.utc_offset(moment) else 0s
   (moment + offset).ms().floor_div(minute_ms)
 }
@@ -19,7 +30,7 @@ task tick {
   claim never uses Storage.set
 
   loop {
-    await sleep(Duration.from_ms(minute_ms - Clock.now().ms().floor_mod(minute_ms)))
+    await sleep(Duration.from_ms(minute_ms - Device.moment().ms().floor_mod(minute_ms)))
     refresh()
   }
 }

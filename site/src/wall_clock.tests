@@ -1,0 +1,26 @@
+import test_tabs { open_tab, wait }
+import ./browsing { last_week, read, save_visits }
+import ./helpers { march }
+
+// It sleeps from half a minute past nine until 5:55 PM. No timer runs meanwhile, so to the page its
+// clock just jumps.
+data SleepyDevice {}
+
+SleepyDevice is Device {
+  fn moment(self) -> Moment {
+    has_slept = Clock.now().ms() >= march(1, "09:00") * 60_000 + 30_000
+    Clock.now() + if has_slept { 8h + 55m } else { 0s }
+  }
+}
+
+test "the page catches up as soon as a sleeping device wakes"
+    with test_tabs, Device = SleepyDevice {} {
+  // This doesn't reload, since a page that's unloading can't reach the test's provider.
+  tab = open_tab("/")
+  save_visits(tab, last_week())
+  tab.hide()
+  wait(40s)
+  expect tab.title() == "The Dinnertime Wolf"
+  tab.show()
+  expect read(tab, ".story h2, .dial .time") == ["Juniper is howling at the door", "5:55 PM"]
+}
