@@ -46,4 +46,8 @@ pub fn wind_to(elapsed: Int) {
 
 pub fn skip(minutes: Int) { wind_to(@current.elapsed + minutes) }
 
-pub fn give(care: Care) { @current.give(care) }
+pub fn give(care: Care) {
+  claim never uses Storage.set
+
+  @current.give(care)
+}
