@@ -25,12 +25,15 @@ type Bunch { start: Minute, days: List<Int> = [], offsets: List<Int> = [] }
 // stretch that's `width` minutes across, and no time is in two of them.
 pub fn find(times: [Int], on_days: [Int]) -> List<Cluster> {
   proved require has_no_repeats(on_days)
+  claim terminates
   claim every trio: Trio {
     if is_among(trio, times, on_days) { is_gathered(trio, result, times, on_days) }
   }
 
   var unclaimed: List<Int> = copy times, found = List<Cluster>()
   loop {
+    decreases unclaimed.size
+
     // A trio stays whole until a habit beside it takes one of its times.
     invariant every trio: Trio {
       if is_among(trio, times, on_days) {
@@ -60,6 +63,7 @@ fn best_bunch(times: [Int], unclaimed: [Int], on_days: [Int]) -> (Bunch, Int)? {
   proved require has_no_repeats(on_days)
   proved require every time in unclaimed { times.has(time) }
   claim if result is some((_, offset)) { 0 <= offset <= width }
+  claim if result is some((best, _)) { starts_at_one_of(best, unclaimed) }
   claim if is_regular(unclaimed, on_days) {
     result is some((best, offset)) and has_three_days(best.days, best.start, offset, times, on_days)
   }
@@ -84,6 +88,7 @@ fn best_bunch(times: [Int], unclaimed: [Int], on_days: [Int]) -> (Bunch, Int)? {
 // starts have to be tried.
 fn ranked_bunches(times: [Int], on_days: [Int]) -> List<Bunch> {
   proved require has_no_repeats(on_days)
+  claim every bunch in result { starts_at_one_of(bunch, times) }
   claim has_every_stretch(result, times, on_days)
 
   times
@@ -95,6 +100,7 @@ fn ranked_bunches(times: [Int], on_days: [Int]) -> List<Bunch> {
 // A habit soon after 4 AM may have a stretch that opens before that, on the day before its own.
 fn dawn_bunches(times: [Int], on_days: [Int]) -> List<Bunch> {
   proved require has_no_repeats(on_days)
+  claim every bunch in result { starts_at_one_of(bunch, times) }
   claim has_every_dawn_stretch(result, times, on_days)
 
   at_dawn =

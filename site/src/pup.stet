@@ -42,6 +42,7 @@ pub type Pup {
   claim behaves(@activity, @awaited, @routine.habits, @visits, @now)
 
 pub fn Pup.at(journal: Journal, now: Int) -> Pup {
+  claim terminates
   claim result.now == now and result.visits == journal.until(now)
   claim every visit in result.visits { journal.visits.has(visit) and visit.at <= now }
 

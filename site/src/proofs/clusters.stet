@@ -61,6 +61,10 @@ spec fn is_in_stretch(time: Int, day: Int, start: Int) -> Bool {
   0 <= time - exact_time(day, start) <= width
 }
 
+spec fn starts_at_one_of(bunch: Bunch, times: [Int]) -> Bool {
+  any time in times { bunch.start == time.floor_mod(day_length) }
+}
+
 spec fn could_be_habit(bunch: Bunch, times: [Int], on_days: [Int]) -> Bool {
   any offset in 0..=near {
     has_three_days(bunch.days, bunch.start, offset, times, on_days)
