@@ -65,3 +65,28 @@ test "practice leaves the real pup alone" {
   tab.click("My pup")
   expect tab.screen() == screen and tab.stored(:unsent, saved_key) == saved
 }
+
+const question = "Start a new practice month?"
+
+test "a stray press of Just me doesn't lose a month that was raised by hand" {
+  tab = practice_as("Just me")
+  for _ in 0..3 {
+    tab.click("Feed")
+    tab.click("+1 day")
+  }
+
+  tab.click("Just me")
+  expect tab.is_visible(question) and tab.is_visible("The care you gave Pip will be lost.")
+  expect read(tab, "dialog button") == ["Cancel", "New month"]
+  tab.click("Cancel")
+  expect read(tab, ".date") == ["Day 4 of 30 Thursday, 6:00 AM"]
+  expect story_in(tab) == "Pip is waiting at the door. It expects breakfast at about 6:00 AM."
+
+  tab.click("Just me")
+  tab.click("New month")
+  wait(1s)
+  expect read(tab, ".date") == ["Day 1 of 30 Monday, 6:00 AM"] and tab.is_visible("Play")
+  expect read(tab, ".care small") == ["not yet", "not yet", "not yet"]
+  tab.click("Just me")
+  expect not tab.is_visible(question)
+}
