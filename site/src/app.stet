@@ -6,6 +6,7 @@ import ./den { Den }
 import ./diary { Diary }
 import ./explainer { Explainer }
 import ./home
+import ./month { Month }
 import ./news { News }
 import ./practice
 import ./practice_panel { PracticePanel }
@@ -21,6 +22,13 @@ with Device = ThisDevice {}
 // An open page never changes the saved pup by itself. Only these, which a person asks for, can.
 claim never uses Storage.set except [home.give, home.erase, home.rename, home.start_over]
 claim before home.start_over() { dialog.confirm returned true }
+
+// A practice month in which the person gave care is replaced only after their yes.
+claim before practice.replace_month(outgoing) {
+  not outgoing.has_own_care or dialog.confirm returned true
+}
+
+claim never uses Month.new except [practice.first_month, practice.replace_month]
 
 table Mode | title: Str {
   real     | "My pup"

@@ -21,10 +21,14 @@ pub type Elapsed = Int where 0 <= it <= last_minute
 pub type Month {
   pub readonly lifestyle: Lifestyle,
   pub readonly elapsed: Elapsed = 0,
+  // Whether the real person has given care, at any time in the month.
+  pub readonly has_own_care: Bool = false,
   journal: Journal,
 }
 
 pub fn Month.new(lifestyle: Lifestyle, seed: Int) -> Month {
+  claim result.lifestyle == lifestyle and result.elapsed == 0 and not result.has_own_care
+
   var rng = random.new(seed), script = Journal()
   for days_in in 0..length_in_days {
     for visit in lifestyle.visits_on(first_day + days_in, days_in, edit rng) { script.log(visit) }
@@ -44,13 +48,14 @@ pub fn Month.day_number(self) -> Int { day_of(start + @elapsed) - first_day + 1 
 pub fn Month.is_over(self) -> Bool { @elapsed == last_minute }
 
 pub fn Month.give(edit self, care: Care) {
-  claim identical(self, Month { ..old self, journal: @journal })
+  claim identical(self, Month { ..old self, journal: @journal, has_own_care: true })
   claim every visit: Visit {
     @journal.visits.has(visit)
       == ((old @journal).visits.has(visit) or (visit.care == care and visit.at == start + @elapsed))
   }
 
   @journal.log(Visit { care, at: start + @elapsed })
+  @has_own_care = true
 }
 
 pub fn Month.wind(edit self, minutes: Int) {

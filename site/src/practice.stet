@@ -11,7 +11,7 @@ pub table Speed | title: Str | pause: Duration | steps: Int {
   sprint        | "Sprint"   | 50ms            | 4
 }
 
-pub var current = new_month(:office)
+pub var current = first_month()
 pub var speed = Speed.trot
 var is_paused = false
 
@@ -20,13 +20,18 @@ pub live pup = @current.pup()
 
 fn new_month(lifestyle: Lifestyle) -> Month { Month(lifestyle, Random.below(1_000_000)) }
 
+fn first_month() -> Month { new_month(:office) }
+
+// The page's claims say when this may be called, and so it's given the month that will be lost.
+fn replace_month(edit outgoing: Month, lifestyle: Lifestyle) { outgoing = new_month(lifestyle) }
+
 pub fn begin(lifestyle: Lifestyle) {
-  @current = new_month(lifestyle)
+  replace_month(edit @current, lifestyle)
   @is_paused = lifestyle == :by_hand
 }
 
 pub fn play() {
-  if @current.is_over() { @current = new_month(@current.lifestyle) }
+  if @current.is_over() { replace_month(edit @current, @current.lifestyle) }
   @is_paused = false
 }
 
