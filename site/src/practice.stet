@@ -1,4 +1,5 @@
 // The practice month that's under way. It's never saved, and never touches the real pup.
+import widgets/dialog
 import ./journal { Care }
 import ./lifestyles { Lifestyle }
 import ./month { Month }
@@ -25,14 +26,28 @@ fn first_month() -> Month { new_month(:office) }
 // The page's claims say when this may be called, and so it's given the month that will be lost.
 fn replace_month(edit outgoing: Month, lifestyle: Lifestyle) { outgoing = new_month(lifestyle) }
 
-pub fn begin(lifestyle: Lifestyle) {
+action ask_to_begin(lifestyle: Lifestyle, starts_paused: Bool = false) {
+  skip if running
+
+  if @current.has_own_care {
+    pause()
+    is_agreed = await dialog.confirm(
+      "Start a new practice month?",
+      detail: "The care you gave {name} will be lost.",
+      accept: "New month",
+      is_destructive: true,
+    )
+    if not is_agreed { return }
+  }
+
   replace_month(edit @current, lifestyle)
-  @is_paused = lifestyle == :by_hand
+  @is_paused = starts_paused
 }
 
+pub fn begin(lifestyle: Lifestyle) { ask_to_begin(lifestyle, starts_paused: lifestyle == :by_hand) }
+
 pub fn play() {
-  if @current.is_over() { replace_month(edit @current, @current.lifestyle) }
-  @is_paused = false
+  if @current.is_over() { ask_to_begin(@current.lifestyle) } else { @is_paused = false }
 }
 
 pub fn pause() { @is_paused = true }

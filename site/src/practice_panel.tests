@@ -3,6 +3,12 @@ import ./browsing { last_week, open_with, read, saved_key, story_in }
 
 with test_tabs
 
+const question = "Start a new practice month?"
+
+fn person_in(tab: BrowserTab) -> Text {
+  read(tab, `[aria-label="Who raises the pup"] [aria-pressed="true"]`).join(", ")
+}
+
 fn practice_as(lifestyle: Str) -> BrowserTab {
   tab = open_tab("/")
   tab.click("Practice month")
@@ -66,8 +72,6 @@ test "practice leaves the real pup alone" {
   expect tab.screen() == screen and tab.stored(:unsent, saved_key) == saved
 }
 
-const question = "Start a new practice month?"
-
 test "a stray press of Just me doesn't lose a month that was raised by hand" {
   tab = practice_as("Just me")
   for _ in 0..3 {
@@ -89,4 +93,74 @@ test "a stray press of Just me doesn't lose a month that was raised by hand" {
   expect read(tab, ".care small") == ["not yet", "not yet", "not yet"]
   tab.click("Just me")
   expect not tab.is_visible(question)
+}
+
+test "care still counts after winding back to before it, and Escape keeps it" {
+  tab = practice_as("Just me")
+  tab.click("+1 day")
+  tab.click(each("Feed", "Walk", "Tuck in"))
+  tab.type("Time in the month", "0")
+  tab.click("Night owl")
+  expect tab.is_visible(question)
+  tab.press("escape")
+  expect person_in(tab) == "Just me" and tab.is_focused("Night owl")
+  tab.click("+1 day")
+  expect read(tab, ".care small").has("just now")
+}
+
+test "a month that was only watched is replaced at once" {
+  tab = practice_as("Nine to five")
+  wait(1s)
+  for button in ["Pet Pip", "Amble", "+1 day", "New job"] { tab.click(button) }
+
+  expect person_in(tab) == "New job" and not tab.is_visible(question)
+  expect read(tab, ".date b") == ["Day 1 of 30"] and tab.is_visible("Pause")
+}
+
+test "asking pauses the month, Cancel leaves it paused, and New month plays the new one" {
+  tab = practice_as("New job")
+  wait(1s)
+  tab.click("Walk")
+  tab.click("Night owl")
+  expect tab.is_visible(question)
+  when_asked = read(tab, ".date, .board")
+  wait(1m)
+  tab.click("Cancel")
+  wait(1s)
+  expect person_in(tab) == "New job" and tab.is_visible("Play")
+  expect read(tab, ".date, .board") == when_asked
+
+  for button in ["My pup", "Practice month", "Night owl", "New month"] { tab.click(button) }
+
+  expect person_in(tab) == "Night owl" and tab.is_visible("Pause")
+}
+
+test "Again asks first if care was given" {
+  tab = practice_as("Just me")
+  tab.click("Feed")
+  tab.type("Time in the month", "{month.last_minute}")
+  tab.click("Again")
+  expect tab.is_visible(question)
+  tab.click("Cancel")
+  expect read(tab, ".date b, .care small") == ["Day 30 of 30", "29 days ago", "not yet", "not yet"]
+  tab.click("Again")
+  tab.click("New month")
+  expect read(tab, ".date b, .care small") == ["Day 1 of 30", "not yet", "not yet", "not yet"]
+  expect person_in(tab) == "Just me" and tab.is_visible("Pause")
+}
+
+test "Again starts at once if only the pretend person came" {
+  tab = practice_as("Night owl")
+  tab.type("Time in the month", "{month.last_minute}")
+  tab.click("Again")
+  expect read(tab, ".date b") == ["Day 1 of 30"] and not tab.is_visible(question)
+}
+
+test "a second stray Enter doesn't answer yes" {
+  tab = practice_as("Just me")
+  tab.click("Feed")
+  tab.press_in("Just me", "enter")
+  expect tab.is_focused("Cancel")
+  tab.press("enter")
+  expect read(tab, ".care.meal small") == ["just now"]
 }
