@@ -1,4 +1,4 @@
-import test_tabs { BrowserTab, css, in_row, open_blank_tab, open_tab }
+import test_tabs { BrowserTab, TabStorageArea, css, in_row, open_blank_tab, open_tab }
 import ./browsing { read, saved_key }
 
 with test_tabs
@@ -56,11 +56,41 @@ test "what an earlier version's tab saves before the first change is carried ove
   expect read(tab, ".routine h2, .diary summary") == ["What Moss expects", "Diary (3 visits)"]
 }
 
+fn answer_start_over(tab: BrowserTab, answer: Str) {
+  tab.click(css(`[aria-label^="More about"]`))
+  tab.click("Start over…")
+  tab.click(answer)
+}
+
+// Every text in the browser's storage, under any key.
+fn all_kept(tab: BrowserTab) -> List<Text> {
+  TabStorageArea.all.flat_map(
+    area => tab.stored_keys(area).filter_map(key => tab.stored(area, key))
+  )
+}
+
 test "starting over erases an earlier version's save too" {
   tab = open_earlier_save()
-  for button in ["More about Moss", "Start over…", "Start over"] { tab.click(button) }
-
+  answer_start_over(tab, "Start over")
   tab.store(:unsent, saved_key, none)
   tab.reload()
   expect read(tab, ".routine h2, .diary summary") == ["What Juniper expects", "Diary (0 visits)"]
+}
+
+const unreadable_save =
+  `{"name":"Moss","journal":{"visits":[{"care":"walk","at":30060600},{"care":"meal","at":"x"}]}}`
+
+test "a save that couldn't be read is kept until starting over, and no longer" {
+  tab = open_tab("/")
+  tab.store(each(TabStorageArea.unsent, TabStorageArea.local), saved_key, unreadable_save)
+  tab.reload()
+  if each(true, false) { tab.click("Feed") }
+  answer_start_over(tab, "Cancel")
+  expect all_kept(tab).has(unreadable_save)
+
+  answer_start_over(tab, "Start over")
+  expect all_kept(tab).filter(text => text.contains("Moss") or text.contains("care")) == []
+  tab.reload()
+  expect read(tab, ".alert, .routine h2, .diary summary")
+    == ["What Juniper expects", "Diary (0 visits)"]
 }
