@@ -94,3 +94,46 @@ test "a save that couldn't be read is kept until starting over, and no longer" {
   expect read(tab, ".alert, .routine h2, .diary summary")
     == ["What Juniper expects", "Diary (0 visits)"]
 }
+
+const new_save = `{"name":"Juniper","journal":{"visits":[]}}`
+
+// This has a field that the page doesn't know, as after a rollback.
+const newer_save =
+  `{"name":"Moss","coat":"gray","journal":{"visits":[{"care":"walk","at":30060600}]}}`
+
+// What any version may have left in an area. A slot makes the last two as it saves over others.
+table Leftover    | suffix: Str | text: Str? {
+  nothing         | ""          | none
+  readable        | ""          | earlier_save
+  unreadable      | ""          | unreadable_save
+  newer           | ""          | newer_save
+  unreadable_copy | ".unread"   | unreadable_save
+  newer_copy      | ".replaced" | newer_save
+}
+
+test "whatever was saved, and even with storage full, starting over keeps only a new pup" {
+  tab = open_tab("/")
+  for area in [TabStorageArea.local, TabStorageArea.unsent] {
+    leftover = Leftover.all[each(0..Leftover.all.size)]
+    tab.store(area, "{saved_key}{leftover.suffix}", leftover.text)
+  }
+
+  tab.reload()
+  tab.set_storage_full(each(false, true))
+  if each(false, true) { tab.click("Feed") }
+  before = all_kept(tab)
+  answer_start_over(tab, "Cancel")
+  expect all_kept(tab) == before
+
+  answer_start_over(tab, "Start over")
+  expect all_kept(tab).filter(text => text != new_save) == []
+  expect read(tab, ".alert, .routine h2, .diary summary")
+    == ["What Juniper expects", "Diary (0 visits)"]
+}
+
+test "starting over leaves what another page at this address keeps" {
+  tab = open_earlier_save()
+  tab.store(:local, "{saved_key}-scores", "12")
+  answer_start_over(tab, "Start over")
+  expect tab.stored(:local, "{saved_key}-scores") == "12"
+}
