@@ -1,6 +1,7 @@
 // The real pup, which is saved in the browser. Only what the person does is ever saved, and never
 // the passing of time.
 import json { Json }
+import page
 import storage
 import widgets/toasts
 import ./journal { Care, Journal, Visit }
@@ -45,6 +46,14 @@ pub fn rename(new_name: Str) { @saved.change(it => it.name = new_name) }
 
 pub fn start_over() {
   erase.stop()
-  @earlier.set(Saved {})
+
+  // Saving over a pup isn't enough. That can fail, and a slot keeps what it can't wholly read under
+  // keys such as "dinnertime-wolf.unread". Removing a key takes no room.
+  for area in [page.StorageArea.local, page.StorageArea.unsent] {
+    for key in Storage.keys(area) {
+      if key == slot_name or key.starts_with("{slot_name}.") { _ = Storage.set(area, key, none) }
+    }
+  }
+
   @saved.set(Saved {})
 }
