@@ -137,3 +137,13 @@ test "starting over leaves what another page at this address keeps" {
   answer_start_over(tab, "Start over")
   expect tab.stored(:local, "{saved_key}-scores") == "12"
 }
+
+test "another tab's Undo doesn't bring back a visit after starting over" {
+  (first, second) = (open_earlier_save(), open_tab("/"))
+  first.click(css(".diary summary"))
+  first.click(in_row("Dinner", css("button")))
+  expect first.is_visible("Undo")
+  answer_start_over(second, "Start over")
+  if first.is_visible("Undo") { first.click("Undo") }
+  expect all_kept(second) == [new_save]
+}
