@@ -147,3 +147,21 @@ test "another tab's Undo doesn't bring back a visit after starting over" {
   if first.is_visible("Undo") { first.click("Undo") }
   expect all_kept(second) == [new_save]
 }
+
+// Once Juniper's only visit is removed, what's saved is the same before and after starting over.
+test "starting over in either tab leaves both showing just what a new browser does" {
+  first = if each(true, false) { open_earlier_save() } else { open_tab("/") }
+  first.click("Feed")
+  first.click(css(".diary summary"))
+  first.click(in_row("Breakfast", css("button")))
+  first.click(css(".diary summary"))
+  second = open_tab("/")
+  expect first.is_visible("Undo")
+
+  second.set_storage_full(each(false, true))
+  answer_start_over(each(first, second), "Start over")
+  fresh = open_tab("/", browser: "new")
+  for tab in [first, second] {
+    expect not tab.is_visible("Undo") and read(tab, "main") == read(fresh, "main")
+  }
+}
