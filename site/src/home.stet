@@ -20,6 +20,10 @@ live earlier = storage.slot(slot_name, Saved {})
 live saved =
   storage.slot(slot_name, @earlier.value, area: :unsent, on.outside_change: wall_clock.refresh())
 
+// Once another tab has started over, Undo here would give the new pup an earlier one's visit.
+live other_tabs =
+  storage.watch(slot_name, on.outside_change: if @saved.value == Saved {} { erase.stop() })
+
 pub live name = @saved.value.name
 pub live is_unreadable = @saved.is_unreadable or (@saved.found is none and @earlier.is_unreadable)
 pub live visits = @saved.value.journal.visits
