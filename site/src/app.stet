@@ -87,7 +87,7 @@ view RealPup() {
       <News name={home.name} pup={home.current} on.practice={@mode = :practice}/>
     </Den>
   </Board>
-  <Diary/>
+  <Diary visits={home.visits} on.remove={home.erase(value)}/>
 }
 
 view PracticePup() {
@@ -95,6 +95,9 @@ view PracticePup() {
   <Board name={practice.name} pup={practice.pup}>
     <Den name={practice.name} pup={practice.pup} on.give={practice.give(value)}/>
   </Board>
+
+  // A paused month puts several visits in one minute, and the table leaves those in this order.
+  <Diary visits={practice.pup.visits.reversed()} is_practice={true}/>
 }
 
 // Lays out the clock and the chart round `children`, which is the den.

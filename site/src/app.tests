@@ -129,6 +129,9 @@ test "both pups fit a small phone" {
   expect not tab.overflows_horizontally(css("html"))
   tab.click("Practice month")
   expect not tab.overflows_horizontally(css("html, .practice"))
+  tab.type("Time in the month", "{month.last_minute}")
+  tab.click(css(".diary summary"))
+  expect not tab.overflows_horizontally(css("html, .diary, .diary table"))
 }
 
 test "a habit keeps its time when the clocks go forward" {

@@ -42,6 +42,13 @@ pub fn open_in(zone: Str) -> BrowserTab {
   tab
 }
 
+pub fn practice_as(lifestyle: Str) -> BrowserTab {
+  tab = open_tab("/")
+  tab.click("Practice month")
+  tab.click(lifestyle)
+  tab
+}
+
 // Some browsers put a narrow space before AM and PM.
 pub fn read(tab: BrowserTab, selector: Str) -> List<Text> {
   tab.texts(css(selector)).map(text => text.replace("\u{202f}", " "))

@@ -1,5 +1,5 @@
-import test_tabs { BrowserTab, css, in_row, open_tab }
-import ./browsing { last_wednesday_to_friday, open_with, read, saved_key }
+import test_tabs { BrowserTab, css, in_row, open_tab, wait }
+import ./browsing { last_wednesday_to_friday, open_with, practice_as, read, saved_key }
 import ./helpers { march, on_dates }
 
 with test_tabs
@@ -82,4 +82,63 @@ test "a visit logged while the clock was wrong can still be found" {
 
 test "an empty diary says what it's for" {
   expect open_diary([]).has_text(css(".diary"), "will be listed here")
+}
+
+test "the practice diary opens by keyboard, counts the month's days from 4 AM, and has no Remove" {
+  tab = open_diary(on_dates(:walk, [0], "15:00"))
+  (own, saved) = (read(tab, ".diary"), tab.stored(:unsent, saved_key))
+  for button in ["Practice month", "Just me", "Feed"] { tab.click(button) }
+  for _ in 0..4 { tab.click("+1 day") }
+  for _ in 0..19 { tab.click("+1 hour") }
+
+  tab.click("Tuck in")
+  expect read(tab, ".diary tbody tr") == []
+  tab.press_in(css(".diary summary"), "enter")
+  expect read(tab, ".diary th") == ["Visit", "When", "Counts as"]
+  expect read(tab, ".diary tbody tr") == [
+    "Bedtime Day 5, 1:00 AM Friday night (weekday)",
+    "Breakfast Day 1, 6:00 AM Monday (weekday)",
+  ]
+  expect tab.count(css(".diary tbody button")) == 0
+
+  tab.click("My pup")
+  tab.click(css(".diary summary"))
+  expect read(tab, ".diary") == own and tab.stored(:unsent, saved_key) == saved
+}
+
+test "the practice diary follows the clock either way, to the minute" {
+  tab = practice_as("Just me")
+  for button in [css(".diary summary"), "+1 day", "Feed"] { tab.click(button) }
+
+  tab.type("Time in the month", "0")
+  expect read(tab, ".diary summary") == ["Diary (0 visits)"]
+  tab.click("Night owl")
+  tab.press("escape")
+  tab.click("+1 day")
+  expect read(tab, ".diary summary, .diary tbody tr")
+    == ["Diary (1 visit)", "Breakfast Day 2, 6:00 AM Tuesday (weekday)"]
+  tab.type("Time in the month", "1439")
+  expect read(tab, ".diary summary") == ["Diary (0 visits)"]
+}
+
+test "the practice diary has both people's visits, with the newest first even within a minute" {
+  tab = practice_as("Nine to five")
+  tab.type("Time in the month", "1440")
+  for button in [css(".diary summary"), "Tuck in", "Feed", "Walk"] { tab.click(button) }
+
+  expect read(tab, ".diary td:first-child")
+    == ["Walk", "Breakfast", "Bedtime", "Bedtime", "Dinner", "Walk", "Breakfast"]
+}
+
+test "a whole month can be paged by keyboard, and the next month shows its newest visits" {
+  tab = practice_as("Nine to five")
+  tab.type("Time in the month", "{month.last_minute}")
+  tab.press_in(css(".diary summary"), "enter")
+  expect read(tab, ".diary summary") == ["Diary (120 visits)"]
+  for _ in 0..11 { tab.press_in("Next page", "enter") }
+
+  expect read(tab, ".diary tbody tr")[9].starts_with("Breakfast Day 1,")
+  tab.click("New job")
+  tab.type("Time in the month", "{month.last_minute}")
+  expect read(tab, ".diary tbody tr")[0].starts_with("Bedtime Day 30,")
 }

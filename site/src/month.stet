@@ -43,7 +43,10 @@ pub fn Month.pup(self) -> Pup {
   Pup.at(@journal, start + @elapsed)
 }
 
-pub fn Month.day_number(self) -> Int { day_of(start + @elapsed) - first_day + 1 }
+// Which of the month's days a time falls on, counting from 1.
+pub fn day_number_at(time: Int) -> Int { day_of(time) - first_day + 1 }
+
+pub fn Month.day_number(self) -> Int { day_number_at(start + @elapsed) }
 
 pub fn Month.is_over(self) -> Bool { @elapsed == last_minute }
 

@@ -1,5 +1,5 @@
-import test_tabs { BrowserTab, open_tab, wait }
-import ./browsing { last_week, open_with, read, saved_key, story_in }
+import test_tabs { BrowserTab, wait }
+import ./browsing { last_week, open_with, practice_as, read, saved_key, story_in }
 
 with test_tabs
 
@@ -7,13 +7,6 @@ const question = "Start a new practice month?"
 
 fn person_in(tab: BrowserTab) -> Text {
   read(tab, `[aria-label="Who raises the pup"] [aria-pressed="true"]`).join(", ")
-}
-
-fn practice_as(lifestyle: Str) -> BrowserTab {
-  tab = open_tab("/")
-  tab.click("Practice month")
-  tab.click(lifestyle)
-  tab
 }
 
 test "doing as Just me says has the pup at the door on day 4" {
