@@ -44,7 +44,9 @@ action ask_to_begin(lifestyle: Lifestyle, starts_paused: Bool = false) {
   @is_paused = starts_paused
 }
 
-pub fn begin(lifestyle: Lifestyle) { ask_to_begin(lifestyle, starts_paused: lifestyle == :by_hand) }
+pub fn begin(lifestyle: Lifestyle) {
+  ask_to_begin(lifestyle, starts_paused: lifestyle == :by_hand)
+}
 
 pub fn play() {
   if @current.is_over() { ask_to_begin(@current.lifestyle) } else { @is_paused = false }
