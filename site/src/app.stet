@@ -87,7 +87,7 @@ view RealPup() {
       <News name={home.name} pup={home.current} on.practice={@mode = :practice}/>
     </Den>
   </Board>
-  <Diary visits={home.visits} on.remove={home.erase(value)}/>
+  <Diary visits={home.visits} week={home.week} on.remove={home.erase(value)}/>
 }
 
 view PracticePup() {
@@ -97,7 +97,7 @@ view PracticePup() {
   </Board>
 
   // A paused month puts several visits in one minute, and the table leaves those in this order.
-  <Diary visits={practice.pup.visits.reversed()} is_practice={true}/>
+  <Diary visits={practice.pup.visits.reversed()} week={practice.pup.week} is_practice={true}/>
 }
 
 // Lays out the clock and the chart round `children`, which is the den.

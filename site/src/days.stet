@@ -13,6 +13,8 @@ pub type Minute = Int where 0 <= it < day_length
 
 pub type DayKind = weekday | weekend
 
+pub type DayOfWeek = monday | tuesday | wednesday | thursday | friday | saturday | sunday
+
 pub fn minute_of(time: Int) -> Minute {
   claim result == time.floor_mod(1440)
 
@@ -36,11 +38,11 @@ pub fn time_on(day: Int, minute: Minute) -> Int {
   day * day_length + day_start + into_day(minute)
 }
 
-pub fn kind_of(day: Int) -> DayKind {
-  claim result == exact_kind(day)
+pub fn day_of_week(day: Int) -> DayOfWeek {
+  claim result == exact_day_of_week(day)
 
-  // Day 0 was a Thursday, so days 2 and 3 were the first weekend.
-  if day.floor_mod(7) is 2 | 3 { :weekend } else { :weekday }
+  // Day 0 was a Thursday.
+  DayOfWeek.all[(day.floor_mod(7) + 3) % 7]
 }
 
 // The minutes between two readings, going the shorter way round the clock.
@@ -60,8 +62,16 @@ pub spec fn exact_time(day: Int, minute: Int) -> Int {
 }
 
 // Day 19,723 was Monday, January 1, 2024.
-pub spec fn exact_kind(day: Int) -> DayKind {
-  if (day - 19_723).floor_mod(7) < 5 { :weekday } else { :weekend }
+pub spec fn exact_day_of_week(day: Int) -> DayOfWeek {
+  match (day - 19_723).floor_mod(7) {
+    0 => :monday
+    1 => :tuesday
+    2 => :wednesday
+    3 => :thursday
+    4 => :friday
+    5 => :saturday
+    else => :sunday
+  }
 }
 
 // On whatever day it falls, the time is no further than `limit` from this reading of the clock.

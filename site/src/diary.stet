@@ -3,21 +3,22 @@ import fields
 import icons { Icon }
 import locale
 import extra/data_table { Column, Query }
-import ./days { day_of, kind_of, minute_of }
+import ./days { day_of, minute_of }
 import ./den { CareIcon }
 import ./journal { Care, Time, Visit }
 import ./month
 import ./words
+import ./week { Week }
 
 pub data Entry { at: Time, care: Care, what: Text, counts_as: Text }
 pub Entry is fields.Fields
 
-fn entry_for(visit: Visit) -> Entry {
+fn entry_for(visit: Visit, week: Week) -> Entry {
   Entry {
     at: visit.at,
     care: visit.care,
     what: words.occasion(visit.care, minute_of(visit.at)),
-    counts_as: "{words.day_name(visit.at)} ({kind_of(day_of(visit.at)).name})",
+    counts_as: "{words.day_name(visit.at)} ({week.kind_of(day_of(visit.at)).name})",
   }
 }
 
@@ -35,12 +36,12 @@ fn columns_for(is_practice: Bool) -> List<Column> {
   columns
 }
 
-pub view Diary(visits: [Visit], is_practice: Bool = false, on.remove: Visit) {
+pub view Diary(visits: [Visit], week: Week, is_practice: Bool = false, on.remove: Visit) {
   var query = Query { page_size: 10 }
 
   live columns = columns_for(is_practice)
   live table = data_table.table(
-    visits.map(entry_for),
+    visits.map(visit => entry_for(visit, week)),
     entry => "{entry.care.name} {entry.at}",
     @columns,
     @query,

@@ -8,10 +8,10 @@ test "the missed visits are just those that someone watching would have seen it 
   logged = journal_of(visits)
   var watched = List<Expectation>()
   for now in march(3, "23:50")..march(9, "12:00") by 5 {
-    if Pup.at(logged, now).awaited is some(it) and not watched.has(it) { watched.push(it) }
+    if Pup.at(logged, Week(), now).awaited is some(it) and not watched.has(it) { watched.push(it) }
   }
 
-  expect watched.size == 5 and missed(visits, march(9, "12:00")) == watched
+  expect watched.size == 5 and missed(visits, Week(), march(9, "12:00")) == watched
 }
 
 test "that holds for any care at any time of day" (care: Care, minute: Minute) {
@@ -20,19 +20,19 @@ test "that holds for any care at any time of day" (care: Care, minute: Minute) {
   returns = leaves + 5 * 1440 + 46
   var watched = List<Expectation>()
   for now in leaves..returns by 30 {
-    if Pup.at(logged, now).awaited is some(it) and not watched.has(it) { watched.push(it) }
+    if Pup.at(logged, Week(), now).awaited is some(it) and not watched.has(it) { watched.push(it) }
   }
 
-  expect watched.size == 3 and missed(visits, returns) == watched
+  expect watched.size == 3 and missed(visits, Week(), returns) == watched
 }
 
 test "a visit isn't missed until its wait is over" {
   visits = on_dates(:meal, [1, 2, 3], "18:00")
-  expect missed(visits, march(4, "18:45")).is_empty()
-  expect missed(visits, march(4, "18:46")).size == 1
+  expect missed(visits, Week(), march(4, "18:45")).is_empty()
+  expect missed(visits, Week(), march(4, "18:46")).size == 1
 }
 
 test "in a century away, it only waits until it forgets" {
-  away = missed(on_dates(:meal, [1, 2, 3], "18:00"), march(36_500, "12:00"))
+  away = missed(on_dates(:meal, [1, 2, 3], "18:00"), Week(), march(36_500, "12:00"))
   expect away.size == 23 and away.last()?.due == march(36, "18:00")
 }

@@ -7,6 +7,7 @@ import widgets/toasts
 import ./journal { Care, Journal, Visit }
 import ./pup { Pup }
 import ./wall_clock
+import ./week { Week }
 
 data Saved { name: Text = "Juniper", journal: Journal = Journal() }
 Saved is Json
@@ -27,7 +28,8 @@ live other_tabs =
 pub live name = @saved.value.name
 pub live is_unreadable = @saved.is_unreadable or (@saved.found is none and @earlier.is_unreadable)
 pub live visits = @saved.value.journal.visits
-pub live current = Pup.at(@saved.value.journal, wall_clock.now)
+pub live week = Week()
+pub live current = Pup.at(@saved.value.journal, @week, wall_clock.now)
 
 pub fn give(care: Care) {
   wall_clock.refresh()

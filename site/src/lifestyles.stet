@@ -1,7 +1,8 @@
 // The pretend people who can raise a practice pup.
 import random
-import ./days { DayKind, Minute, hour, kind_of, time_on }
+import ./days { DayKind, Minute, hour, time_on }
 import ./journal { Care, Visit }
+import ./week { Week }
 
 // Nobody is punctual, so each visit is up to this many minutes early or late.
 const wobble = 18
@@ -17,7 +18,7 @@ pub table Lifestyle | title: Str     | blurb: Str {
 // One day's visits. `days_in` is how many days of the month came before it.
 pub fn Lifestyle.visits_on(self, day: Int, days_in: Int, edit rng: random.Rng) -> List<Visit> {
   var visits = List<Visit>()
-  for (care, minute) in @plans(kind_of(day), days_in) {
+  for (care, minute) in @plans(Week().kind_of(day), days_in) {
     visits.push(Visit { care, at: time_on(day, minute) + rng.below(2 * wobble + 1) - wobble })
   }
 

@@ -4,7 +4,7 @@ import ./pup { Pup }
 import ./story
 
 pub view News(name: Str, pup: Pup, on.practice) {
-  live missed = history.missed(pup.visits, pup.now)
+  live missed = history.missed(pup.visits, pup.week, pup.now)
 
   <div class="news row">
     <p role="status">

@@ -1,10 +1,11 @@
 // What the pup is doing. Nothing about it is stored or ticks along. It's worked out afresh from the
-// journal and the time, so it can't matter whether anyone was watching in between.
-import ./days { DayKind, day_of, exact_day, exact_kind, hour, is_within, kind_of, minute_of }
+// journal, the week and the time, so it can't matter whether anyone was watching in between.
+import ./days { DayKind, day_of, exact_day, hour, is_within, minute_of }
 import ./expectations { Expectation }
 import ./journal { Care, Journal, Visit }
 import ./routine { Habit, Routine }
 import ./trios { Sighting, Trio }
+import ./week { Week }
 
 part proofs/pup
 
@@ -31,19 +32,20 @@ pub type Pup {
   pub readonly now: Int,
   // These are the visits so far, oldest first.
   pub readonly visits: List<Visit>,
+  pub readonly week: Week,
   pub readonly routine: Routine,
   pub readonly activity: Activity,
   // This is what it's at the door for, if it's there.
   pub readonly awaited: Expectation?,
 }
   // Any code that makes a Pup has to prove these, including code that's added later.
-  claim every habit in @routine.habits { routine.is_earned(habit, @visits, exact_day(@now)) }
-  claim routine.misses_nothing(@routine.habits, @visits, exact_day(@now))
-  claim behaves(@activity, @awaited, @routine.habits, @visits, @now)
+  claim every habit in @routine.habits { routine.is_earned(habit, @visits, @week, exact_day(@now)) }
+  claim routine.misses_nothing(@routine.habits, @visits, @week, exact_day(@now))
+  claim behaves(@activity, @awaited, @routine.habits, @visits, @week, @now)
 
-pub fn Pup.at(journal: Journal, now: Int) -> Pup {
+pub fn Pup.at(journal: Journal, week: Week, now: Int) -> Pup {
   claim terminates
-  claim result.now == now and result.visits == journal.until(now)
+  claim result.now == now and result.week == week and result.visits == journal.until(now)
   claim every visit in result.visits { journal.visits.has(visit) and visit.at <= now }
 
   // It's never left at the door for something that it hasn't had three times at about this hour.
@@ -57,43 +59,48 @@ pub fn Pup.at(journal: Journal, now: Int) -> Pup {
   }
 
   visits = journal.until(now)
-  learned = routine.learn(visits, day_of(now))
+  learned = routine.learn(visits, week, day_of(now))
   prove every habit in learned.habits {
     routine.came_three_times(visits, habit.care, habit.minute)
   } by {
-    routine.no_habit_is_learned_overnight(habit, visits, exact_day(now))
+    routine.no_habit_is_learned_overnight(habit, visits, week, exact_day(now))
   }
 
-  (activity, awaited) = choose_activity(learned.habits, visits, now)
-  Pup { now, visits, routine: learned, activity, awaited }
+  (activity, awaited) = choose_activity(learned.habits, visits, week, now)
+  Pup { now, visits, week, routine: learned, activity, awaited }
 }
 
-fn choose_activity(habits: [Habit], visits: [Visit], now: Int) -> (Activity, Expectation?) {
+fn choose_activity(
+  habits: [Habit],
+  visits: [Visit],
+  week: Week,
+  now: Int,
+) -> (Activity, Expectation?) {
   proved require every visit in visits { visit.at <= visits[visits.size - 1].at }
   proved require habits.is_empty() or not visits.is_empty()
-  claim behaves(result.0, result.1, habits, visits, now)
+  claim behaves(result.0, result.1, habits, visits, week, now)
 
   if visits.last() is some(last) and now - last.at < busy_for(last.care) {
     return (enjoying(last.care), none)
   }
 
-  awaited = expectations.awaited(habits, visits, now)
-  if awaited.first_where(it => 0 < it.due - now <= howl_length and it.is_for_dinner(habits))
+  awaited = expectations.awaited(habits, visits, week, now)
+  if awaited.first_where(it => 0 < it.due - now <= howl_length and it.is_for_dinner(habits, week))
       is some(dinner) {
     return (:howling, dinner)
   }
 
   if awaited.min_by(it => it.due) is some(first) { return (:waiting, first) }
-  (pastime(habits, visits, now), none)
+  (pastime(habits, visits, week, now), none)
 }
 
-fn pastime(habits: [Habit], visits: [Visit], now: Int) -> Activity {
+fn pastime(habits: [Habit], visits: [Visit], week: Week, now: Int) -> Activity {
   last = visits.last() else return :playing
   if last.care == :bedtime and now - last.at < night_length { return :sleeping }
   if now - last.at < play_length { return :playing }
 
   // Until it knows this kind of day, it has no usual absences to nap through.
-  if habits.any(habit => habit.kind == kind_of(day_of(now))) { :napping } else { :playing }
+  if habits.any(habit => habit.kind == week.kind_of(day_of(now))) { :napping } else { :playing }
 }
 
 pub fn Pup.days_together(self) -> Int { Set.of(@visits.map(visit => day_of(visit.at))).size }
@@ -101,11 +108,13 @@ pub fn Pup.days_together(self) -> Int { Set.of(@visits.map(visit => day_of(visit
 // It grows a little on each of its first 30 days of care.
 pub fn Pup.size(self) -> F64 { 0.95 + 0.008 * F64(min(@days_together(), 30)) }
 
-pub fn Pup.next_expected(self) -> Expectation? { expectations.next(@routine.habits, @visits, @now) }
+pub fn Pup.next_expected(self) -> Expectation? {
+  expectations.next(@routine.habits, @visits, @week, @now)
+}
 
 // No visit is due about now, not even one that has already come.
 pub fn Pup.is_usually_alone(self) -> Bool {
-  expectations.awaited(@routine.habits, [], @now).is_empty()
+  expectations.awaited(@routine.habits, [], @week, @now).is_empty()
 }
 
 // What the pup does in every case. This calls none of the code that it checks, and has its own
@@ -115,28 +124,29 @@ spec fn behaves(
   awaited: Expectation?,
   habits: [Habit],
   visits: [Visit],
+  week: Week,
   now: Int,
 ) -> Bool {
   if was_last(:meal, 10, visits, now) { return activity == :eating and awaited is none }
   if was_last(:walk, 20, visits, now) { return activity == :walking and awaited is none }
   if was_last(:bedtime, 90, visits, now) { return activity == :sleeping and awaited is none }
 
-  if any it: Expectation { is_nearly_dinner(it, habits, visits, now) } {
+  if any it: Expectation { is_nearly_dinner(it, habits, visits, week, now) } {
     return activity == :howling
       and awaited is some(it)
-      and is_nearly_dinner(it, habits, visits, now)
+      and is_nearly_dinner(it, habits, visits, week, now)
   }
 
-  if any it: Expectation { expectations.is_awaited(it, habits, visits, now) } {
+  if any it: Expectation { expectations.is_awaited(it, habits, visits, week, now) } {
     return activity == :waiting
       and awaited is some(it)
-      and expectations.is_awaited(it, habits, visits, now)
+      and expectations.is_awaited(it, habits, visits, week, now)
   }
 
   if was_last(:bedtime, 8 * 60, visits, now) { return activity == :sleeping and awaited is none }
 
   is_alone = every visit in visits { now - visit.at >= 45 }
-  knows_the_day = any habit in habits { habit.kind == exact_kind(exact_day(now)) }
+  knows_the_day = any habit in habits { habit.kind == week.exact_kind(exact_day(now)) }
   awaited is none and activity == if is_alone and knows_the_day { :napping } else { :playing }
 }
 
@@ -145,8 +155,14 @@ spec fn was_last(care: Care, minutes: Int, visits: [Visit], now: Int) -> Bool {
   visits.last() is some(last) and last.care == care and now - last.at < minutes
 }
 
-spec fn is_nearly_dinner(it: Expectation, habits: [Habit], visits: [Visit], now: Int) -> Bool {
-  expectations.is_awaited(it, habits, visits, now)
-    and expectations.counts_as_dinner(it, habits)
+spec fn is_nearly_dinner(
+  it: Expectation,
+  habits: [Habit],
+  visits: [Visit],
+  week: Week,
+  now: Int,
+) -> Bool {
+  expectations.is_awaited(it, habits, visits, week, now)
+    and expectations.counts_as_dinner(it, habits, week)
     and 0 < it.due - now <= 10
 }

@@ -26,7 +26,7 @@ fn three_days() -> List<Visit> {
 }
 
 fn doing(visits: [Visit], date: Int, time: Str) -> Activity {
-  Pup.at(journal_of(visits), march(date, time)).activity
+  Pup.at(journal_of(visits), Week(), march(date, time)).activity
 }
 
 test "it naps, waits, howls, waits and gives up, if nobody comes" {
@@ -61,8 +61,8 @@ test "it howls for dinner even while a walk is overdue" {
 
 test "of two visits that are due, it waits for the earlier" {
   logged = journal_of(three_days() + on_dates(:walk, [1, 2, 3], "17:30"))
-  expect Pup.at(logged, march(4, "18:15")).awaited?.care == :walk
-  expect Pup.at(logged, march(4, "18:16")).awaited?.care == :meal
+  expect Pup.at(logged, Week(), march(4, "18:15")).awaited?.care == :walk
+  expect Pup.at(logged, Week(), march(4, "18:16")).awaited?.care == :meal
 }
 
 test "once it's fed, it eats, plays and naps" {
@@ -78,7 +78,7 @@ test "an early dinner counts, but a walk or an afternoon snack doesn't" {
 }
 
 test "it expects nothing of a weekend that it doesn't know, and looks forward to Monday" {
-  pup = Pup.at(journal_of(three_days()), march(6, "17:55"))
+  pup = Pup.at(journal_of(three_days()), Week(), march(6, "17:55"))
   expect pup.activity == :playing
   expect pup.next_expected() == Expectation { care: :meal, due: march(8, "07:00") }
 }
@@ -114,7 +114,7 @@ test "visits that are still to come teach it nothing" {
 }
 
 test "after an early dinner, it looks forward to breakfast" {
-  pup = Pup.at(journal_of(three_days() + on_dates(:meal, [4], "16:45")), march(4, "16:50"))
+  pup = Pup.at(journal_of(three_days() + on_dates(:meal, [4], "16:45")), Week(), march(4, "16:50"))
   expect pup.next_expected() == Expectation { care: :meal, due: march(5, "07:00") }
 }
 
@@ -122,18 +122,19 @@ test "it doesn't look forward to a dinner that it will have forgotten by then" {
   moved = on_dates(:meal, [1, 2, 3, 4, 5, 8, 9, 10, 11, 12], "18:00")
     + on_dates(:meal, [15, 16, 17, 18, 19, 22, 23, 24], "21:00")
   expect doing(moved, 25, "18:00") == :napping
-  expect Pup.at(journal_of(moved), march(24, "22:00")).next_expected()?.due == march(25, "21:00")
+  expect Pup.at(journal_of(moved), Week(), march(24, "22:00")).next_expected()?.due
+    == march(25, "21:00")
 
   five_weeks_old = journal_of(on_dates(:meal, [1, 2, 3], "18:00"))
-  expect Pup.at(five_weeks_old, march(36, "22:00")).next_expected() is none
+  expect Pup.at(five_weeks_old, Week(), march(36, "22:00")).next_expected() is none
 }
 
 test "if a habit will only shift overnight, it names the time that's on the clock" {
   visits =
     on_dates(:meal, [1], "18:44") + on_dates(:meal, [2, 3, 4, 5, 8, 9, 10, 11, 12, 15], "18:00")
   (tonight, tomorrow) = (march(15, "22:00"), march(16, "12:00"))
-  expect Pup.at(journal_of(visits), tonight).next_expected()?.due == march(16, "18:04")
-  expect Pup.at(journal_of(visits), tomorrow).next_expected()?.due == march(16, "18:00")
+  expect Pup.at(journal_of(visits), Week(), tonight).next_expected()?.due == march(16, "18:04")
+  expect Pup.at(journal_of(visits), Week(), tomorrow).next_expected()?.due == march(16, "18:00")
 }
 
 test "on every day of a routine's life, what it says is next is due when the time comes" (
@@ -142,20 +143,22 @@ test "on every day of a routine's life, what it says is next is due when the tim
 ) {
   logged = journal_with(spells)
   for date in 1..=70 {
-    pup = Pup.at(logged, march(date, "00:00") + minute)
+    pup = Pup.at(logged, Week(), march(date, "00:00") + minute)
     said = pup.next_expected() else {
-      expect routine.learn(pup.visits, day_of(pup.now) + 7).habits.is_empty()
+      expect routine.learn(pup.visits, pup.week, day_of(pup.now) + 7).habits.is_empty()
       continue
     }
 
-    later = Pup.at(journal_of(pup.visits), said.due)
-    due = expectations.awaited(later.routine.habits, later.visits, later.now)
+    later = Pup.at(journal_of(pup.visits), Week(), said.due)
+    due = expectations.awaited(later.routine.habits, later.visits, later.week, later.now)
     expect due.any(it => it.care == said.care)
   }
 }
 
 test "it grows by the day, however often it's fed" {
   (once_a_day, now) = (journal_of(on_dates(:meal, [1, 2, 3], "18:00")), march(4, "12:00"))
-  expect Pup.at(journal_of(three_days()), now).size() == Pup.at(once_a_day, now).size()
-  expect Pup.at(once_a_day, march(2, "12:00")).size() < Pup.at(once_a_day, now).size()
+  expect Pup.at(journal_of(three_days()), Week(), now).size()
+    == Pup.at(once_a_day, Week(), now).size()
+  expect Pup.at(once_a_day, Week(), march(2, "12:00")).size()
+    < Pup.at(once_a_day, Week(), now).size()
 }

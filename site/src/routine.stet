@@ -1,11 +1,12 @@
 // What the pup has learned from its visits. Weekdays and weekends are learned separately.
 import ./clusters { Cluster, days_to_learn, near }
 import ./days {
-  DayKind, Minute, day_length, day_of, exact_day, exact_kind, exact_time, gap, hour, into_day,
-  kind_of, minute_of, time_on,
+  DayKind, Minute, day_length, day_of, exact_day, exact_time, gap, hour, into_day, minute_of,
+  time_on,
 }
 import ./journal { Care, Visit }
 import ./trios { Sighting, Trio }
+import ./week { Week }
 
 // The pup forgets whatever is more days ago than this.
 pub const memory_span = 35
@@ -24,21 +25,21 @@ pub data Habit { care: Care, kind: DayKind, minute: Minute, days: List<Int> }
 // order of its day.
 pub type Routine { pub readonly habits: List<Habit>, pub readonly hunches: List<Habit> }
 
-pub fn learn(visits: [Visit], today: Int) -> Routine {
-  claim every habit in result.habits { is_earned(habit, visits, today) }
-  claim misses_nothing(result.habits, visits, today)
+pub fn learn(visits: [Visit], week: Week, today: Int) -> Routine {
+  claim every habit in result.habits { is_earned(habit, visits, week, today) }
+  claim misses_nothing(result.habits, visits, week, today)
 
   var found = List<Habit>()
   for k, kind in DayKind.all {
     invariant every done in DayKind.all[..k] {
-      every care: Care { is_learned(found, care, done, visits, today) }
+      every care: Care { is_learned(found, care, done, visits, week, today) }
     }
 
-    invariant every habit in found { has_true_days(habit, visits, today) }
+    invariant every habit in found { has_true_days(habit, visits, week, today) }
 
-    remembered = remembered_days(visits, kind, today)
+    remembered = remembered_days(visits, week, kind, today)
     for c, care in Care.all {
-      invariant every done in Care.all[..c] { is_learned(found, done, kind, visits, today) }
+      invariant every done in Care.all[..c] { is_learned(found, done, kind, visits, week, today) }
 
       times = remembered_times(visits, care, remembered)
       found.append(patterns(care, kind, times, remembered))
@@ -53,41 +54,43 @@ pub fn learn(visits: [Visit], today: Int) -> Routine {
   }
 
   prove every kind: DayKind {
-    every care: Care { is_learned(unsorted, care, kind, visits, today) }
+    every care: Care { is_learned(unsorted, care, kind, visits, week, today) }
   }
 
   Routine { habits, hunches: found.filter(habit => 0 < habit.days.size < days_to_learn) }
 }
 
 // The habit or hunch that a visit counts toward.
-pub fn Routine.pattern_of(self, visit: Visit) -> Habit? {
+pub fn Routine.pattern_of(self, visit: Visit, week: Week) -> Habit? {
   claim if result is some(habit) {
-    any day in habit.days { teaches(visit, habit, day) }
+    any day in habit.days { teaches(visit, habit, day, week) }
   }
 
   (@habits + @hunches).first_where(
     it => it.care == visit.care
-      and it.kind == kind_of(day_of(visit.at))
+      and it.kind == week.kind_of(day_of(visit.at))
       and it.days.any(day => (visit.at - time_on(day, it.minute)).abs() <= near)
   )
 }
 
 // The days of one kind that the pup's memory reaches back over, latest first.
-pub fn remembered_days(visits: [Visit], kind: DayKind, today: Int) -> List<Int> {
-  claim are_different(result) and every day in result { kind_of(day) == kind }
-  claim every day: Int { result.has(day) == is_remembered(day, kind, visits, today) }
+pub fn remembered_days(visits: [Visit], week: Week, kind: DayKind, today: Int) -> List<Int> {
+  claim are_different(result) and every day in result { week.kind_of(day) == kind }
+  claim every day: Int {
+    result.has(day) == is_remembered(day, kind, visits, week, today)
+  }
 
   visited = Set.of(visits.map(visit => day_of(visit.at)))
   var remembered = List<Int>(), room = visited_days_kept(kind)
   for age in 0..memory_span + 1 {
     invariant room
-      == max(0, visited_days_kept(kind) - visited_since(today - age, kind, visits, today))
+      == max(0, visited_days_kept(kind) - visited_since(today - age, kind, visits, week, today))
     invariant every day: Int {
-      remembered.has(day) == (day > today - age and is_remembered(day, kind, visits, today))
+      remembered.has(day) == (day > today - age and is_remembered(day, kind, visits, week, today))
     }
 
     day = today - age
-    if room > 0 and kind_of(day) == kind {
+    if room > 0 and week.kind_of(day) == kind {
       remembered.push(day)
       if age > 0 and visited.has(day) { room -= 1 }
     }
@@ -173,19 +176,25 @@ spec fn has_time_near(day: Int, minute: Minute, times: [Int]) -> Bool {
 
 // Besides today, the pup's memory reaches back over ten weekdays and six weekend days that had a
 // visit, for up to five weeks.
-pub spec fn is_remembered(day: Int, kind: DayKind, visits: [Visit], today: Int) -> Bool {
-  exact_kind(day) == kind
+pub spec fn is_remembered(
+  day: Int,
+  kind: DayKind,
+  visits: [Visit],
+  week: Week,
+  today: Int,
+) -> Bool {
+  week.exact_kind(day) == kind
     and today - 35 <= day <= today
-    and visited_since(day, kind, visits, today) < if kind == :weekday { 10 } else { 6 }
+    and visited_since(day, kind, visits, week, today) < if kind == :weekday { 10 } else { 6 }
 }
 
-spec fn visited_since(day: Int, kind: DayKind, visits: [Visit], today: Int) -> Int {
+spec fn visited_since(day: Int, kind: DayKind, visits: [Visit], week: Week, today: Int) -> Int {
   claim result >= 0
 
   next = day + 1
   if next >= today { return 0 }
-  visited_since(next, kind, visits, today)
-    + if exact_kind(next) == kind and was_visited(next, visits) { 1 } else { 0 }
+  visited_since(next, kind, visits, week, today)
+    + if week.exact_kind(next) == kind and was_visited(next, visits) { 1 } else { 0 }
 }
 
 spec fn was_visited(day: Int, visits: [Visit]) -> Bool {
@@ -194,23 +203,23 @@ spec fn was_visited(day: Int, visits: [Visit]) -> Bool {
 
 // The rule. There are three different remembered days of the habit's own kind, and on each of them
 // a visit taught it.
-pub spec fn is_earned(habit: Habit, visits: [Visit], today: Int) -> Bool {
-  habit.days.size >= 3 and has_true_days(habit, visits, today)
+pub spec fn is_earned(habit: Habit, visits: [Visit], week: Week, today: Int) -> Bool {
+  habit.days.size >= 3 and has_true_days(habit, visits, week, today)
 }
 
-spec fn has_true_days(habit: Habit, visits: [Visit], today: Int) -> Bool {
+spec fn has_true_days(habit: Habit, visits: [Visit], week: Week, today: Int) -> Bool {
   are_different(habit.days) and every day in habit.days {
-    is_remembered(day, habit.kind, visits, today)
-      and any visit in visits { teaches(visit, habit, day) }
+    is_remembered(day, habit.kind, visits, week, today)
+      and any visit in visits { teaches(visit, habit, day, week) }
   }
 }
 
 // The visit is this care, within 45 minutes of the habit's time on that day. It has to fall on the
 // habit's kind of day itself, so no visit teaches both a weekday and a weekend habit.
-pub spec fn teaches(visit: Visit, habit: Habit, day: Int) -> Bool {
+pub spec fn teaches(visit: Visit, habit: Habit, day: Int, week: Week) -> Bool {
   visit.care == habit.care
     and -45 <= visit.at - exact_time(day, habit.minute) <= 45
-    and exact_kind(exact_day(visit.at)) == habit.kind
+    and week.exact_kind(exact_day(visit.at)) == habit.kind
 }
 
 spec fn are_different(latest_first: [Int]) -> Bool {
@@ -221,9 +230,9 @@ spec fn are_different(latest_first: [Int]) -> Bool {
 
 // The promise that goes with the rule is that this much is enough. Any three remembered visits that
 // are near one time on different days have a habit beside them, whatever other habits there are.
-pub spec fn misses_nothing(habits: [Habit], visits: [Visit], today: Int) -> Bool {
+pub spec fn misses_nothing(habits: [Habit], visits: [Visit], week: Week, today: Int) -> Bool {
   every kind: DayKind {
-    every care: Care { is_learned(habits, care, kind, visits, today) }
+    every care: Care { is_learned(habits, care, kind, visits, week, today) }
   }
 }
 
@@ -232,23 +241,31 @@ spec fn is_learned(
   care: Care,
   kind: DayKind,
   visits: [Visit],
+  week: Week,
   today: Int,
 ) -> Bool {
   every trio: Trio {
     if trio.is_regular()
-        and is_logged(trio.first, care, kind, visits, today)
-        and is_logged(trio.second, care, kind, visits, today)
-        and is_logged(trio.third, care, kind, visits, today) {
+        and is_logged(trio.first, care, kind, visits, week, today)
+        and is_logged(trio.second, care, kind, visits, week, today)
+        and is_logged(trio.third, care, kind, visits, week, today) {
       has_habit_beside(trio, habits, care, kind)
     }
   }
 }
 
 // The two days here only differ if 4 AM comes between the visit and the trio's time.
-spec fn is_logged(seen: Sighting, care: Care, kind: DayKind, visits: [Visit], today: Int) -> Bool {
+spec fn is_logged(
+  seen: Sighting,
+  care: Care,
+  kind: DayKind,
+  visits: [Visit],
+  week: Week,
+  today: Int,
+) -> Bool {
   came_at(seen.time, care, visits)
-    and is_remembered(seen.day, kind, visits, today)
-    and is_remembered(exact_day(seen.time), kind, visits, today)
+    and is_remembered(seen.day, kind, visits, week, today)
+    and is_remembered(exact_day(seen.time), kind, visits, week, today)
 }
 
 spec fn came_at(time: Int, care: Care, visits: [Visit]) -> Bool {
@@ -270,12 +287,13 @@ pub proof fn a_trio_has_a_habit(
   care: Care,
   kind: DayKind,
   visits: [Visit],
+  week: Week,
   today: Int,
 ) {
-  require misses_nothing(habits, visits, today) and trio.is_regular()
-  require is_logged(trio.first, care, kind, visits, today)
-  require is_logged(trio.second, care, kind, visits, today)
-  require is_logged(trio.third, care, kind, visits, today)
+  require misses_nothing(habits, visits, week, today) and trio.is_regular()
+  require is_logged(trio.first, care, kind, visits, week, today)
+  require is_logged(trio.second, care, kind, visits, week, today)
+  require is_logged(trio.third, care, kind, visits, week, today)
   claim has_habit_beside(trio, habits, care, kind)
 }
 
@@ -299,7 +317,7 @@ spec fn is_like(visit: Visit, care: Care, minute: Minute) -> Bool {
   visit.care == care and gap(minute_of(visit.at), minute) <= 45
 }
 
-pub proof fn no_habit_is_learned_overnight(habit: Habit, visits: [Visit], today: Int) {
-  require is_earned(habit, visits, today)
+pub proof fn no_habit_is_learned_overnight(habit: Habit, visits: [Visit], week: Week, today: Int) {
+  require is_earned(habit, visits, week, today)
   claim came_three_times(visits, habit.care, habit.minute)
 }

@@ -28,7 +28,9 @@ type Sittings = List<Sitting> where 3 <= it.size <= 14
 
 const two_working_weeks: List<Int> = [1, 2, 3, 4, 5, 8, 9, 10, 11, 12]
 
-fn routine_on(date: Int, visits: [Visit]) -> Routine { learn(visits, day_of(march(date, "12:00"))) }
+fn routine_on(date: Int, visits: [Visit]) -> Routine {
+  learn(visits, Week(), day_of(march(date, "12:00")))
+}
 
 // The times that the pup expects on a date in March, for one kind of day.
 fn expected(visits: [Visit], date: Int, kind: DayKind = :weekday) -> List<Minute> {
@@ -77,7 +79,7 @@ test "any three days near one time make a habit, whatever other meals there are"
   usual = List.filled_by(3, i => meal_near(minute, dates[i], offsets[i]))
 
   // At about 4 AM, a wobble can put a visit on the other kind of day.
-  if usual.any(visit => kind_of(day_of(visit.at)) != kind) { return }
+  if usual.any(visit => Week().kind_of(day_of(visit.at)) != kind) { return }
 
   // A habit on the far side of the clock is no excuse for missing this one.
   far_side = dates.map(date => meal_near(minute_of(minute + 12 * hour), date, 0))
@@ -267,7 +269,7 @@ test "3:55 AM on a Monday counts toward Sunday night, and not toward Monday's br
   early = Visit { care: :meal, at: march(8, "03:55") }
   learned = routine_on(8, on_dates(:meal, [4, 5, 8], "04:10") + [early])
   expect summary(learned.habits) == [(clock("04:10"), 3)]
-  expect learned.pattern_of(early)?.kind == :weekend
+  expect learned.pattern_of(early, Week())?.kind == :weekend
 }
 
 test "a Saturday meal doesn't turn the weekdays' second helpings into a habit" {
@@ -285,7 +287,7 @@ test "what it learns of one kind of day doesn't depend on the other kind's visit
     + others.map(meal => meal_near(4 * hour, meal.date, meal.offset))
   together = routine_on(22, visits)
   for kind in DayKind.all {
-    alone = routine_on(22, visits.filter(visit => kind_of(day_of(visit.at)) == kind))
+    alone = routine_on(22, visits.filter(visit => Week().kind_of(day_of(visit.at)) == kind))
     expect together.habits.filter(habit => habit.kind == kind) == alone.habits
     expect together.hunches.filter(hunch => hunch.kind == kind) == alone.hunches
   }

@@ -1,7 +1,7 @@
 // The clock, and the same expectations in words.
 import widgets/tabs
 import ./clusters { days_to_learn }
-import ./days { DayKind, day_of, kind_of }
+import ./days { DayKind, day_of }
 import ./den { CareIcon }
 import ./dial { Dial }
 import ./pup { Pup }
@@ -21,7 +21,7 @@ pub view RoutinePanel(name: Str, pup: Pup) {
   // The clock follows the calendar, unless the person has asked for the other kind of day.
   var chosen: DayKind? = none
 
-  live todays = kind_of(day_of(pup.now))
+  live todays = pup.week.kind_of(day_of(pup.now))
   live shown = @chosen else @todays
   live plan = Timetable.of(pup, @shown)
 

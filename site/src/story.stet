@@ -54,7 +54,7 @@ pub fn absence(name: Str, missed: [Expectation], now: Int) -> Text {
 pub fn lesson(pup: Pup) -> Text? {
   visit = try pup.visits.last()
   what = "{words.occasion(visit.care, minute_of(visit.at))} {words.when(visit.at, pup.now)}."
-  pattern = pup.routine.pattern_of(visit) else return what
+  pattern = pup.routine.pattern_of(visit, pup.week) else return what
   seen = pattern.days.size
   if seen >= days_to_learn { return "{what} It's a habit, seen on {seen} days." }
   "{what} That's {seen} of the {days_to_learn} days that make a habit."

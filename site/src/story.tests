@@ -3,6 +3,7 @@ import ./days { Minute, day_of, time_on }
 import ./helpers { journal_of, march, on_dates }
 import ./journal { Care, Visit }
 import ./timetable { Timetable }
+import ./week { Week }
 
 with Intl = messages.English {}
 
@@ -14,8 +15,8 @@ fn says_usually_away(pup: Pup) -> Bool { reason(pup).starts_with("You're usually
 
 test "after an early dinner, it doesn't say that you're usually away at dinnertime" {
   logged = journal_of(on_dates(:meal, [1, 2, 3], "18:00") + on_dates(:meal, [4], "17:15"))
-  expect not says_usually_away(Pup.at(logged, march(4, "18:00")))
-  expect says_usually_away(Pup.at(logged, march(4, "20:00")))
+  expect not says_usually_away(Pup.at(logged, Week(), march(4, "18:00")))
+  expect says_usually_away(Pup.at(logged, Week(), march(4, "20:00")))
 }
 
 test "it says that you're usually away just when it naps where the clock has a nap" (
@@ -28,7 +29,7 @@ test "it says that you're usually away just when it naps where the clock has a n
   })))
 
   for now in march(4, "04:00")..march(5, "04:00") by 7 {
-    pup = Pup.at(logged, now)
+    pup = Pup.at(logged, Week(), now)
     is_marked =
       Timetable.of(pup, :weekday).naps.any(nap => 0 < minute_of(now - nap.start) < nap.length)
     expect says_usually_away(pup) == (pup.activity == :napping and is_marked)

@@ -19,7 +19,7 @@ pub data Timetable {
 pub fn Timetable.of(pup: Pup, kind: DayKind) -> Timetable {
   habits = pup.routine.habits.filter(habit => habit.kind == kind)
   dinners = habits.filter(habit => expectations.is_dinner(habit.care, kind, habit.minute, habits))
-  remembered_days = routine.remembered_days(pup.visits, kind, day_of(pup.now))
+  remembered_days = routine.remembered_days(pup.visits, pup.week, kind, day_of(pup.now))
   Timetable {
     habits,
     hunches: pup.routine.hunches.filter(hunch => hunch.kind == kind),

@@ -1,10 +1,11 @@
 // A chart with a column for each day, in which clusters show as rows of dots.
 import ./clusters { near }
-import ./days { day_length, day_of, hour, into_day, kind_of, minute_of }
+import ./days { day_length, day_of, hour, into_day, minute_of }
 import ./history { PastDay }
 import ./journal { Care }
 import ./pup { Pup }
 import ./words
+import ./week { Week }
 
 const column_count = 30
 
@@ -16,10 +17,11 @@ fn depth(time: Int) -> F64 { percent_of_day(into_day(minute_of(time))) }
 fn across(columns: F64) -> Text { "{(100.0 * columns / F64(column_count)).to_fixed(2)}%" }
 
 pub view Tracks(name: Str, pup: Pup) {
-  // These two change far less often than the pup does, and the chart only follows them.
+  // These three change far less often than the pup does, and the chart only follows them.
   live visits = pup.visits
+  live week = pup.week
   live today = day_of(pup.now)
-  live past = history.latest_days(@visits, @today, column_count)
+  live past = history.latest_days(@visits, @week, @today, column_count)
   live first_day = @past.first()?.day else @today
 
   <section class="tracks panel">
@@ -34,17 +36,17 @@ pub view Tracks(name: Str, pup: Pup) {
     </p>
     <div class="chart">
       <svg role="img" aria-label="A chart of the visits on each of 30 days, by time of day">
-        <Grid first_day={@first_day}/>
+        <Grid first_day={@first_day} week={@week}/>
         for column, day in @past { <Column past={day} column={F64(column)}/> }
       </svg>
     </div>
   </section>
 }
 
-view Grid(first_day: Int) {
+view Grid(first_day: Int, week: Week) {
   for column in 0..column_count {
     day = first_day + column
-    if kind_of(day) == :weekend {
+    if week.kind_of(day) == :weekend {
       <rect class="weekend" x={across(F64(column))} width={across(1.0)} height="100%"/>
     }
     <text

@@ -24,6 +24,7 @@ pub proof fn midnight_is_no_barrier(pup: Pup, kind: DayKind, a: Visit, b: Visit,
     a.care,
     kind,
     pup.visits,
+    pup.week,
     exact_day(pup.now),
   )
   prove every habit in pup.routine.habits {
@@ -31,35 +32,37 @@ pub proof fn midnight_is_no_barrier(pup: Pup, kind: DayKind, a: Visit, b: Visit,
       is_near_all(habit, a, b, c)
     }
   } by {
-    a_habit_needs_all_three(habit, pup.visits, exact_day(pup.now), a, b, c)
+    a_habit_needs_all_three(habit, pup.visits, pup.week, exact_day(pup.now), a, b, c)
   }
 }
 
 // Someone who only gives some care on weekdays is never expected to at the weekend, or vice versa.
 pub proof fn days_off_stay_quiet(pup: Pup, care: Care, kind: DayKind) {
   require every visit in pup.visits {
-    if visit.care == care { exact_kind(exact_day(visit.at)) == kind }
+    if visit.care == care { pup.week.exact_kind(exact_day(visit.at)) == kind }
   }
 
   claim every habit in pup.routine.habits {
     if habit.care == care { habit.kind == kind }
   }
 
-  claim if pup.awaited is some(it) and it.care == care { exact_kind(exact_day(it.due)) == kind }
+  claim if pup.awaited is some(it) and it.care == care {
+    pup.week.exact_kind(exact_day(it.due)) == kind
+  }
 }
 
 // Whoever next comes at the time that the pup said finds it at the door, or else just tucked in.
-pub proof fn it_keeps_its_word(journal: Journal, now: Int, said: Expectation) {
-  require Pup.at(journal, now).next_expected() == said
+pub proof fn it_keeps_its_word(journal: Journal, week: Week, now: Int, said: Expectation) {
+  require Pup.at(journal, week, now).next_expected() == said
   require journal.until(said.due) == journal.until(now)
-  claim Pup.at(journal, said.due).awaited is not none
+  claim Pup.at(journal, week, said.due).awaited is not none
     or was_last(:bedtime, 90, journal.until(now), said.due)
 }
 
 spec fn is_remembered_at_midnight(visit: Visit, kind: DayKind, pup: Pup) -> Bool {
   pup.visits.has(visit)
     and is_within(45, visit.at, 0)
-    and routine.is_remembered(exact_day(visit.at), kind, pup.visits, exact_day(pup.now))
+    and routine.is_remembered(exact_day(visit.at), kind, pup.visits, pup.week, exact_day(pup.now))
 }
 
 spec fn at_midnight(a: Visit, b: Visit, c: Visit) -> Trio {
@@ -85,12 +88,13 @@ spec fn is_near_all(habit: Habit, a: Visit, b: Visit, c: Visit) -> Bool {
 proof fn a_habit_needs_all_three(
   habit: Habit,
   visits: [Visit],
+  week: Week,
   today: Int,
   a: Visit,
   b: Visit,
   c: Visit,
 ) {
-  require routine.is_earned(habit, visits, today)
+  require routine.is_earned(habit, visits, week, today)
   require habit.care == a.care and are_the_only_ones(a, b, c, visits)
   claim is_near_all(habit, a, b, c)
 }
