@@ -12,13 +12,18 @@ pub table Lifestyle | title: Str     | blurb: Str {
   office            | "Nine to five" | "Early starts all week, and slow mornings at the weekend."
   night_owl         | "Night owl"    | "Dinner falls on either side of midnight, and is learned as one habit."
   new_job           | "New job"      | "On day 15, breakfast slips by an hour and dinner by three."
+  midweek_off       | "Midweek off"  | "Nine to five's hours, with Tuesday and Wednesday as the weekend."
   by_hand           | "Just me"      | "Nobody comes but you. Press Feed and then +1 day, three times over."
+}
+
+pub fn Lifestyle.week(self) -> Week {
+  if self == :midweek_off { Week.of([:tuesday, :wednesday]) } else { Week() }
 }
 
 // One day's visits. `days_in` is how many days of the month came before it.
 pub fn Lifestyle.visits_on(self, day: Int, days_in: Int, edit rng: random.Rng) -> List<Visit> {
   var visits = List<Visit>()
-  for (care, minute) in @plans(Week().kind_of(day), days_in) {
+  for (care, minute) in @plans(@week().kind_of(day), days_in) {
     visits.push(Visit { care, at: time_on(day, minute) + rng.below(2 * wobble + 1) - wobble })
   }
 

@@ -4,7 +4,6 @@ import ./days { day_length, day_of, day_start, hour }
 import ./journal { Care, Journal, Visit }
 import ./lifestyles { Lifestyle }
 import ./pup { Activity, Pup }
-import ./week { Week }
 
 part proofs/month
 
@@ -40,8 +39,9 @@ pub fn Month.new(lifestyle: Lifestyle, seed: Int) -> Month {
 
 pub fn Month.pup(self) -> Pup {
   claim result.now == start + @elapsed and result.visits == @journal.until(result.now)
+  claim result.week == @lifestyle.week()
 
-  Pup.at(@journal, Week(), start + @elapsed)
+  Pup.at(@journal, @lifestyle.week(), start + @elapsed)
 }
 
 // Which of the month's days a time falls on, counting from 1.

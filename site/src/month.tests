@@ -15,6 +15,8 @@ test "a month teaches the pup each pretend person's meals" (seed: u16) {
   expect learns_meals(:office, seed, :weekend, ["09:45", "19:30"])
   expect learns_meals(:night_owl, seed, :weekday, ["12:30", "00:00"])
   expect learns_meals(:new_job, seed, :weekday, ["08:15", "21:00"])
+  expect learns_meals(:midweek_off, seed, :weekday, ["07:15", "18:00"])
+  expect learns_meals(:midweek_off, seed, :weekend, ["09:45", "19:30"])
   expect learns_meals(:by_hand, seed, :weekday, [])
 }
 

@@ -1,4 +1,4 @@
-import test_tabs { BrowserTab, wait }
+import test_tabs { BrowserTab, css, wait }
 import ./browsing { last_week, open_with, practice_as, read, saved_key, story_in }
 
 with test_tabs
@@ -156,4 +156,32 @@ test "a second stray Enter doesn't answer yes" {
   expect tab.is_focused("Cancel")
   tab.press("enter")
   expect read(tab, ".care.meal small") == ["just now"]
+}
+
+test "Midweek off has Tuesday and Wednesday as the weekend, and the others Saturday and Sunday" {
+  (person, weekend, second, sixth) = each(
+    ("Midweek off", "Tuesday and Wednesday", "Tuesday (weekend)", "Saturday (weekday)"),
+    ("Nine to five", "Saturday and Sunday", "Tuesday (weekday)", "Saturday (weekend)"),
+    ("Night owl", "Saturday and Sunday", "Tuesday (weekday)", "Saturday (weekend)"),
+    ("New job", "Saturday and Sunday", "Tuesday (weekday)", "Saturday (weekend)"),
+    ("Just me", "Saturday and Sunday", "Tuesday (weekday)", "Saturday (weekend)"),
+  )
+  tab = practice_as(person)
+  expect read(tab, ".routine .week") == ["The usual weekend is {weekend}."]
+  tab.click(css(".diary summary"))
+  for (days_in, counts_as) in [(1, second), (5, sixth)] {
+    tab.type("Time in the month", "{days_in * 1440}")
+    tab.click("Feed")
+    expect read(tab, ".diary td:last-child")[0] == counts_as
+  }
+}
+
+test "Midweek off's month ends with four habits on each tab" {
+  tab = practice_as("Midweek off")
+  tab.type("Time in the month", "{month.last_minute}")
+  for kind in ["Weekdays", "Weekends"] {
+    tab.click(kind)
+    expect read(tab, ".routine li b") == ["Breakfast", "Walk", "Dinner", "Bedtime"]
+    expect tab.count(css(".habits li")) == 4
+  }
 }

@@ -21,7 +21,8 @@ pub view RoutinePanel(name: Str, pup: Pup) {
   // The clock follows the calendar, unless the person has asked for the other kind of day.
   var chosen: DayKind? = none
 
-  live todays = pup.week.kind_of(day_of(pup.now))
+  live today = day_of(pup.now)
+  live todays = pup.week.kind_of(@today)
   live shown = @chosen else @todays
   live plan = Timetable.of(pup, @shown)
 
@@ -36,6 +37,7 @@ pub view RoutinePanel(name: Str, pup: Pup) {
     >
       view label(kind) { {title(kind)} }
     </tabs.Tabs>
+    <p class="week">"The usual weekend is {words.names_of(pup.week.weekend_on(@today))}."</p>
     <tabs.Panel id="day-kind">
       <Dial plan={@plan} now={pup.now} is_today={@shown == @todays}/>
       <Legend/>

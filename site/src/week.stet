@@ -16,6 +16,11 @@ pub fn Week.new() -> Week {
   Week {}
 }
 
+pub fn Week.of(weekend: Weekend) -> Week { Week { weekend } }
+
+// The usual weekend that's in force on a day.
+pub fn Week.weekend_on(self, _day: Int) -> Weekend { @weekend }
+
 pub fn Week.kind_of(self, day: Int) -> DayKind {
   claim result == @exact_kind(day)
 

@@ -1,7 +1,7 @@
 // The page's names for times, days and care.
 import locale
 import time
-import ./days { Minute, day_length, day_of, day_start, hour, into_day, minute_of }
+import ./days { DayOfWeek, Minute, day_length, day_of, day_start, hour, into_day, minute_of }
 import ./expectations { Expectation }
 import ./journal { Care, Time }
 
@@ -25,6 +25,13 @@ pub fn date_of(at: Int) -> time.Date { time.Date.from_day_number(at.floor_div(da
 pub fn day_name(at: Int) -> Text {
   name = locale.date(date_of(at - day_start), :weekday)
   if minute_of(at) < day_start { "{name} night" } else { name }
+}
+
+pub fn name_of(day: DayOfWeek) -> Text { locale.weekday_name(Int(day) + 1) }
+
+// These are in the week's order, as in "Tuesday and Friday".
+pub fn names_of(days: [DayOfWeek]) -> Text {
+  locale.list(DayOfWeek.all.filter(day => days.has(day)).map(name_of))
 }
 
 // This names the day too, if the time alone might be taken for another day's.
