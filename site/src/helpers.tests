@@ -14,6 +14,8 @@ pub fn march(date: Int, time_of_day: Str) -> Int {
   (first.day_number() + date - 1) * 1440 + clock(time_of_day)
 }
 
+pub fn day_in_march(date: Int) -> Int { march(date, "00:00") / 1440 }
+
 // The same care at the same time on each of these dates in March.
 pub fn on_dates(care: Care, dates: [Int], time_of_day: Str) -> List<Visit> {
   dates.map(date => Visit { care, at: march(date, time_of_day) })
