@@ -20,7 +20,14 @@ import ./wall_clock { Device, ThisDevice }
 with Device = ThisDevice {}
 
 // An open page never changes the saved pup by itself. Only these, which a person asks for, can.
-claim never uses Storage.set except [home.give, home.erase, home.rename, home.start_over]
+claim never uses Storage.set except [
+  home.give,
+  home.erase,
+  home.rename,
+  home.set_weekend,
+  home.start_over,
+]
+
 claim before home.start_over() { dialog.confirm returned true }
 
 // A practice month in which the person gave care is replaced only after their yes.
@@ -79,6 +86,11 @@ view RealPup() {
   if home.is_unreadable {
     <p class="alert warning">
       "The pup saved in this browser couldn't be read, so this is a new one."
+    </p>
+  }
+  if home.is_week_unreadable {
+    <p class="alert warning">
+      "The week saved in this browser couldn't be read, so your weekend is Saturday and Sunday."
     </p>
   }
   <Board name={home.name} pup={home.current}>

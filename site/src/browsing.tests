@@ -5,6 +5,7 @@ import ./helpers { journal_of, march, on_dates }
 import ./journal { Visit }
 
 pub const saved_key = "dinnertime-wolf"
+pub const week_key = "dinnertime-wolf.week"
 
 // Dates of 0 and below count back into February.
 pub const last_wednesday_to_friday: List<Int> = [-4, -3, -2]
@@ -55,3 +56,26 @@ pub fn read(tab: BrowserTab, selector: Str) -> List<Text> {
 }
 
 pub fn story_in(tab: BrowserTab) -> Text { read(tab, ".story h2, .story p").join(". ") }
+
+const day_names: List<Text> = [
+  "Monday", "Tuesday", "Wednesday", "Thursday", "Friday", "Saturday", "Sunday",
+]
+
+pub fn open_my_week(tab: BrowserTab) {
+  tab.click(css(`[aria-label^="More about"]`))
+  tab.click("My week…")
+}
+
+pub fn ticked_in(tab: BrowserTab) -> List<Text> { day_names.filter(day => tab.is_checked(day)) }
+
+pub fn tick_only(tab: BrowserTab, wanted: [Text]) {
+  for day in day_names {
+    if tab.is_checked(day) != wanted.has(day) { tab.click(day) }
+  }
+}
+
+pub fn save_weekend(tab: BrowserTab, wanted: [Text], reach: Str) {
+  open_my_week(tab)
+  tick_only(tab, wanted)
+  for button in [reach, "Save", "Close"] { tab.click(button) }
+}

@@ -1,6 +1,7 @@
 // The pup's calendar. A *time* is a count of minutes on the person's own wall clock, from the start
 // of 1970, so six o'clock is still six o'clock after the clocks change. A *day* counts from then
 // too.
+import json { Json }
 
 pub const hour = 60
 pub const day_length = 24 * hour
@@ -14,6 +15,7 @@ pub type Minute = Int where 0 <= it < day_length
 pub type DayKind = weekday | weekend
 
 pub type DayOfWeek = monday | tuesday | wednesday | thursday | friday | saturday | sunday
+pub DayOfWeek is Json
 
 pub fn minute_of(time: Int) -> Minute {
   claim result == time.floor_mod(1440)

@@ -4,15 +4,17 @@ import json { Json }
 import page
 import storage
 import widgets/toasts
+import ./days { DayOfWeek, day_of }
 import ./journal { Care, Journal, Visit }
 import ./pup { Pup }
 import ./wall_clock
-import ./week { Week }
+import ./week { Reach, Week }
 
 data Saved { name: Text = "Juniper", journal: Journal = Journal() }
 Saved is Json
 
 const slot_name = "dinnertime-wolf"
+const week_slot_name = "{slot_name}.week"
 
 // Earlier versions kept the pup here, and it stands in until this one first saves.
 live earlier = storage.slot(slot_name, Saved {})
@@ -21,6 +23,11 @@ live earlier = storage.slot(slot_name, Saved {})
 live saved =
   storage.slot(slot_name, @earlier.value, area: :unsent, on.outside_change: wall_clock.refresh())
 
+// The week has a key of its own, or a tab that's still running the last version would drop it at
+// its next visit. That version's Start over removes this key too.
+live saved_week =
+  storage.slot(week_slot_name, Week(), area: :unsent, on.outside_change: wall_clock.refresh())
+
 // Once another tab has started over, Undo here would give the new pup an earlier one's visit.
 live other_tabs =
   storage.watch(slot_name, on.outside_change: if @saved.value == Saved {} { erase.stop() })
@@ -28,7 +35,9 @@ live other_tabs =
 pub live name = @saved.value.name
 pub live is_unreadable = @saved.is_unreadable or (@saved.found is none and @earlier.is_unreadable)
 pub live visits = @saved.value.journal.visits
-pub live week = Week()
+pub live week = @saved_week.value
+pub live is_week_unreadable = @saved_week.is_unreadable
+pub live today = day_of(wall_clock.now)
 pub live current = Pup.at(@saved.value.journal, @week, wall_clock.now)
 
 pub fn give(care: Care) {
@@ -50,6 +59,12 @@ pub action erase(visit: Visit) {
 
 pub fn rename(new_name: Str) { @saved.change(it => it.name = new_name) }
 
+pub fn set_weekend(ticked: [DayOfWeek], reach: Reach) {
+  wall_clock.refresh()
+  day = @today
+  @saved_week.change(it => it.set_weekend(ticked, reach, day))
+}
+
 pub fn start_over() {
   erase.stop()
 
@@ -62,4 +77,5 @@ pub fn start_over() {
   }
 
   @saved.set(Saved {})
+  @saved_week.set(Week())
 }

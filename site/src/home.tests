@@ -1,5 +1,5 @@
 import test_tabs { BrowserTab, TabStorageArea, css, in_row, open_blank_tab, open_tab }
-import ./browsing { read, saved_key }
+import ./browsing { open_my_week, read, save_weekend, saved_key, tick_only, ticked_in, week_key }
 
 with test_tabs
 
@@ -96,6 +96,7 @@ test "a save that couldn't be read is kept until starting over, and no longer" {
 }
 
 const new_save = `{"name":"Juniper","journal":{"visits":[]}}`
+const new_week = `{"first_weekend":["saturday","sunday"],"changes":[]}`
 
 // This has a field that the page doesn't know, as after a rollback.
 const newer_save =
@@ -126,7 +127,7 @@ test "whatever was saved, and even with storage full, starting over keeps only a
   expect all_kept(tab) == before
 
   answer_start_over(tab, "Start over")
-  expect all_kept(tab).filter(text => text != new_save) == []
+  expect all_kept(tab).filter(text => text != new_save and text != new_week) == []
   expect read(tab, ".alert, .routine h2, .diary summary")
     == ["What Juniper expects", "Diary (0 visits)"]
 }
@@ -145,7 +146,7 @@ test "another tab's Undo doesn't bring back a visit after starting over" {
   expect first.is_visible("Undo")
   answer_start_over(second, "Start over")
   if first.is_visible("Undo") { first.click("Undo") }
-  expect all_kept(second) == [new_save]
+  expect all_kept(second) == [new_save, new_week]
 }
 
 // Once Juniper's only visit is removed, what's saved is the same before and after starting over.
@@ -163,5 +164,54 @@ test "starting over in either tab leaves both showing just what a new browser do
   fresh = open_tab("/", browser: "new")
   for tab in [first, second] {
     expect not tab.is_visible("Undo") and read(tab, "main") == read(fresh, "main")
+  }
+}
+
+fn week_in(tab: BrowserTab) -> Text { read(tab, ".routine .week").join("") }
+
+test "my week isn't lost if the browser is killed, or if the last version's tab saves a visit" {
+  tab = open_tab("/")
+  save_weekend(tab, ["Friday"], "From today on")
+  tab.store(:unsent, saved_key, earlier_save)
+  expect week_in(open_after_a_crash(tab)) == "The usual weekend is Friday."
+}
+
+test "a week that can't be read is reported, and costs no visit" {
+  tab = open_earlier_save()
+  tab.store(:unsent, week_key, each("woof", `{"first_weekend":[]}`))
+  tab.reload()
+  expect tab.has_text(css(".alert"), "The week saved in this browser couldn't be read")
+  save_weekend(tab, ["Friday"], "From today on")
+  expect read(tab, ".alert, .diary summary") == ["Diary (2 visits)"]
+  answer_start_over(tab, "Start over")
+  expect all_kept(tab) == [new_save, new_week]
+}
+
+test "an open My week follows another tab's weekend, but its visits leave the ticks alone" {
+  (first, second) = (open_tab("/"), open_tab("/"))
+  open_my_week(first)
+  tick_only(first, ["Monday"])
+  second.click("Feed")
+  expect ticked_in(first) == ["Monday"]
+  save_weekend(second, ["Friday"], "For all days")
+  expect ticked_in(first) == ["Friday"] and week_in(first) == "The usual weekend is Friday."
+  first.click("Save")
+  answer_start_over(second, "Start over")
+  expect ticked_in(first) == ["Saturday", "Sunday"]
+    and not first.has_text(css("dialog"), "is Friday")
+}
+
+test "starting over says that it erases my week, and does, even with storage full" {
+  (first, second) = (open_tab("/"), open_tab("/"))
+  save_weekend(first, ["Friday"], "From today on")
+  first.set_storage_full(each(false, true))
+  save_weekend(first, ["Monday"], "From today on")
+  first.click("More about Juniper")
+  first.click("Start over…")
+  expect first.has_text(css("dialog"), "the diary and your week are erased")
+  first.click("Start over")
+  expect all_kept(first).filter(text => text != new_save and text != new_week) == []
+  for tab in [first, second] {
+    expect week_in(tab) == "The usual weekend is Saturday and Sunday."
   }
 }

@@ -1,25 +1,29 @@
-// Renames the real pup, or starts again with a new one.
+// Renames the real pup, opens My week, or starts again with a new one.
 import icons { Icon }
 import unicode
 import widgets/dialog
 import widgets/menus
 import ./home
+import ./my_week { MyWeek }
 
 pub view PupMenu() {
   var is_renaming = false
+  var shows_week = false
 
   <menus.Menu class="icon" aria-label="More about {home.name}">
     view label() { <Icon name={icons.ellipsis}/> }
     <menus.MenuItem on.click={@is_renaming = true}>"Rename…"</menus.MenuItem>
+    <menus.MenuItem on.click={@shows_week = true}>"My week…"</menus.MenuItem>
     <menus.MenuItem on.click={ask_to_start_over()}>"Start over…"</menus.MenuItem>
   </menus.Menu>
   if @is_renaming { <RenameDialog on.close={@is_renaming = false}/> }
+  if @shows_week { <MyWeek on.close={@shows_week = false}/> }
 }
 
 action ask_to_start_over() {
   skip if running
 
-  detail = "{home.name} goes back to the pack, and the diary is erased for good."
+  detail = "{home.name} goes back to the pack, and the diary and your week are erased for good."
   if await dialog.confirm(
     "Start over with a new pup?",
     detail: detail,

@@ -1,4 +1,5 @@
 // Which of the pup's days are the weekend. Every rule and view asks here for a day's kind.
+import json { Json }
 import ./days { DayKind, DayOfWeek, day_of_week, exact_day_of_week }
 
 // A week always has both kinds of day.
@@ -10,10 +11,12 @@ pub type Reach = from_today | all_days
 pub type Refusal = no_days | every_day
 
 data Change { from: Int, weekend: Weekend }
+Change is Json
 
 // The changes are in the order that they were made, and each overrides all before it from its day
 // on.
 pub type Week { first_weekend: Weekend = [:saturday, :sunday], changes: List<Change> = [] }
+pub Week is Json
 
 pub fn Week.new() -> Week {
   // Day 19,723 was Monday, January 1, 2024.
