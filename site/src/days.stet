@@ -13,6 +13,7 @@ pub const day_start = 4 * hour
 pub type Minute = Int where 0 <= it < day_length
 
 pub type DayKind = weekday | weekend
+pub DayKind is Json
 
 pub type DayOfWeek = monday | tuesday | wednesday | thursday | friday | saturday | sunday
 pub DayOfWeek is Json

@@ -1,6 +1,7 @@
 import time
-import ./days { Minute }
+import ./days { DayKind, Minute }
 import ./journal { Care, Journal, Visit }
+import ./week { Run }
 
 // Reads a time of day such as "18:30".
 pub fn clock(text: Str) -> Minute {
@@ -15,6 +16,10 @@ pub fn march(date: Int, time_of_day: Str) -> Int {
 }
 
 pub fn day_in_march(date: Int) -> Int { march(date, "00:00") / 1440 }
+
+pub fn run_of(first: Int, last: Int, kind: DayKind) -> Run {
+  Run { first: day_in_march(first), last: day_in_march(last), kind }
+}
 
 // The same care at the same time on each of these dates in March.
 pub fn on_dates(care: Care, dates: [Int], time_of_day: Str) -> List<Visit> {

@@ -96,7 +96,7 @@ test "a save that couldn't be read is kept until starting over, and no longer" {
 }
 
 const new_save = `{"name":"Juniper","journal":{"visits":[]}}`
-const new_week = `{"first_weekend":["saturday","sunday"],"changes":[]}`
+const new_week = `{"first_weekend":["saturday","sunday"],"changes":[],"marks":{}}`
 
 // This has a field that the page doesn't know, as after a rollback.
 const newer_save =

@@ -13,6 +13,9 @@ table wording(reach: Reach) -> (Str, Str) {
 table reason(refusal: Refusal) -> Str {
   :no_days   => "Tick at least one day for your weekend."
   :every_day => "Leave at least one day unticked, to be a weekday."
+  :no_date   => "Give both a first and a last date."
+  :backward  => "The last date can't be before the first."
+  :too_far   => "Dates can't be more than 365 days from today."
 }
 
 // What came of the last press of a form's button.

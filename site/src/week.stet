@@ -1,6 +1,10 @@
 // Which of the pup's days are the weekend. Every rule and view asks here for a day's kind.
 import json { Json }
+import time { DayNumber }
 import ./days { DayKind, DayOfWeek, day_of_week, exact_day_of_week }
+
+// A mark may be this many days before or after today.
+pub const mark_limit = 365
 
 // A week always has both kinds of day.
 pub type Weekend = List<DayOfWeek>
@@ -8,14 +12,22 @@ pub type Weekend = List<DayOfWeek>
 
 pub type Reach = from_today | all_days
 
-pub type Refusal = no_days | every_day
+pub type Refusal = no_days | every_day | no_date | backward | too_far
+
+// Marked days of one kind, from `first` to `last` and including both.
+pub data Run { first: DayNumber, last: DayNumber, kind: DayKind }
 
 data Change { from: Int, weekend: Weekend }
 Change is Json
 
 // The changes are in the order that they were made, and each overrides all before it from its day
 // on.
-pub type Week { first_weekend: Weekend = [:saturday, :sunday], changes: List<Change> = [] }
+pub type Week {
+  first_weekend: Weekend = [:saturday, :sunday],
+  changes: List<Change> = [],
+  marks: Map<DayNumber, DayKind> = Map(),
+}
+
 pub Week is Json
 
 pub fn Week.new() -> Week {
@@ -23,6 +35,8 @@ pub fn Week.new() -> Week {
   claim every day: Int {
     (result.exact_kind(day) == :weekday) == ((day - 19_723).floor_mod(7) < 5)
   }
+
+  claim result.marks.size == 0
 
   Week {}
 }
@@ -34,9 +48,12 @@ pub fn Week.weekend_on(self, day: Int) -> Weekend {
   @changes.last_where(change => change.from <= day)?.weekend else @first_weekend
 }
 
+pub fn Week.mark_on(self, day: Int) -> DayKind? { @marks.get(try DayNumber.of(day)) }
+
 pub fn Week.kind_of(self, day: Int) -> DayKind {
   claim result == @exact_kind(day)
 
+  if @mark_on(day) is some(kind) { return kind }
   if @weekend_on(day).has(day_of_week(day)) { :weekend } else { :weekday }
 }
 
@@ -54,6 +71,8 @@ pub fn Week.set_weekend(edit self, ticked: [DayOfWeek], reach: Reach, today: Int
     }
   }
 
+  claim every day: Int { @mark_on(day) == (old self).mark_on(day) }
+
   // A new job never rewrites the past.
   claim every day: Int {
     if reach == :from_today and day < today { @exact_kind(day) == (old self).exact_kind(day) }
@@ -67,7 +86,66 @@ pub fn Week.set_weekend(edit self, ticked: [DayOfWeek], reach: Reach, today: Int
   }
 }
 
-// A day's kind as the claims see it. The claims above say what `weekend_on` gives.
+pub fn Week.mark(edit self, run: Run, today: Int) {
+  claim succeeds == (today - 365 <= run.first <= run.last <= today + 365)
+  claim if fails { identical(self, old self) }
+  claim if succeeds {
+    every day: Int {
+      @mark_on(day)
+        == if run.first <= day <= run.last { some(run.kind) } else { (old self).mark_on(day) }
+    }
+  }
+
+  claim every day: Int { @weekend_on(day) == (old self).weekend_on(day) }
+
+  if run.last < run.first { fail Refusal.backward }
+  if today > run.first + mark_limit or today < run.last - mark_limit { fail Refusal.too_far }
+  for day in run.first..=run.last { @marks[day] = run.kind }
+}
+
+// A day that another tab has since marked as the other kind keeps that mark.
+pub fn Week.unmark(edit self, run: Run) {
+  claim every day: Int {
+    before = (old self).mark_on(day)
+    @mark_on(day) == if run.first <= day <= run.last and before == run.kind { none } else { before }
+  }
+
+  claim every day: Int { @weekend_on(day) == (old self).weekend_on(day) }
+
+  @marks.retain((day, kind) => day < run.first or day > run.last or kind != run.kind)
+}
+
+// The marks by date, with consecutive days of one kind joined.
+pub fn Week.runs(self) -> List<Run> {
+  claim every run in result {
+    run.first <= run.last and every day in run.first..=run.last { @mark_on(day) == run.kind }
+  }
+
+  claim every day, _ in @marks {
+    any run in result { run.first <= day <= run.last }
+  }
+
+  claim every i in 1..result.size { are_apart(result[i - 1], result[i]) }
+
+  var found = List<Run>()
+  for day in @marks.keys().sorted() {
+    kind = @marks.get(day) else panic("it's one of the keys")
+    if found.last() is some(run) and run.last + 1 == day and run.kind == kind {
+      found[found.size - 1].last = day
+    } else {
+      found.push(Run { first: day, last: day, kind })
+    }
+  }
+
+  found
+}
+
+spec fn are_apart(earlier: Run, later: Run) -> Bool {
+  earlier.last < later.first and (earlier.last + 1 < later.first or earlier.kind != later.kind)
+}
+
+// A day's kind as the claims see it. The claims above say what `mark_on` and `weekend_on` give.
 pub spec fn Week.exact_kind(self, day: Int) -> DayKind {
+  if @mark_on(day) is some(kind) { return kind }
   if @weekend_on(day).has(exact_day_of_week(day)) { :weekend } else { :weekday }
 }
