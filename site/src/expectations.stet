@@ -63,7 +63,7 @@ pub fn awaited(habits: [Habit], visits: [Visit], week: Week, now: Int) -> List<E
   found
 }
 
-// The first visit that the pup hasn't yet begun to wait for. A week always has both kinds of day.
+// The first visit that the pup hasn't yet begun to wait for. Marks can put that weeks away.
 pub fn next(habits: [Habit], visits: [Visit], week: Week, now: Int) -> Expectation? {
   claim if result is some(said) {
     said.due > now + 45 and any it: Expectation {
@@ -78,9 +78,20 @@ pub fn next(habits: [Habit], visits: [Visit], week: Week, now: Int) -> Expectati
     }
   }
 
-  for day in day_of(now)..=day_of(now) + 7 {
+  today = day_of(now)
+  var known_kinds: List<DayKind> = DayKind.all
+  for day in today..=today + routine.memory_span {
+    if not known_kinds.has(week.kind_of(day)) { continue }
+
     // By that day it may have forgotten one of today's habits, or moved it.
-    for expected in on_day(routine.learn(visits, week, day).habits, week, day) {
+    by_then = routine.learn(visits, week, day).habits
+
+    // From tomorrow on it can only forget, so a kind of day that has no habit won't gain one.
+    if day > today {
+      known_kinds.retain(kind => by_then.any(habit => habit.kind == kind))
+    }
+
+    for expected in on_day(by_then, week, day) {
       if expected.wait_start() <= now or expected.is_met(visits) { continue }
 
       // If it has only moved a little, the time that's on the clock today is still good.

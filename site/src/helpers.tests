@@ -1,7 +1,7 @@
 import time
 import ./days { DayKind, Minute }
 import ./journal { Care, Journal, Visit }
-import ./week { Run }
+import ./week { Run, Week, Weekend }
 
 // Reads a time of day such as "18:30".
 pub fn clock(text: Str) -> Minute {
@@ -31,4 +31,21 @@ pub fn journal_of(visits: [Visit]) -> Journal {
   for visit in visits { logged.log(visit) }
 
   logged
+}
+
+pub fn week_marked(runs: [Run], weekend: Weekend = [:saturday, :sunday]) -> Week {
+  var marked = Week.of(weekend)
+  for run in runs {
+    marked.mark(run, day_in_march(1)) catch _ { panic("that can't be marked") }
+  }
+
+  marked
+}
+
+// Up to five weeks of one kind of day, from a date in March or April.
+pub data Stint { from: Int where 1 <= it <= 40, days: Int where 1 <= it <= 35, kind: DayKind }
+pub data AnyWeek { weekend: Weekend, stints: List<Stint> where it.size <= 3 }
+
+pub fn AnyWeek.week(self) -> Week {
+  week_marked(@stints.map(it => run_of(it.from, it.from + it.days - 1, it.kind)), weekend: @weekend)
 }

@@ -1,5 +1,5 @@
 import ./days { Minute, time_on }
-import ./helpers { journal_of, march, on_dates }
+import ./helpers { AnyWeek, journal_of, march, on_dates }
 import ./journal { Care }
 import ./pup { Pup }
 
@@ -24,6 +24,15 @@ test "that holds for any care at any time of day" (care: Care, minute: Minute) {
   }
 
   expect watched.size == 3 and missed(visits, Week(), returns) == watched
+}
+
+test "it holds for any week too" (any_week: AnyWeek, minute: Minute) {
+  visits = List.filled_by(10, i => Visit { care: :meal, at: march(i + 1, "00:00") + minute })
+  (logged, week, leaves) = (journal_of(visits), any_week.week(), visits[9].at)
+  watched = List
+    .filled_by(40, i => leaves + (i + 1) * 1440)
+    .filter_map(now => Pup.at(logged, week, now).awaited)
+  expect missed(visits, week, leaves + 40 * 1440 + 46) == watched
 }
 
 test "a visit isn't missed until its wait is over" {

@@ -1,5 +1,5 @@
 import ./days { Minute }
-import ./helpers { journal_of, march, on_dates }
+import ./helpers { AnyWeek, journal_of, march, on_dates, run_of, week_marked }
 
 // Some care at one time of day, on a few dates running.
 data Spell {
@@ -152,6 +152,37 @@ test "on every day of a routine's life, what it says is next is due when the tim
     later = Pup.at(journal_of(pup.visits), Week(), said.due)
     due = expectations.awaited(later.routine.habits, later.visits, later.week, later.now)
     expect due.any(it => it.care == said.care)
+  }
+}
+
+test "it looks past a long holiday, for as long as it will remember" {
+  logged = journal_of(on_dates(:meal, [-4, -3, -2], "18:00"))
+  (last, due) = each((12, some(march(15, "18:00"))), (30, some(march(31, "18:00"))), (31, none))
+  pup = Pup.at(logged, week_marked([run_of(1, last, :weekend)]), march(1, "17:55"))
+  expect pup.activity == :playing and pup.next_expected()?.due == due
+}
+
+test "it looks forward to a habit that it will only have once the day has turned" {
+  logged = journal_of(on_dates(:meal, [2, 3], "05:20") + on_dates(:meal, [4], "03:50"))
+  pup = Pup.at(logged, Week(), march(4, "03:50"))
+  expect pup.routine.habits.is_empty() and pup.next_expected()?.due == march(5, "04:35")
+}
+
+test "for any week, it names the first visit that it will come to expect" (
+  spells: Spells,
+  any_week: AnyWeek,
+  minute: Minute,
+) {
+  (logged, week) = (journal_with(spells), any_week.week())
+  for date in 3..=45 by 6 {
+    pup = Pup.at(logged, week, march(date, "00:00") + minute)
+    coming = List
+      .filled_by(50, i => day_of(pup.now) + i)
+      .flat_map(day => expectations.on_day(routine.learn(pup.visits, week, day).habits, week, day))
+      .filter(it => it.due > pup.now + 45 and not it.is_met(pup.visits))
+    said = pup.next_expected()
+    expect said?.care == coming.first()?.care
+    if said is some(it) { expect (it.due - coming[0].due).abs() <= 45 }
   }
 }
 

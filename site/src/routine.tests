@@ -1,4 +1,4 @@
-import ./helpers { clock, march, on_dates }
+import ./helpers { AnyWeek, clock, day_in_march, march, on_dates }
 
 type Wobble = Int where -45 <= it <= 45
 type Wobbles = List<Wobble> where 3 <= it.size <= 6
@@ -288,6 +288,20 @@ test "what it learns of one kind of day doesn't depend on the other kind's visit
   together = routine_on(22, visits)
   for kind in DayKind.all {
     alone = routine_on(22, visits.filter(visit => Week().kind_of(day_of(visit.at)) == kind))
+    expect together.habits.filter(habit => habit.kind == kind) == alone.habits
+    expect together.hunches.filter(hunch => hunch.kind == kind) == alone.hunches
+  }
+}
+
+test "that holds for any week, whose kind may change at any 4 AM" (
+  any_week: AnyWeek,
+  meals: DawnMeals,
+) {
+  (week, today) = (any_week.week(), day_in_march(22))
+  visits = meals.map(meal => meal_near(4 * hour, meal.date, meal.offset))
+  together = learn(visits, week, today)
+  for kind in DayKind.all {
+    alone = learn(visits.filter(visit => week.kind_of(day_of(visit.at)) == kind), week, today)
     expect together.habits.filter(habit => habit.kind == kind) == alone.habits
     expect together.hunches.filter(hunch => hunch.kind == kind) == alone.hunches
   }
