@@ -25,6 +25,8 @@ claim never uses Storage.set except [
   home.erase,
   home.rename,
   home.set_weekend,
+  home.mark,
+  home.unmark,
   home.start_over,
 ]
 

@@ -79,3 +79,18 @@ pub fn save_weekend(tab: BrowserTab, wanted: [Text], reach: Str) {
   tick_only(tab, wanted)
   for button in [reach, "Save", "Close"] { tab.click(button) }
 }
+
+// My week has to be open for this.
+pub fn mark_in(tab: BrowserTab, first: Str, last: Str, kind: Str) {
+  tab.type("First date", first)
+  tab.type("Last date", last)
+  for button in [kind, "Mark"] { tab.click(button) }
+}
+
+pub fn save_mark(tab: BrowserTab, first: Str, last: Str, kind: Str) {
+  open_my_week(tab)
+  mark_in(tab, first, last, kind)
+  tab.click("Close")
+}
+
+pub fn marks_in(tab: BrowserTab) -> List<Text> { read(tab, ".marks td p") }

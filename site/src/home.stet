@@ -8,7 +8,7 @@ import ./days { DayOfWeek, day_of }
 import ./journal { Care, Journal, Visit }
 import ./pup { Pup }
 import ./wall_clock
-import ./week { Reach, Week }
+import ./week { Reach, Run, Week }
 
 data Saved { name: Text = "Juniper", journal: Journal = Journal() }
 Saved is Json
@@ -36,6 +36,7 @@ pub live name = @saved.value.name
 pub live is_unreadable = @saved.is_unreadable or (@saved.found is none and @earlier.is_unreadable)
 pub live visits = @saved.value.journal.visits
 pub live week = @saved_week.value
+pub live marks = @week.runs()
 pub live is_week_unreadable = @saved_week.is_unreadable
 pub live today = day_of(wall_clock.now)
 pub live current = Pup.at(@saved.value.journal, @week, wall_clock.now)
@@ -64,6 +65,14 @@ pub fn set_weekend(ticked: [DayOfWeek], reach: Reach) {
   day = @today
   @saved_week.change(it => it.set_weekend(ticked, reach, day))
 }
+
+pub fn mark(run: Run) {
+  wall_clock.refresh()
+  day = @today
+  @saved_week.change(it => it.mark(run, day))
+}
+
+pub fn unmark(run: Run) { @saved_week.change(it => it.unmark(run)) }
 
 pub fn start_over() {
   erase.stop()

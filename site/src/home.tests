@@ -1,5 +1,8 @@
 import test_tabs { BrowserTab, TabStorageArea, css, in_row, open_blank_tab, open_tab }
-import ./browsing { open_my_week, read, save_weekend, saved_key, tick_only, ticked_in, week_key }
+import ./browsing {
+  mark_in, marks_in, save_mark, open_my_week, read, save_weekend, saved_key, tick_only, ticked_in,
+  week_key,
+}
 
 with test_tabs
 
@@ -96,7 +99,7 @@ test "a save that couldn't be read is kept until starting over, and no longer" {
 }
 
 const new_save = `{"name":"Juniper","journal":{"visits":[]}}`
-const new_week = `{"first_weekend":["saturday","sunday"],"changes":[],"marks":{}}`
+const new_week = `{"first_weekend":["saturday","sunday"],"changes":[],"marks":[]}`
 
 // This has a field that the page doesn't know, as after a rollback.
 const newer_save =
@@ -214,4 +217,33 @@ test "starting over says that it erases my week, and does, even with storage ful
   for tab in [first, second] {
     expect week_in(tab) == "The usual weekend is Saturday and Sunday."
   }
+}
+
+test "two tabs on an older save share visits and marks, until starting over" {
+  first = open_tab("/")
+  first.store(each(TabStorageArea.unsent, TabStorageArea.local), saved_key, earlier_save)
+  first.reload()
+  second = open_tab("/")
+  open_my_week(first)
+  expect ticked_in(first) == ["Saturday", "Sunday"] and marks_in(first) == []
+  expect read(first, ".routine h2, .routine li b") == ["What Moss expects", "Walk", "Dinner"]
+
+  second.click("Feed")
+  save_mark(second, "2027-03-03", "2027-03-03", "Weekend")
+  mark_in(first, "2027-03-05", "2027-03-05", "Weekend")
+  answer_start_over(second, "Cancel")
+  open_my_week(second)
+  for tab in [first, second] {
+    expect marks_in(tab) == ["Mar 3, 2027 Weekend", "Mar 5, 2027 Weekend"]
+    expect read(tab, ".diary summary") == ["Diary (3 visits)"]
+  }
+
+  second.click("Close")
+  answer_start_over(second, "Start over")
+  open_my_week(second)
+  for tab in [first, second] {
+    expect ticked_in(tab) == ["Saturday", "Sunday"] and not tab.has_text(css("dialog"), "2027")
+  }
+
+  expect all_kept(first) == [new_save, new_week]
 }

@@ -1,6 +1,7 @@
 import test_tabs { BrowserTab, css, open_tab, wait }
 import ./browsing {
-  open_later, open_my_week, open_with, read, save_weekend, story_in, tick_only, ticked_in,
+  last_wednesday_to_friday, mark_in, marks_in, save_mark, saved_key, week_key, open_later,
+  open_my_week, open_with, read, save_weekend, story_in, tick_only, ticked_in,
 }
 import ./helpers { march, on_dates }
 import ./journal { Visit }
@@ -132,4 +133,164 @@ test "practice ignores my week, has no My week, and leaves mine as it was" {
 
   expect read(tab, "main") == own
   expect read(tab, ".routine .week") == ["The usual weekend is Friday."]
+}
+
+fn dinners() -> List<Visit> { on_dates(:meal, last_wednesday_to_friday, "18:00") }
+
+fn counts_as_in(tab: BrowserTab) -> List<Text> { read(tab, ".diary td:nth-child(3)") }
+
+test "marking one of three dinners' days makes two hunches, until the mark is removed" {
+  tab = open_later(dinners(), march(1, "17:55"))
+  tab.click(css(".diary summary"))
+  (howling, saved) = (read(tab, "main"), tab.stored(:unsent, saved_key))
+  expect tab.is_visible("Juniper is howling at the door")
+  save_mark(tab, "2027-02-25", "2027-02-25", "Weekend")
+  expect tab.is_visible("Juniper is playing on the rug")
+  expect learned_in(tab)
+    == (["Dinner 6:00 PM a hunch, 2 of 3 days"], ["Dinner 6:00 PM a hunch, 1 of 3 days"])
+  expect tab.count(css(".dial .dot")) == 2 and tab.count(css(".band")) == 0
+  expect counts_as_in(tab) == ["Friday (weekday)", "Thursday (weekend)", "Wednesday (weekday)"]
+
+  open_my_week(tab)
+  for button in ["Remove Feb 25, 2027", "Close"] { tab.click(button) }
+
+  expect read(tab, "main") == howling and tab.stored(:unsent, saved_key) == saved
+}
+
+test "on holiday it plays and misses nothing, and it howls on the first day back" {
+  tab = open_later(dinners(), march(1, "17:55"))
+  save_mark(tab, "2027-03-01", "2027-03-12", "Weekend")
+  expect story_in(tab)
+    == "Juniper is playing on the rug. Next it expects dinner, on Mar 15 at 6:00 PM."
+  expect read(tab, ".routine [aria-selected=true], .routine .week")
+    == ["Weekends", "The usual weekend is Saturday and Sunday. Today is marked as Weekend."]
+  tab.close()
+
+  wait(24h * 14)
+  back = open_tab("/")
+  expect back.is_visible("Juniper is howling at the door")
+  expect read(back, ".routine .week, .news b")
+    == ["Last visit:", "The usual weekend is Saturday and Sunday."]
+}
+
+test "the clock turns with today's mark, even after a look at the other tab" {
+  tab = open_tab("/")
+  tab.click("Weekends")
+  for (kind, shown) in [("Weekend", "Weekends"), ("Weekday", "Weekdays")] {
+    save_mark(tab, "2027-03-01", "2027-03-01", kind)
+    expect read(tab, ".routine [aria-selected=true], .week b")
+      == [shown, "Today is marked as {kind}."]
+  }
+}
+
+test "it names a visit that's weeks off, unless it will have forgotten by then" {
+  tab = open_later(dinners(), march(1, "17:55"))
+  save_mark(tab, "2027-03-01", "2027-03-30", "Weekend")
+  expect read(tab, ".story p") == ["Next it expects dinner, on Mar 31 at 6:00 PM."]
+  save_mark(tab, "2027-03-01", "2027-03-31", "Weekend")
+  expect story_in(tab).contains("It doesn't know when to expect you.")
+}
+
+test "marks are split, removed and joined as rows, and outlast a change of weekend" {
+  tab = open_tab("/")
+  open_my_week(tab)
+  expect tab.is_visible("No dates are marked.")
+  mark_in(tab, "2027-03-08", "2027-03-12", "Weekend")
+  mark_in(tab, "2027-03-10", "2027-03-10", "Weekday")
+  two: List<Text> = ["Mar 8 to Mar 9, 2027 Weekend", "Mar 11 to Mar 12, 2027 Weekend"]
+  expect marks_in(tab) == [two[0], "Mar 10, 2027 Weekday", two[1]]
+  expect outcome_in(tab) == "Marked Mar 10, 2027 as Weekday."
+
+  tab.click("Remove Mar 10, 2027")
+  expect marks_in(tab) == two and not shaded_in(tab).has("10") and outcome_in(tab) == ""
+  tick_only(tab, ["Wednesday"])
+  for button in ["For all days", "Save"] { tab.click(button) }
+
+  expect marks_in(tab) == two and shaded_in(tab) == ["3", "8", "9", "10", "11", "12", "17", "24"]
+  mark_in(tab, "2027-03-10", "2027-03-10", "Weekend")
+  expect marks_in(tab) == ["Mar 8 to Mar 12, 2027 Weekend"]
+}
+
+test "a missing, backward or distant date is refused with the reason" {
+  tab = open_tab("/")
+  open_my_week(tab)
+  for (first, last, reason) in [
+    ("", "2027-03-08", "Give both a first and a last date."),
+    ("2027-03-08", "", "Give both a first and a last date."),
+    ("2027-03-12", "2027-03-08", "The last date can't be before the first."),
+    ("2028-03-01", "2028-03-01", "Dates can't be more than 365 days from today."),
+    ("2026-02-28", "2027-03-01", "Dates can't be more than 365 days from today."),
+    ("0001-01-01", "9999-12-31", "Dates can't be more than 365 days from today."),
+  ] {
+    mark_in(tab, first, last, "Weekend")
+    expect outcome_in(tab) == reason and tab.stored_keys(:unsent).is_empty()
+  }
+
+  mark_in(tab, "2028-02-29", "2028-02-29", "Weekend")
+  mark_in(tab, "2026-03-01", "2027-01-02", "Weekday")
+  expect marks_in(tab) == ["Mar 1, 2026 to Jan 2, 2027 Weekday", "Feb 29, 2028 Weekend"]
+}
+
+test "a mark that's over a year old can still be removed" {
+  first = open_tab("/")
+  save_mark(first, "2026-03-01", "2026-03-02", "Weekend")
+  first.close()
+  wait(24h * 30)
+  tab = open_tab("/")
+  open_my_week(tab)
+  tab.click("Remove Mar 1 to Mar 2, 2026")
+  expect marks_in(tab) == []
+}
+
+test "a mark covers the pup's day, from 4 AM to 4 AM, and so does today" {
+  nights =
+    on_dates(:meal, [-5], "23:50") + on_dates(:meal, [-3], "00:10") + on_dates(:meal, [-2], "00:00")
+  tab = open_later(nights, march(2, "01:00"))
+  tab.click(css(".diary summary"))
+  save_mark(tab, "2027-02-26", "2027-02-26", "Weekend")
+  expect learned_in(tab) == (["Dinner 12:00 AM seen on 3 days"], [])
+  save_mark(tab, "2027-02-24", "2027-02-24", "Weekend")
+  expect learned_in(tab)
+    == (["Dinner 11:55 PM a hunch, 2 of 3 days"], ["Dinner 12:10 AM a hunch, 1 of 3 days"])
+  expect counts_as_in(tab)[1] == "Wednesday night (weekend)"
+
+  open_my_week(tab)
+  expect tab.value("First date") == "2027-03-01" and tab.value("Last date") == "2027-03-01"
+  tab.click("Close")
+  save_weekend(tab, ["Monday"], "From today on")
+  expect shaded_in(tab)[..5] == ["24", "26", "27", "28", "1"]
+}
+
+test "My week works by keyboard alone" {
+  tab = open_tab("/")
+  tab.press_in("More about Juniper", "enter")
+  for key in ["down", "enter", "space", "enter"] { tab.press(key) }
+
+  expect outcome_in(tab) == "Your weekend is Monday, Saturday, and Sunday, from today on."
+  tab.press_in("From today on", "down")
+  expect tab.is_checked("For all days")
+  tab.press_in("Weekend", "down")
+  for key in ["tab", "enter"] { tab.press(key) }
+
+  expect marks_in(tab) == ["Mar 1, 2027 Weekday"]
+  tab.press_in("Remove Mar 1, 2027", "enter")
+  expect marks_in(tab) == [] and tab.count(css("dialog :focus")) == 1
+  tab.press("escape")
+  expect tab.is_focused("More about Juniper")
+}
+
+test "My week fits a small phone, with more marks than fit on a page" {
+  set_time_limit(240s)
+  tab = open_tab("/")
+  tab.resize(340, 700)
+  open_my_week(tab)
+  mark_in(tab, "2026-12-20", "2027-03-30", "Weekend")
+  for date in 10..20 by 2 { mark_in(tab, "2027-03-{date}", "2027-03-{date}", "Weekday") }
+
+  expect marks_in(tab).size == 10
+  expect not tab.overflows_horizontally(css("html, dialog, dialog form, .marks div"))
+  tab.click("Next page")
+  expect marks_in(tab) == ["Mar 19 to Mar 30, 2027 Weekend"]
+  tab.click("Remove Mar 19 to Mar 30, 2027")
+  expect marks_in(tab).size == 10
 }

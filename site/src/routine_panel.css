@@ -1,6 +1,7 @@
 h2 { overflow-wrap: anywhere; }
 
 .week { margin-top: 0.5rem; color: var(--muted-foreground); font-size: 0.9rem; }
+.week b { display: inline-block; color: var(--foreground); }
 
 .legend {
   display: flex;

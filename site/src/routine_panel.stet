@@ -25,6 +25,14 @@ pub view RoutinePanel(name: Str, pup: Pup) {
   live todays = pup.week.kind_of(@today)
   live shown = @chosen else @todays
   live plan = Timetable.of(pup, @shown)
+  live week = pup.week
+
+  // Once a change of week has made today the chosen kind, the clock follows the calendar again.
+  task follow_week {
+    restart on @week
+
+    if @chosen == @todays { @chosen = none }
+  }
 
   <section class="routine panel">
     <h2>"What {name} expects"</h2>
@@ -37,7 +45,12 @@ pub view RoutinePanel(name: Str, pup: Pup) {
     >
       view label(kind) { {title(kind)} }
     </tabs.Tabs>
-    <p class="week">"The usual weekend is {words.names_of(pup.week.weekend_on(@today))}."</p>
+    <p class="week">
+      "The usual weekend is {words.names_of(pup.week.weekend_on(@today))}."
+      if pup.week.mark_on(@today) is some(kind) {
+        " " <b>"Today is marked as {words.kind_name(kind)}."</b>
+      }
+    </p>
     <tabs.Panel id="day-kind">
       <Dial plan={@plan} now={pup.now} is_today={@shown == @todays}/>
       <Legend/>

@@ -1,6 +1,8 @@
 // Time away has the same effect whether the page was open or closed.
 import test_tabs { BrowserTab, css, open_blank_tab, open_tab, wait }
-import ./browsing { last_week, open_in, open_later, open_with, read, saved_key }
+import ./browsing {
+  last_week, open_in, open_later, open_with, read, save_mark, save_weekend, saved_key, week_key,
+}
 import ./helpers { march, on_dates }
 import ./journal { Care, Visit }
 
@@ -31,11 +33,12 @@ fn shown_in(tab: BrowserTab) -> (Text, Text, List<Text?>) {
 }
 
 // Opens a new browser on what was saved before an absence.
-fn reopen(saved: Text?, zone: Str = "UTC") -> BrowserTab {
+fn reopen(saved: Text?, saved_week: Text?, zone: Str = "UTC") -> BrowserTab {
   tab = open_blank_tab(browser: "closed")
   tab.set_time_zone(zone)
   tab.visit("/")
   tab.store(:unsent, saved_key, saved else panic("nothing was saved"))
+  tab.store(:unsent, week_key, saved_week)
   tab.reload()
   tab
 }
@@ -43,11 +46,13 @@ fn reopen(saved: Text?, zone: Str = "UTC") -> BrowserTab {
 // Leaves the page open for a while, and compares it with one that was closed for that long.
 fn expect_same_after(away: Duration, left_open: BrowserTab, zone: Str = "UTC") {
   saved = left_open.stored(:unsent, saved_key)
+  saved_week = left_open.stored(:unsent, week_key)
   wait(away)
-  reopened = reopen(saved, zone: zone)
+  reopened = reopen(saved, saved_week, zone: zone)
   expect shown_in(left_open) == shown_in(reopened)
   expect left_open.stored(:unsent, saved_key) == saved
   expect reopened.stored(:unsent, saved_key) == saved
+  expect [left_open, reopened].all(tab => tab.stored(:unsent, week_key) == saved_week)
   reopened.close()
 }
 
@@ -78,6 +83,20 @@ test "they match as the date turns, the weekend starts and ends, and a habit is 
   tab = open_later(on_dates(:meal, [1, 2, 3], "18:00"), march(date, time))
   expect_same_after(1m, tab)
   expect read(tab, ".story h2") == [headline]
+}
+
+test "they match as a mark begins and ends, and as a new weekend first comes round" {
+  (date, headline, shown) = each(
+    (9, "Juniper is playing on the rug", "Weekends"),
+    (11, "Juniper is napping by the stove", "Weekdays"),
+    (12, "Juniper is playing on the rug", "Weekends"),
+  )
+  tab = open_later(on_dates(:meal, [1, 2, 3], "18:00"), march(date, "03:59"))
+  save_mark(tab, "2027-03-09", "2027-03-10", "Weekend")
+  save_weekend(tab, ["Friday"], "From today on")
+  expect read(tab, ".routine [aria-selected=true]") != [shown]
+  expect_same_after(1m, tab)
+  expect read(tab, ".story h2, .routine [aria-selected=true]") == [headline, shown]
 }
 
 test "they match at each minute of a howl and the wait that follows it" {

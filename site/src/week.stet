@@ -1,4 +1,5 @@
 // Which of the pup's days are the weekend. Every rule and view asks here for a day's kind.
+import fields
 import json { Json }
 import time { DayNumber }
 import ./days { DayKind, DayOfWeek, day_of_week, exact_day_of_week }
@@ -16,6 +17,7 @@ pub type Refusal = no_days | every_day | no_date | backward | too_far
 
 // Marked days of one kind, from `first` to `last` and including both.
 pub data Run { first: DayNumber, last: DayNumber, kind: DayKind }
+pub Run is fields.Fields
 
 data Change { from: Int, weekend: Weekend }
 Change is Json

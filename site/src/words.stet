@@ -1,9 +1,12 @@
 // The page's names for times, days and care.
 import locale
 import time
-import ./days { DayOfWeek, Minute, day_length, day_of, day_start, hour, into_day, minute_of }
+import ./days {
+  DayKind, DayOfWeek, Minute, day_length, day_of, day_start, hour, into_day, minute_of,
+}
 import ./expectations { Expectation }
 import ./journal { Care, Time }
+import ./week { Run }
 
 pub fn clock_time(minute: Minute) -> Text {
   locale.time(time.TimeOfDay.from_ms_since_midnight(minute * 60_000))
@@ -32,6 +35,17 @@ pub fn name_of(day: DayOfWeek) -> Text { locale.weekday_name(Int(day) + 1) }
 // These are in the week's order, as in "Tuesday and Friday".
 pub fn names_of(days: [DayOfWeek]) -> Text {
   locale.list(DayOfWeek.all.filter(day => days.has(day)).map(name_of))
+}
+
+pub table kind_name(kind: DayKind) -> Str {
+  :weekday => "Weekday"
+  :weekend => "Weekend"
+}
+
+pub fn dates_of(run: Run) -> Text {
+  (first, last) = (time.Date.from_day_number(run.first), time.Date.from_day_number(run.last))
+  if first == last { return locale.date(first) }
+  "{locale.date(first, if first.year == last.year { :month_and_day } else { :medium })} to {locale.date(last)}"
 }
 
 // This names the day too, if the time alone might be taken for another day's.
