@@ -106,7 +106,7 @@ view RealPup() {
 
 view PracticePup() {
   <PracticePanel/>
-  <Board name={practice.name} pup={practice.pup}>
+  <Board name={practice.name} pup={practice.pup} is_practice={true}>
     <Den name={practice.name} pup={practice.pup} on.give={practice.give(value)}/>
   </Board>
 
@@ -115,10 +115,10 @@ view PracticePup() {
 }
 
 // Lays out the clock and the chart round `children`, which is the den.
-view Board(name: Str, pup: Pup, children: view()) {
+view Board(name: Str, pup: Pup, is_practice: Bool = false, children: view()) {
   <div class="board">
     children()
     <div class="beside"><RoutinePanel name={name} pup={pup}/><Explainer/></div>
-    <Tracks name={name} pup={pup}/>
+    <Tracks name={name} pup={pup} is_practice={is_practice}/>
   </div>
 }

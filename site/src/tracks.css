@@ -3,12 +3,15 @@ p, .key { color: var(--muted-foreground); }
 .key::before { content: "● "; color: var(--care); }
 
 /* The padding holds the labels, which are drawn outside the picture's own box. */
-.chart { padding: 0.9rem 0 1.1rem 3.1rem; }
+.chart { padding: 0.9rem 0 2.6rem 3.1rem; }
 svg { display: block; width: 100%; height: 17rem; overflow: visible; }
 
 line { stroke: var(--line); }
 text { dominant-baseline: central; fill: var(--muted-foreground); font-size: 11px; }
-.column-date { text-anchor: middle; }
+.column-day, .column-date, .month { text-anchor: middle; }
+.column-day { font-size: 10px; }
+.month { fill: var(--foreground); font-weight: 700; }
+.new-month { stroke: var(--muted-foreground); stroke-dasharray: 2 3; }
 .row-time { text-anchor: end; }
 
 rect { shape-rendering: crispEdges; }

@@ -1,4 +1,5 @@
 // A chart with a column for each day, in which clusters show as rows of dots.
+import locale
 import ./clusters { near }
 import ./days { day_length, day_of, hour, into_day, minute_of }
 import ./history { PastDay }
@@ -16,7 +17,8 @@ fn depth(time: Int) -> F64 { percent_of_day(into_day(minute_of(time))) }
 
 fn across(columns: F64) -> Text { "{(100.0 * columns / F64(column_count)).to_fixed(2)}%" }
 
-pub view Tracks(name: Str, pup: Pup) {
+// A practice month's dates only count its days, so its chart names no month.
+pub view Tracks(name: Str, pup: Pup, is_practice: Bool) {
   // These three change far less often than the pup does, and the chart only follows them.
   live visits = pup.visits
   live week = pup.week
@@ -37,6 +39,7 @@ pub view Tracks(name: Str, pup: Pup) {
     <div class="chart">
       <svg role="img" aria-label="A chart of the visits on each of 30 days, by time of day">
         <Grid first_day={@first_day} week={@week}/>
+        if not is_practice { <Months first_day={@first_day}/> }
         for column, day in @past { <Column past={day} column={F64(column)}/> }
       </svg>
     </div>
@@ -49,20 +52,32 @@ view Grid(first_day: Int, week: Week) {
     if week.kind_of(day) == :weekend {
       <rect class="weekend" x={across(F64(column))} width={across(1.0)} height="100%"/>
     }
-    <text
-      class="column-date"
-      class.minor={column % 3 != 0}
-      x={across(F64(column) + 0.5)}
-      y="100%"
-      dy="14"
-    >
-      "{words.date_of(day * day_length).day}"
-    </text>
+    date = words.date_of(day * day_length)
+    x = across(F64(column) + 0.5)
+    <g class.minor={column % 3 != 0}>
+      <text class="column-day" x={x} y="100%" dy="12">{words.two_letters(date)}</text>
+      <text class="column-date" x={x} y="100%" dy="25">"{date.day}"</text>
+    </g>
   }
   for hours in [6, 12, 18, 24] {
     y = "{depth(hours * hour)}%"
     <line x2="100%" y1={y} y2={y}/>
     <text class="row-time" x="-6" y={y}>{words.hour_label(minute_of(hours * hour))}</text>
+  }
+}
+
+// Each name is under the middle of its columns, so that two can't collide.
+view Months(first_day: Int) {
+  for column in 0..column_count {
+    date = words.date_of((first_day + column) * day_length)
+    if column > 0 and date.day > 1 { continue }
+    end = min(column_count, column + date.year_month().last_day().day - date.day + 1)
+    if column > 0 {
+      <line class="new-month" x1={across(F64(column))} x2={across(F64(column))} y2="100%"/>
+    }
+    <text class="month" x={across(F64(column + end) / 2.0)} y="100%" dy="40">
+      {locale.date(date, :short_month)}
+    </text>
   }
 }
 

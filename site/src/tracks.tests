@@ -1,5 +1,5 @@
 import test_tabs { css, open_tab }
-import ./browsing { last_wednesday_to_friday, open_with, read }
+import ./browsing { last_wednesday_to_friday, open_with, practice_as, read }
 import ./helpers { on_dates }
 
 with test_tabs
@@ -30,4 +30,21 @@ test "a new pup's chart starts today" {
   expect tab.count(css(".print")) == 0 and read(tab, ".column-date").first() == "1"
   tab.click("Walk")
   expect tab.attribute(css(".print.walk"), "cx") == "1.67%"
+}
+
+test "the chart gives each column's day of the week, and each month under its own columns" {
+  tab = open_with(on_dates(:bedtime, [-27], "01:00"))
+
+  // That was the night of Sunday, January 31, so the last column is Monday, March 1.
+  expect read(tab, ".column-day")[..8] == ["Su", "Mo", "Tu", "We", "Th", "Fr", "Sa", "Su"]
+  expect read(tab, ".month") == ["Jan", "Feb", "Mar"]
+  expect ["1.67%", "50.00%", "98.33%"].flat_map(x => read(tab, ".month[x=\"{x}\"]"))
+    == ["Jan", "Feb", "Mar"]
+  expect tab.count(css(`.new-month[x1="3.33%"], .new-month[x1="96.67%"]`)) == 2
+}
+
+test "the practice chart gives the days of the week, and no month" {
+  tab = practice_as("Just me")
+  expect read(tab, ".column-day, .column-date")[..4] == ["Mo", "1", "Tu", "2"]
+  expect read(tab, ".month") == []
 }

@@ -32,6 +32,9 @@ pub fn day_name(at: Int) -> Text {
 
 pub fn name_of(day: DayOfWeek) -> Text { locale.weekday_name(Int(day) + 1) }
 
+// This is short enough for a chart's column, as in "Tu".
+pub fn two_letters(date: time.Date) -> Text { locale.date(date, :short_weekday).first_chars(2) }
+
 // These are in the week's order, as in "Tuesday and Friday".
 pub fn names_of(days: [DayOfWeek]) -> Text {
   locale.list(DayOfWeek.all.filter(day => days.has(day)).map(name_of))
