@@ -9,6 +9,6 @@ input { flex: 1 1 12rem; width: auto; }
 
 @media (max-width: 36rem) {
   .practice { padding-inline: 0.75rem; }
-  .segmented { flex-wrap: wrap; }
+  .segmented { flex-wrap: wrap; max-width: 100%; }
   .segmented button { padding-inline: 0.4rem; font-size: 0.85rem; }
 }

@@ -3,7 +3,7 @@ p, .key { color: var(--muted-foreground); }
 .key::before { content: "● "; color: var(--care); }
 
 /* The padding holds the labels, which are drawn outside the picture's own box. */
-.chart { padding: 0.9rem 0 2.6rem 3.1rem; }
+.chart { padding: 0.9rem 0 2.6rem 3.1rem; container-type: inline-size; }
 svg { display: block; width: 100%; height: 17rem; overflow: visible; }
 
 line { stroke: var(--line); }
@@ -18,6 +18,10 @@ rect { shape-rendering: crispEdges; }
 .weekend { fill: var(--line); opacity: 0.35; }
 .band { fill: var(--care); opacity: 0.24; }
 .print { fill: var(--care); }
+
+@container (max-width: 30rem) {
+  .minor .column-day { display: none; }
+}
 
 @media (max-width: 36rem) {
   .minor { display: none; }
