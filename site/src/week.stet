@@ -33,24 +33,36 @@ pub type Week {
 pub Week is Json
 
 pub fn Week.new() -> Week {
+  claim every day: Int { result.exact_mark(day) is none }
+
   // Day 19,723 was Monday, January 1, 2024.
   claim every day: Int {
     (result.exact_kind(day) == :weekday) == ((day - 19_723).floor_mod(7) < 5)
   }
 
-  claim result.marks.size == 0
-
   Week {}
 }
 
-pub fn Week.of(weekend: Weekend) -> Week { Week { first_weekend: weekend } }
+pub fn Week.of(weekend: Weekend) -> Week {
+  claim every day: Int {
+    result.exact_weekend(day) == weekend and result.exact_mark(day) is none
+  }
+
+  Week { first_weekend: weekend }
+}
 
 // The usual weekend that's in force on a day.
 pub fn Week.weekend_on(self, day: Int) -> Weekend {
+  claim result == @exact_weekend(day)
+
   @changes.last_where(change => change.from <= day)?.weekend else @first_weekend
 }
 
-pub fn Week.mark_on(self, day: Int) -> DayKind? { @marks.get(try DayNumber.of(day)) }
+pub fn Week.mark_on(self, day: Int) -> DayKind? {
+  claim result == @exact_mark(day)
+
+  @marks.get(try DayNumber.of(day))
+}
 
 pub fn Week.kind_of(self, day: Int) -> DayKind {
   claim result == @exact_kind(day)
@@ -66,14 +78,14 @@ pub fn Week.set_weekend(edit self, ticked: [DayOfWeek], reach: Reach, today: Int
   claim if succeeds {
     every day: Int {
       if reach == :all_days or day >= today {
-        @weekend_on(day) == ticked
+        @exact_weekend(day) == ticked
       } else {
-        @weekend_on(day) == (old self).weekend_on(day)
+        @exact_weekend(day) == (old self).exact_weekend(day)
       }
     }
   }
 
-  claim every day: Int { @mark_on(day) == (old self).mark_on(day) }
+  claim every day: Int { @exact_mark(day) == (old self).exact_mark(day) }
 
   // A new job never rewrites the past.
   claim every day: Int {
@@ -93,12 +105,12 @@ pub fn Week.mark(edit self, run: Run, today: Int) {
   claim if fails { identical(self, old self) }
   claim if succeeds {
     every day: Int {
-      @mark_on(day)
-        == if run.first <= day <= run.last { some(run.kind) } else { (old self).mark_on(day) }
+      @exact_mark(day)
+        == if run.first <= day <= run.last { some(run.kind) } else { (old self).exact_mark(day) }
     }
   }
 
-  claim every day: Int { @weekend_on(day) == (old self).weekend_on(day) }
+  claim every day: Int { @exact_weekend(day) == (old self).exact_weekend(day) }
 
   if run.last < run.first { fail Refusal.backward }
   if today > run.first + mark_limit or today < run.last - mark_limit { fail Refusal.too_far }
@@ -108,11 +120,12 @@ pub fn Week.mark(edit self, run: Run, today: Int) {
 // A day that another tab has since marked as the other kind keeps that mark.
 pub fn Week.unmark(edit self, run: Run) {
   claim every day: Int {
-    before = (old self).mark_on(day)
-    @mark_on(day) == if run.first <= day <= run.last and before == run.kind { none } else { before }
+    before = (old self).exact_mark(day)
+    @exact_mark(day)
+      == if run.first <= day <= run.last and before == run.kind { none } else { before }
   }
 
-  claim every day: Int { @weekend_on(day) == (old self).weekend_on(day) }
+  claim every day: Int { @exact_weekend(day) == (old self).exact_weekend(day) }
 
   @marks.retain((day, kind) => day < run.first or day > run.last or kind != run.kind)
 }
@@ -120,7 +133,7 @@ pub fn Week.unmark(edit self, run: Run) {
 // The marks by date, with consecutive days of one kind joined.
 pub fn Week.runs(self) -> List<Run> {
   claim every run in result {
-    run.first <= run.last and every day in run.first..=run.last { @mark_on(day) == run.kind }
+    run.first <= run.last and every day in run.first..=run.last { @exact_mark(day) == run.kind }
   }
 
   claim every day, _ in @marks {
@@ -130,7 +143,10 @@ pub fn Week.runs(self) -> List<Run> {
   claim every i in 1..result.size { are_apart(result[i - 1], result[i]) }
 
   var found = List<Run>()
-  for day in @marks.keys().sorted() {
+  marked = @marks.keys().sorted()
+  for at, day in marked {
+    invariant if at == 0 { found.is_empty() } else { found.last()?.last == marked[at - 1] }
+
     kind = @marks.get(day) else panic("it's one of the keys")
     if found.last() is some(run) and run.last + 1 == day and run.kind == kind {
       found[found.size - 1].last = day
@@ -146,8 +162,19 @@ spec fn are_apart(earlier: Run, later: Run) -> Bool {
   earlier.last < later.first and (earlier.last + 1 < later.first or earlier.kind != later.kind)
 }
 
-// A day's kind as the claims see it. The claims above say what `mark_on` and `weekend_on` give.
+// The week as the claims see it. It calls none of the code above, and its days have no limit.
 pub spec fn Week.exact_kind(self, day: Int) -> DayKind {
-  if @mark_on(day) is some(kind) { return kind }
-  if @weekend_on(day).has(exact_day_of_week(day)) { :weekend } else { :weekday }
+  if @exact_mark(day) is some(kind) { return kind }
+  if @exact_weekend(day).has(exact_day_of_week(day)) { :weekend } else { :weekday }
+}
+
+pub spec fn Week.exact_mark(self, day: Int) -> DayKind? {
+  if -719_528 <= day <= 2_932_896 { @marks.get(day) } else { none }
+}
+
+pub spec fn Week.exact_weekend(self, day: Int) -> [DayOfWeek] {
+  match @changes.last_where(change => change.from <= day) {
+    some(change) => change.weekend
+    none => @first_weekend
+  }
 }
