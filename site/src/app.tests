@@ -1,6 +1,11 @@
+import json
 import test_tabs { TabStorageArea, css, open_blank_tab, open_tab, wait }
-import ./browsing { last_week, open_in, open_later, open_with, read, saved_key, story_in }
-import ./helpers { march, on_dates }
+import ./browsing {
+  last_week, mark_in, marks_in, open_my_week, week_key, open_in, open_later, open_with, read,
+  saved_key, story_in,
+}
+import ./helpers { march, on_dates, run_of, week_marked }
+import ./days { DayKind }
 
 with test_tabs
 
@@ -159,6 +164,19 @@ test "a pup that's three years old still opens and eats" {
   tab.click("Feed")
   expect read(tab, ".routine li")
     == ["Breakfast 9:00 AM seen on 11 days", "Walk 6:00 PM seen on 10 days"]
+}
+
+test "a three-year-old pup can have every date marked, as 731 rows or as one" {
+  set_time_limit(240s)
+  tab = open_with(on_dates(:meal, List.filled_by(3 * 365, i => -i), "09:00"))
+  runs = List.filled_by(731, i => run_of(i - 364, i - 364, DayKind.all[i % 2]))
+  tab.store(:unsent, week_key, json.encode(week_marked(runs)))
+  open_my_week(tab)
+  expect marks_in(tab)[..2] == ["Mar 1, 2026 Weekday", "Mar 2, 2026 Weekend"]
+  expect read(tab, ".routine li") == ["Breakfast 9:00 AM seen on 6 days"]
+  mark_in(tab, "2026-03-01", "2028-02-29", "Weekday")
+  expect marks_in(tab) == ["Mar 1, 2026 to Feb 29, 2028 Weekday"]
+  expect read(tab, ".routine li") == ["Breakfast 9:00 AM seen on 10 days"]
 }
 
 test "the page stands up to someone pressing things at random" {
