@@ -3,7 +3,7 @@ p, .key { color: var(--muted-foreground); }
 .key::before { content: "● "; color: var(--care); }
 
 /* The padding holds the labels, which are drawn outside the picture's own box. */
-.chart { padding: 0.9rem 0 2.6rem 3.1rem; container-type: inline-size; }
+.chart { padding: 0.9rem 0 2.6rem 3.1rem; }
 svg { display: block; width: 100%; height: 17rem; overflow: visible; }
 
 line { stroke: var(--line); }
@@ -19,7 +19,8 @@ rect { shape-rendering: crispEdges; }
 .band { fill: var(--care); opacity: 0.24; }
 .print { fill: var(--care); }
 
-@container (max-width: 30rem) {
+/* The chart is narrow here too, since the clock has only just come beside it. */
+@media (min-width: 60rem) and (max-width: 66rem) {
   .minor .column-day { display: none; }
 }
 
