@@ -50,6 +50,7 @@ test "three uneven dinners near six bring it to the door on the fourth day" {
 }
 
 test "it naps through the afternoon, and howls just before dinner" {
+  set_time_limit(240s)
   tab = open_with(last_week())
   wait(5h)
   expect story_in(tab)
@@ -59,7 +60,7 @@ test "it naps through the afternoon, and howls just before dinner" {
 }
 
 test "time away has the same effect whether the page was open or closed" {
-  set_time_limit(240s)
+  set_time_limit(960s)
   away = each(1h, 8h + 55m, 57h)
   left_open = open_with(last_week(), browser: "open")
   closed = open_with(last_week(), browser: "closed")

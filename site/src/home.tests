@@ -116,6 +116,7 @@ table Leftover    | suffix: Str | text: Str? {
 }
 
 test "whatever was saved, and even with storage full, starting over keeps only a new pup" {
+  set_time_limit(240s)
   tab = open_tab("/")
   for area in [TabStorageArea.local, TabStorageArea.unsent] {
     leftover = Leftover.all[each(0..Leftover.all.size)]

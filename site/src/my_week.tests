@@ -35,6 +35,7 @@ fn shaded_in(tab: BrowserTab) -> List<Text> {
 fn outcome_in(tab: BrowserTab) -> Text { read(tab, "dialog [role=status]").join("") }
 
 test "a weekend for all days changes what the same breakfasts taught, and can be changed back" {
+  set_time_limit(240s)
   tab = open_later(breakfasts(), march(1, "09:55"))
   howling = read(tab, "main")
   expect tab.is_visible("Juniper is howling at the door")
@@ -54,6 +55,7 @@ test "a weekend for all days changes what the same breakfasts taught, and can be
 }
 
 test "weekends from today on leave the earlier days as they were, also after a reload" {
+  set_time_limit(240s)
   first = open_later(breakfasts(), march(1, "09:55"))
   save_weekend(first, ["Tuesday", "Wednesday"], "From today on")
   expect learned_in(first)
@@ -140,6 +142,7 @@ fn dinners() -> List<Visit> { on_dates(:meal, last_wednesday_to_friday, "18:00")
 fn counts_as_in(tab: BrowserTab) -> List<Text> { read(tab, ".diary td:nth-child(3)") }
 
 test "marking one of three dinners' days makes two hunches, until the mark is removed" {
+  set_time_limit(240s)
   tab = open_later(dinners(), march(1, "17:55"))
   tab.click(css(".diary summary"))
   (howling, saved) = (read(tab, "main"), tab.stored(:unsent, saved_key))

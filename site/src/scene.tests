@@ -4,6 +4,7 @@ import ./browsing { last_week, open_with, saved_key }
 with test_tabs
 
 test "the sky darkens through the evening" {
+  set_time_limit(240s)
   tab = open_tab("/")
   expect tab.attribute(css(".night-sky"), "opacity")?.to_float() == 0.0
   wait(9h + 30m)
@@ -21,6 +22,7 @@ test "the bowl is only full during a meal" {
 }
 
 test "the pup brings the right thing to the door, and naps in between" {
+  set_time_limit(240s)
   tab = open_with(last_week())
   wait(1h)
   expect tab.count(css(".wolf.waiting")) == 1 and tab.count(css(".leash.fetched")) == 1

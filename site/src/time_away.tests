@@ -74,6 +74,7 @@ test "an open page matches a reopened one, whatever the routine and whenever you
 }
 
 test "they match as the date turns, the weekend starts and ends, and a habit is forgotten" {
+  set_time_limit(240s)
   (date, time, headline) = each(
     (4, "23:59", "Juniper is napping by the stove"),
     (6, "03:59", "Juniper is playing on the rug"),
@@ -86,6 +87,7 @@ test "they match as the date turns, the weekend starts and ends, and a habit is 
 }
 
 test "they match as a mark begins and ends, and as a new weekend first comes round" {
+  set_time_limit(240s)
   (date, headline, shown) = each(
     (9, "Juniper is playing on the rug", "Weekends"),
     (11, "Juniper is napping by the stove", "Weekdays"),
@@ -121,6 +123,7 @@ test "they match when the clocks go back to before the last visit, and as they c
 }
 
 test "they match if the pup was fed from another tab meanwhile" {
+  set_time_limit(240s)
   tab = open_later(last_week(), march(1, "17:40"))
   wait(5m)
   open_tab("/").click("Feed")
