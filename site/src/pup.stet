@@ -1,8 +1,9 @@
 // What the pup is doing. Nothing about it is stored or ticks along. It's worked out afresh from the
-// journal, the week and the time, so it can't matter whether anyone was watching in between.
+// journal, the week, the calms and the time, so it can't matter whether anyone was watching in
+// between.
 import ./days { DayKind, day_of, exact_day, hour, is_within, minute_of }
 import ./expectations { Expectation }
-import ./journal { Care, Journal, Visit }
+import ./journal { Care, Journal, Time, Visit }
 import ./routine { Habit, Routine }
 import ./trios { Sighting, Trio }
 import ./week { Week }
@@ -10,6 +11,7 @@ import ./week { Week }
 part proofs/pup
 
 pub const howl_length = 10
+const calm_length = 10
 const play_length = 45
 const night_length = 8 * hour
 
@@ -34,6 +36,8 @@ pub type Pup {
   pub readonly visits: List<Visit>,
   pub readonly week: Week,
   pub readonly routine: Routine,
+  // Whether it has just been petted out of a howl.
+  pub readonly is_calm: Bool,
   pub readonly activity: Activity,
   // This is what it's at the door for, if it's there.
   pub readonly awaited: Expectation?,
@@ -41,12 +45,14 @@ pub type Pup {
   // Any code that makes a Pup has to prove these, including code that's added later.
   claim every habit in @routine.habits { routine.is_earned(habit, @visits, @week, exact_day(@now)) }
   claim routine.misses_nothing(@routine.habits, @visits, @week, exact_day(@now))
-  claim behaves(@activity, @awaited, @routine.habits, @visits, @week, @now)
+  claim behaves(@activity, @awaited, @routine.habits, @visits, @week, @now, @is_calm)
 
-pub fn Pup.at(journal: Journal, week: Week, now: Int) -> Pup {
+// `calms` has the times at which it was petted while it howled.
+pub fn Pup.at(journal: Journal, week: Week, now: Int, calms: [Time] = []) -> Pup {
   claim terminates
   claim result.now == now and result.week == week and result.visits == journal.until(now)
   claim every visit in result.visits { journal.visits.has(visit) and visit.at <= now }
+  claim result.is_calm == any petted in calms { petted <= now <= petted + 9 }
 
   // It's never left at the door for something that it hasn't had three times at about this hour.
   claim if result.awaited is some(it) {
@@ -66,8 +72,9 @@ pub fn Pup.at(journal: Journal, week: Week, now: Int) -> Pup {
     routine.no_habit_is_learned_overnight(habit, visits, week, exact_day(now))
   }
 
-  (activity, awaited) = choose_activity(learned.habits, visits, week, now)
-  Pup { now, visits, week, routine: learned, activity, awaited }
+  is_calm = calms.any(petted => petted <= now < petted + calm_length)
+  (activity, awaited) = choose_activity(learned.habits, visits, week, now, is_calm)
+  Pup { now, visits, week, routine: learned, is_calm, activity, awaited }
 }
 
 fn choose_activity(
@@ -75,10 +82,11 @@ fn choose_activity(
   visits: [Visit],
   week: Week,
   now: Int,
+  is_calm: Bool,
 ) -> (Activity, Expectation?) {
   proved require every visit in visits { visit.at <= visits[visits.size - 1].at }
   proved require habits.is_empty() or not visits.is_empty()
-  claim behaves(result.0, result.1, habits, visits, week, now)
+  claim behaves(result.0, result.1, habits, visits, week, now, is_calm)
 
   if visits.last() is some(last) and now - last.at < busy_for(last.care) {
     return (enjoying(last.care), none)
@@ -87,7 +95,7 @@ fn choose_activity(
   awaited = expectations.awaited(habits, visits, week, now)
   if awaited.first_where(it => 0 < it.due - now <= howl_length and it.is_for_dinner(habits, week))
       is some(dinner) {
-    return (:howling, dinner)
+    return (if is_calm { :waiting } else { :howling }, dinner)
   }
 
   if awaited.min_by(it => it.due) is some(first) { return (:waiting, first) }
@@ -126,13 +134,14 @@ spec fn behaves(
   visits: [Visit],
   week: Week,
   now: Int,
+  is_calm: Bool,
 ) -> Bool {
   if was_last(:meal, 10, visits, now) { return activity == :eating and awaited is none }
   if was_last(:walk, 20, visits, now) { return activity == :walking and awaited is none }
   if was_last(:bedtime, 90, visits, now) { return activity == :sleeping and awaited is none }
 
   if any it: Expectation { is_nearly_dinner(it, habits, visits, week, now) } {
-    return activity == :howling
+    return activity == (if is_calm { :waiting } else { :howling })
       and awaited is some(it)
       and is_nearly_dinner(it, habits, visits, week, now)
   }

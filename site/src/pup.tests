@@ -65,6 +65,34 @@ test "of two visits that are due, it waits for the earlier" {
   expect Pup.at(logged, Week(), march(4, "18:16")).awaited?.care == :meal
 }
 
+fn doing_if_calmed(visits: [Visit], date: Int, petted: Str, times: [Str]) -> List<Activity> {
+  times.map(
+    time => Pup.at(journal_of(visits), Week(), march(date, time), calms: [
+      march(date, petted),
+    ]).activity
+  )
+}
+
+test "a calm starts with the pet and outlasts the howl, and the wait is as long as ever" {
+  expect doing_if_calmed(three_days(), 4, "17:52", ["17:51", "17:52"]) == [:howling, :waiting]
+  expect doing_if_calmed(three_days(), 4, "17:50", ["17:59", "18:45", "18:46"])
+    == [:waiting, :waiting, :napping]
+}
+
+test "once it's calmed it waits for that dinner, even while a walk is overdue" {
+  logged = journal_of(three_days() + on_dates(:walk, [1, 2, 3], "17:30"))
+  pup = Pup.at(logged, Week(), march(4, "17:55"), calms: [march(4, "17:52")])
+  expect pup.activity == :waiting
+    and pup.awaited == Expectation { care: :meal, due: march(4, "18:00") }
+}
+
+// Early on Saturday the 20th, it expects Friday night's meal and then the weekend's only one.
+test "a calm ends after ten minutes, even if another dinner's howl began in it" {
+  visits = on_dates(:meal, [16, 17, 18], "03:58") + on_dates(:meal, [7, 13, 14], "04:05")
+  expect doing_if_calmed(visits, 20, "03:52", ["03:51", "03:58", "04:01", "04:02"])
+    == [:howling, :waiting, :waiting, :howling]
+}
+
 test "once it's fed, it eats, plays and naps" {
   visits = three_days() + on_dates(:meal, [4], "17:45")
   expect ["17:54", "17:55", "18:29", "18:30"].map(time => doing(visits, 4, time))
