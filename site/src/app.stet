@@ -22,6 +22,7 @@ with Device = ThisDevice {}
 // An open page never changes the saved pup by itself. Only these, which a person asks for, can.
 claim never uses Storage.set except [
   home.give,
+  home.pet,
   home.erase,
   home.rename,
   home.set_weekend,
@@ -96,7 +97,7 @@ view RealPup() {
     </p>
   }
   <Board name={home.name} pup={home.current}>
-    <Den name={home.name} pup={home.current} on.give={home.give(value)}>
+    <Den name={home.name} pup={home.current} on.give={home.give(value)} on.pet={home.pet()}>
       view tools() { <PupMenu/> }
       <News name={home.name} pup={home.current} on.practice={@mode = :practice}/>
     </Den>

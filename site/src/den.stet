@@ -13,11 +13,17 @@ table verb(care: Care) -> Str {
   :bedtime => "Tuck in"
 }
 
-pub view Den(name: Str, pup: Pup, on.give: Care, tools: view(), children: view()) {
-  action pet() {
+pub view Den(name: Str, pup: Pup, on.give: Care, on.pet, tools: view(), children: view()) {
+  action enjoy_petting() {
     skip if running
 
     await sleep(1500ms)
+  }
+
+  // This counts even while it's enjoying the last pet, since a howl may have begun in between.
+  fn pet() {
+    on.pet()
+    enjoy_petting()
   }
 
   task howl_aloud {
@@ -27,7 +33,7 @@ pub view Den(name: Str, pup: Pup, on.give: Care, tools: view(), children: view()
   }
 
   <section class="den panel" aria-label="The den">
-    <Scene name={name} pup={pup} is_petted={pet.running} on.pet={pet()}/>
+    <Scene name={name} pup={pup} is_petted={enjoy_petting.running} on.pet={pet()}/>
     <div class="tools">
       <button class="icon" aria-label="Pet {name}" data-tip="Pet" on.click={pet()}>
         <Icon name={icons.heart}/>

@@ -5,7 +5,7 @@ import page
 import storage
 import widgets/toasts
 import ./days { DayOfWeek, day_of }
-import ./journal { Care, Journal, Visit }
+import ./journal { Care, Journal, Time, Visit }
 import ./pup { Pup }
 import ./wall_clock
 import ./week { Reach, Run, Week }
@@ -13,8 +13,13 @@ import ./week { Reach, Run, Week }
 data Saved { name: Text = "Juniper", journal: Journal = Journal() }
 Saved is Json
 
+// When the pup was last petted out of a howl.
+data Calm { at: Time }
+Calm is Json
+
 const slot_name = "dinnertime-wolf"
 const week_slot_name = "{slot_name}.week"
+const calm_slot_name = "{slot_name}.calm"
 
 // Earlier versions kept the pup here, and it stands in until this one first saves.
 live earlier = storage.slot(slot_name, Saved {})
@@ -28,6 +33,11 @@ live saved =
 live saved_week =
   storage.slot(week_slot_name, Week(), area: :unsent, on.outside_change: wall_clock.refresh())
 
+// A calm is saved, or a reopened page would howl where an open one waits. It has a key of its own,
+// so that petting never writes the journal.
+live saved_calm =
+  storage.slot<Calm?>(calm_slot_name, none, area: :unsent, on.outside_change: wall_clock.refresh())
+
 // Once another tab has started over, Undo here would give the new pup an earlier one's visit.
 live other_tabs =
   storage.watch(slot_name, on.outside_change: if @saved.value == Saved {} { erase.stop() })
@@ -39,12 +49,18 @@ pub live week = @saved_week.value
 pub live marks = @week.runs()
 pub live is_week_unreadable = @saved_week.is_unreadable
 pub live today = day_of(wall_clock.now)
-pub live current = Pup.at(@saved.value.journal, @week, wall_clock.now)
+live calms: List<Time> = if @saved_calm.value is some(calm) { [calm.at] } else { [] }
+pub live current = Pup.at(@saved.value.journal, @week, wall_clock.now, calms: @calms)
 
 pub fn give(care: Care) {
   wall_clock.refresh()
   visit = Visit { care, at: wall_clock.now }
   @saved.change(it => it.journal.log(visit))
+}
+
+pub fn pet() {
+  wall_clock.refresh()
+  if @current.activity == :howling { @saved_calm.set(Calm { at: wall_clock.now }) }
 }
 
 // Only the latest removal can be undone.
@@ -87,4 +103,5 @@ pub fn start_over() {
 
   @saved.set(Saved {})
   @saved_week.set(Week())
+  @saved_calm.read_again()
 }

@@ -18,7 +18,8 @@ pub table headline(activity: Activity) -> Str {
 
 pub fn reason(pup: Pup) -> Text {
   if pup.awaited is some(awaited) {
-    return "It expects {words.wish(awaited)} at about {words.time_of(awaited.due)}."
+    hope = "It expects {words.wish(awaited)} at about {words.time_of(awaited.due)}."
+    return if pup.activity == :howling { "{hope} Pet it to calm it." } else { hope }
   }
 
   if pup.visits.is_empty() {

@@ -1,0 +1,117 @@
+// Petting a howling pup calms it.
+import test_tabs { BrowserTab, css, wait }
+import ./browsing { last_wednesday_to_friday, open_later, read, saved_key, story_in }
+import ./helpers { march, on_dates }
+import ./journal { Visit }
+
+with test_tabs
+
+fn dinners() -> List<Visit> { on_dates(:meal, last_wednesday_to_friday, "18:00") }
+
+fn open_at(time: Str) -> BrowserTab { open_later(dinners(), march(1, time)) }
+
+// The headline, the tab's title and the picture all have it at the door, with its bowl.
+fn expect_at_door(tab: BrowserTab, doing: Str) {
+  headline = "Juniper is {doing} at the door"
+  expect read(tab, ".story h2") == [headline] and tab.title() == headline
+  expect tab.attribute(css(".scene"), "aria-label") == "A log cabin. {headline}."
+  expect tab.count(css(".wolf.{doing}")) == 1 and tab.count(css(".bowl.fetched")) == 1
+  expect tab.is_visible("Awoooo!") == (doing == "howling")
+}
+
+test "petting a howling pup has it wait, for as long as ever, and it still misses that dinner" {
+  tab = open_at("17:52")
+  expect_at_door(tab, "howling")
+  expect read(tab, ".story p") == ["It expects dinner at about 6:00 PM. Pet it to calm it."]
+  tab.click("Pet Juniper")
+  expect tab.count(css(".heart")) == 3
+  for pause in [0m, 7m, 46m] {
+    wait(pause)
+    expect_at_door(tab, "waiting")
+    expect read(tab, ".story p") == ["It expects dinner at about 6:00 PM."]
+  }
+
+  expect read(tab, ".dial .time") == ["6:45 PM"]
+  wait(1m)
+  expect tab.is_visible("Juniper is napping by the stove")
+  expect read(tab, ".news p")
+    == ["While you were away: Juniper hoped for dinner at 6:00 PM. All is forgiven."]
+}
+
+test "a pet just before the howl doesn't stop it, but a click on the pup a second later does" {
+  tab = open_at("17:49")
+  wait(59s)
+  kept = tab.stored_keys(:unsent)
+  tab.click("Pet Juniper")
+  expect_at_door(tab, "waiting")
+  expect tab.stored_keys(:unsent) == kept
+  wait(1s)
+  expect_at_door(tab, "howling")
+  expect tab.count(css(".heart")) == 3
+  tab.click(css(".wolf"))
+  expect_at_door(tab, "waiting")
+  wait(9m)
+  expect read(tab, ".dial .time") == ["5:59 PM"]
+  expect_at_door(tab, "waiting")
+}
+
+test "a calmed pup eats its dinner, and learns from that alone" {
+  tab = open_at("17:52")
+  tab.click("Pet Juniper")
+  wait(3m)
+  tab.click("Feed")
+  expect read(tab, ".story h2, .routine li, .diary summary")
+    == ["Juniper is wolfing it down", "Dinner 5:59 PM seen on 4 days", "Diary (4 visits)"]
+}
+
+test "calming isn't a visit, and it howls as usual the next day" {
+  set_time_limit(240s)
+  tab = open_at("17:52")
+  saved = tab.stored(:unsent, saved_key)
+  tab.click("Pet Juniper")
+  expect read(tab, ".routine li, .diary summary")
+    == ["Dinner 6:00 PM seen on 3 days", "Diary (3 visits)"]
+  expect tab.count(css(".dial .howl")) == 1 and tab.count(css(".print")) == 3
+  expect tab.stored(:unsent, saved_key) == saved
+  wait(24h - 3m)
+  expect_at_door(tab, "waiting")
+  wait(1m)
+  expect read(tab, ".dial .time, .dial .day") == ["5:50 PM", "Tuesday"]
+  expect_at_door(tab, "howling")
+}
+
+test "it howls for a second dinner that evening, and can be calmed again" {
+  tab = open_later(
+    dinners() + on_dates(:meal, last_wednesday_to_friday, "19:40"),
+    march(1, "17:52"),
+  )
+  tab.click("Pet Juniper")
+  wait(1h + 38m)
+  expect story_in(tab)
+    == "Juniper is howling at the door. It expects dinner at about 7:40 PM. Pet it to calm it."
+  tab.click("Pet Juniper")
+  expect_at_door(tab, "waiting")
+}
+
+test "a calm carries on through midnight" {
+  tab = open_later(on_dates(:meal, last_wednesday_to_friday, "00:05"), march(1, "23:57"))
+  expect_at_door(tab, "howling")
+  tab.click("Pet Juniper")
+  for (pause, time) in [(0m, "11:57 PM"), (3m, "12:00 AM"), (4m, "12:04 AM")] {
+    wait(pause)
+    expect read(tab, ".dial .time") == [time]
+    expect_at_door(tab, "waiting")
+  }
+}
+
+// These are Friday night's meal and the weekend's only one, whose howls run into each other.
+test "petting a pup that's already calm doesn't make the calm last longer" {
+  visits = on_dates(:meal, [16, 17, 18], "03:58") + on_dates(:meal, [7, 13, 14], "04:05")
+  tab = open_later(visits, march(20, "03:52"))
+  tab.click("Pet Juniper")
+  wait(9m)
+  tab.click("Pet Juniper")
+  expect_at_door(tab, "waiting")
+  wait(1m)
+  expect_at_door(tab, "howling")
+}
