@@ -6,6 +6,7 @@ import ./journal { Visit }
 
 pub const saved_key = "dinnertime-wolf"
 pub const week_key = "dinnertime-wolf.week"
+pub const calm_key = "dinnertime-wolf.calm"
 
 // Dates of 0 and below count back into February.
 pub const last_wednesday_to_friday: List<Int> = [-4, -3, -2]

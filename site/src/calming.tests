@@ -1,6 +1,6 @@
 // Petting a howling pup calms it.
 import test_tabs { BrowserTab, css, wait }
-import ./browsing { last_wednesday_to_friday, open_later, read, saved_key, story_in }
+import ./browsing { last_wednesday_to_friday, open_later, practice_as, read, saved_key, story_in }
 import ./helpers { march, on_dates }
 import ./journal { Visit }
 
@@ -114,4 +114,87 @@ test "petting a pup that's already calm doesn't make the calm last longer" {
   expect_at_door(tab, "waiting")
   wait(1m)
   expect_at_door(tab, "howling")
+}
+
+// The practice clock starts at six in the morning on day 1.
+fn wind_to(tab: BrowserTab, day: Int, time: Str) {
+  tab.type("Time in the month", "{march(day, time) - march(1, "06:00")}")
+}
+
+fn feed_pip_for_three_days(tab: BrowserTab) {
+  for day in 1..=3 {
+    wind_to(tab, day, "18:00")
+    tab.click("Feed")
+  }
+}
+
+test "Pip is calmed by the practice clock, without a visit, and howls again the next day" {
+  tab = practice_as("Just me")
+  feed_pip_for_three_days(tab)
+  wind_to(tab, 4, "17:52")
+  expect story_in(tab)
+    == "Pip is howling at the door. It expects dinner at about 6:00 PM. Pet it to calm it."
+  tab.click(each("Pet Pip", css(".wolf")))
+  wait(11m)
+  expect story_in(tab) == "Pip is waiting at the door. It expects dinner at about 6:00 PM."
+  expect read(tab, ".diary summary") == ["Diary (3 visits)"]
+  tab.click("+1 day")
+  expect tab.is_visible("Pip is howling at the door")
+}
+
+test "each of Pip's calms stays at its time as the month is wound, and a new month has none" {
+  tab = practice_as("Just me")
+  feed_pip_for_three_days(tab)
+  for (day, time) in [(5, "17:55"), (4, "17:49"), (4, "17:52")] {
+    wind_to(tab, day, time)
+    tab.click("Pet Pip")
+  }
+
+  for (day, time, doing) in [
+    (4, "17:51", "howling"), (4, "17:59", "waiting"), (5, "17:54", "howling"),
+    (5, "17:55", "waiting"),
+  ] {
+    wind_to(tab, day, time)
+    expect tab.is_visible("Pip is {doing} at the door")
+  }
+
+  for button in ["Just me", "New month"] { tab.click(button) }
+
+  feed_pip_for_three_days(tab)
+  wind_to(tab, 4, "17:52")
+  expect tab.is_visible("Pip is howling at the door")
+}
+
+test "calming Pip isn't giving care, so the month is replaced without a question" {
+  set_time_limit(240s)
+  tab = practice_as("Nine to five")
+
+  // The pretend person may come before the howl, so this looks at each evening in turn.
+  for day in 4..=30 {
+    for time in ["17:40", "17:50", "18:00"] {
+      if not tab.is_visible("Pip is howling at the door") { wind_to(tab, day, time) }
+    }
+  }
+
+  expect tab.is_visible("Pip is howling at the door") and tab.is_visible("Play")
+  tab.click("Pet Pip")
+  expect tab.is_visible("Pip is waiting at the door")
+  tab.click("Night owl")
+  expect not tab.is_visible("Start a new practice month?")
+  expect read(tab, ".date b") == ["Day 1 of 30"]
+  expect tab.attribute("Night owl", "aria-pressed") == "true"
+}
+
+test "calming Pip leaves your own pup howling, and saves nothing" {
+  tab = open_at("17:52")
+  kept = tab.stored_keys(:unsent)
+  for button in ["Practice month", "Just me"] { tab.click(button) }
+
+  feed_pip_for_three_days(tab)
+  wind_to(tab, 4, "17:52")
+  tab.click("Pet Pip")
+  expect tab.is_visible("Pip is waiting at the door")
+  tab.click("My pup")
+  expect_at_door(tab, "howling")
+  expect tab.stored_keys(:unsent) == kept
 }

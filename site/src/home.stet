@@ -103,5 +103,7 @@ pub fn start_over() {
 
   @saved.set(Saved {})
   @saved_week.set(Week())
-  @saved_calm.read_again()
+
+  // A calm that couldn't be saved has no key to remove, and is only in the slot.
+  if @saved_calm.has_failed { @saved_calm.set(none) }
 }

@@ -1,8 +1,9 @@
 import test_tabs { BrowserTab, TabStorageArea, css, in_row, open_blank_tab, open_tab }
 import ./browsing {
-  mark_in, marks_in, save_mark, open_my_week, read, save_weekend, saved_key, tick_only, ticked_in,
-  week_key,
+  calm_key, last_week, mark_in, marks_in, save_mark, open_later, open_my_week, read, save_visits,
+  save_weekend, saved_key, tick_only, ticked_in, week_key,
 }
+import ./helpers { march }
 
 with test_tabs
 
@@ -247,4 +248,54 @@ test "two tabs on an older save share visits and marks, until starting over" {
   }
 
   expect all_kept(first) == [new_save, new_week]
+}
+
+fn open_while_howling() -> BrowserTab { open_later(last_week(), march(1, "17:52")) }
+
+test "a calm reaches another tab, loses none of its visits, and outlasts a killed browser" {
+  (first, second) = (open_while_howling(), open_tab("/"))
+  first.click("Pet Juniper")
+  expect second.title() == "Juniper is waiting at the door"
+  second.click(css(".diary summary"))
+  second.click(css(`[aria-label^="Remove Walk, Feb 24"]`))
+  first.click("Pet Juniper")
+  second.click("Undo")
+  for tab in [first, second, open_after_a_crash(first)] {
+    expect read(tab, ".story h2, .diary summary")
+      == ["Juniper is waiting at the door", "Diary (9 visits)"]
+  }
+}
+
+test "a calm that can't be read costs nothing but that calm" {
+  tab = open_while_howling()
+  tab.store(:unsent, calm_key, each("woof", `{"at":-1}`))
+  tab.reload()
+  expect read(tab, ".alert, .story h2, .diary summary")
+    == ["Juniper is howling at the door", "Diary (9 visits)"]
+  tab.click("Pet Juniper")
+  expect tab.is_visible("Juniper is waiting at the door")
+  answer_start_over(tab, "Start over")
+  expect all_kept(tab) == [new_save, new_week]
+}
+
+test "petting calms it even with storage full, and starting over in either tab erases that" {
+  (first, second) = (open_while_howling(), open_tab("/"))
+  (is_full, is_same_tab) = (each(false, true), each(false, true))
+  first.set_storage_full(is_full)
+  first.click("Pet Juniper")
+  expect first.is_visible("Juniper is waiting at the door")
+  starter = if is_same_tab { first } else { second }
+  answer_start_over(starter, "Start over")
+  expect all_kept(first).filter(text => text != new_save and text != new_week) == []
+  fresh = open_tab("/", browser: "new")
+  for tab in [first, second] { expect read(tab, "main") == read(fresh, "main") }
+
+  // A tab keeps a pup that it couldn't save, so it has to save before it can be given these visits.
+  first.set_storage_full(false)
+  starter.click("Walk")
+  save_visits(first, last_week())
+  expect second.is_visible("Juniper is howling at the door")
+
+  // No tab can reach what another couldn't save, but a real new pup can't howl for days.
+  expect first.is_visible("Juniper is howling at the door") == (is_same_tab or not is_full)
 }

@@ -1,7 +1,7 @@
 // A practice month. Its pup follows the same rules as the real one, on a clock that can be wound.
 import random
 import ./days { day_length, day_of, day_start, hour }
-import ./journal { Care, Journal, Visit }
+import ./journal { Care, Journal, Time, Visit }
 import ./lifestyles { Lifestyle }
 import ./pup { Activity, Pup }
 
@@ -24,10 +24,13 @@ pub type Month {
   // Whether the real person has given care, at any time in the month.
   pub readonly has_own_care: Bool = false,
   journal: Journal,
+  // Every calm is kept, since the clock may be wound back to it.
+  calms: List<Time> = [],
 }
 
 pub fn Month.new(lifestyle: Lifestyle, seed: Int) -> Month {
   claim result.lifestyle == lifestyle and result.elapsed == 0 and not result.has_own_care
+  claim result.calms.is_empty()
 
   var rng = random.new(seed), script = Journal()
   for days_in in 0..length_in_days {
@@ -40,8 +43,9 @@ pub fn Month.new(lifestyle: Lifestyle, seed: Int) -> Month {
 pub fn Month.pup(self) -> Pup {
   claim result.now == start + @elapsed and result.visits == @journal.until(result.now)
   claim result.week == @lifestyle.week()
+  claim result.is_calm == any petted in @calms { petted <= result.now <= petted + 9 }
 
-  Pup.at(@journal, @lifestyle.week(), start + @elapsed)
+  Pup.at(@journal, @lifestyle.week(), start + @elapsed, calms: @calms)
 }
 
 // Which of the month's days a time falls on, counting from 1.
@@ -60,6 +64,17 @@ pub fn Month.give(edit self, care: Care) {
 
   @journal.log(Visit { care, at: start + @elapsed })
   @has_own_care = true
+}
+
+pub fn Month.pet(edit self) {
+  claim identical(self, Month { ..old self, calms: @calms })
+  claim if (old self).pup().activity == :howling {
+    @calms == old @calms + [start + @elapsed]
+  } else {
+    @calms == old @calms
+  }
+
+  if @pup().activity == :howling { @calms.push(start + @elapsed) }
 }
 
 pub fn Month.wind(edit self, minutes: Int) {

@@ -73,3 +73,9 @@ pub fn give(care: Care) {
 
   @current.give(care)
 }
+
+pub fn pet() {
+  claim never uses Storage.set
+
+  @current.pet()
+}

@@ -1,7 +1,7 @@
 // Time away has the same effect whether the page was open or closed.
 import test_tabs { BrowserTab, css, open_blank_tab, open_tab, wait }
 import ./browsing {
-  last_week, open_in, open_later, open_with, read, save_mark, save_weekend, saved_key, week_key,
+  calm_key, last_week, open_in, open_later, open_with, read, save_mark, save_weekend, saved_key, week_key,
 }
 import ./helpers { march, on_dates }
 import ./journal { Care, Visit }
@@ -19,6 +19,7 @@ data Absence {
   minutes: Int where 1 <= it <= 90,
   seconds: Int where 0 <= it < 60,
   parting_care: Care?,
+  is_petted: Bool,
   is_hidden: Bool,
 }
 
@@ -33,12 +34,13 @@ fn shown_in(tab: BrowserTab) -> (Text, Text, List<Text?>) {
 }
 
 // Opens a new browser on what was saved before an absence.
-fn reopen(saved: Text?, saved_week: Text?, zone: Str = "UTC") -> BrowserTab {
+fn reopen(saved: Text?, saved_week: Text?, saved_calm: Text?, zone: Str = "UTC") -> BrowserTab {
   tab = open_blank_tab(browser: "closed")
   tab.set_time_zone(zone)
   tab.visit("/")
   tab.store(:unsent, saved_key, saved else panic("nothing was saved"))
   tab.store(:unsent, week_key, saved_week)
+  tab.store(:unsent, calm_key, saved_calm)
   tab.reload()
   tab
 }
@@ -47,12 +49,14 @@ fn reopen(saved: Text?, saved_week: Text?, zone: Str = "UTC") -> BrowserTab {
 fn expect_same_after(away: Duration, left_open: BrowserTab, zone: Str = "UTC") {
   saved = left_open.stored(:unsent, saved_key)
   saved_week = left_open.stored(:unsent, week_key)
+  saved_calm = left_open.stored(:unsent, calm_key)
   wait(away)
-  reopened = reopen(saved, saved_week, zone: zone)
+  reopened = reopen(saved, saved_week, saved_calm, zone: zone)
   expect shown_in(left_open) == shown_in(reopened)
   expect left_open.stored(:unsent, saved_key) == saved
   expect reopened.stored(:unsent, saved_key) == saved
   expect [left_open, reopened].all(tab => tab.stored(:unsent, week_key) == saved_week)
+  expect [left_open, reopened].all(tab => tab.stored(:unsent, calm_key) == saved_calm)
   reopened.close()
 }
 
@@ -69,6 +73,7 @@ test "an open page matches a reopened one, whatever the routine and whenever you
 
   tab = open_later(visits, leaves)
   if absence.parting_care is some(care) { tab.click(["Feed", "Walk", "Tuck in"][Int(care)]) }
+  if absence.is_petted { tab.click("Pet Juniper") }
   if absence.is_hidden { tab.hide() }
   expect_same_after(1m * absence.minutes + 1s * absence.seconds, tab)
 }
@@ -105,6 +110,16 @@ test "they match at each minute of a howl and the wait that follows it" {
   set_time_limit(240s)
   tab = open_later(last_week(), march(1, "17:48"))
   for _ in 0..14 { expect_same_after(1m, tab) }
+}
+
+test "they match at each minute of a calm, and once it's over" {
+  set_time_limit(240s)
+  tab = open_later(last_week(), march(1, "17:50"))
+  tab.click("Pet Juniper")
+  for _ in 0..11 {
+    expect_same_after(1m, tab)
+    expect tab.is_visible("Juniper is waiting at the door")
+  }
 }
 
 test "they match when the clocks go back to before the last visit, and as they catch up" {

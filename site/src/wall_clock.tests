@@ -24,3 +24,13 @@ test "the page catches up as soon as a sleeping device wakes"
   tab.show()
   expect read(tab, ".story h2, .dial .time") == ["Juniper is howling at the door", "5:55 PM"]
 }
+
+test "a pet goes by the true time, even if the page hasn't caught up yet"
+    with test_tabs, Device = SleepyDevice {} {
+  tab = open_tab("/")
+  save_visits(tab, last_week())
+  wait(40s)
+  expect read(tab, ".dial .time") == ["9:00 AM"]
+  tab.click("Pet Juniper")
+  expect read(tab, ".story h2, .dial .time") == ["Juniper is waiting at the door", "5:55 PM"]
+}
