@@ -108,7 +108,12 @@ view RealPup() {
 view PracticePup() {
   <PracticePanel/>
   <Board name={practice.name} pup={practice.pup} is_practice={true}>
-    <Den name={practice.name} pup={practice.pup} on.give={practice.give(value)} on.pet={practice.pet()}/>
+    <Den
+      name={practice.name}
+      pup={practice.pup}
+      on.give={practice.give(value)}
+      on.pet={practice.pet()}
+    />
   </Board>
 
   // A paused month puts several visits in one minute, and the table leaves those in this order.

@@ -46,7 +46,8 @@ test "three uneven dinners near six bring it to the door on the fourth day" {
   wait(1m)
   expect tab.is_visible("Juniper is waiting at the door")
   wait(40m)
-  expect story_in(tab) == "Juniper is howling at the door. It expects dinner at about 5:55 PM. Pet it to calm it."
+  expect story_in(tab)
+    == "Juniper is howling at the door. It expects dinner at about 5:55 PM. Pet it to calm it."
 }
 
 test "it naps through the afternoon, and howls just before dinner" {
@@ -56,7 +57,8 @@ test "it naps through the afternoon, and howls just before dinner" {
   expect story_in(tab)
     == "Juniper is napping by the stove. You're usually away now. Next it expects dinner, at 6:00 PM."
   wait(3h + 55m)
-  expect story_in(tab) == "Juniper is howling at the door. It expects dinner at about 6:00 PM. Pet it to calm it."
+  expect story_in(tab)
+    == "Juniper is howling at the door. It expects dinner at about 6:00 PM. Pet it to calm it."
 }
 
 test "time away has the same effect whether the page was open or closed" {

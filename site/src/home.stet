@@ -59,6 +59,9 @@ pub fn give(care: Care) {
 }
 
 pub fn pet() {
+  // Petting is never a visit.
+  claim never uses Journal.log
+
   wall_clock.refresh()
   if @current.activity == :howling { @saved_calm.set(Calm { at: wall_clock.now }) }
 }

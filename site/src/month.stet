@@ -69,7 +69,7 @@ pub fn Month.give(edit self, care: Care) {
 pub fn Month.pet(edit self) {
   claim identical(self, Month { ..old self, calms: @calms })
   claim if (old self).pup().activity == :howling {
-    @calms == old @calms + [start + @elapsed]
+    @calms == old @calms + [start + @elapsed] and @pup().activity == :waiting
   } else {
     @calms == old @calms
   }

@@ -1,7 +1,8 @@
 // Time away has the same effect whether the page was open or closed.
 import test_tabs { BrowserTab, css, open_blank_tab, open_tab, wait }
 import ./browsing {
-  calm_key, last_week, open_in, open_later, open_with, read, save_mark, save_weekend, saved_key, week_key,
+  calm_key, last_week, open_in, open_later, open_with, read, save_mark, save_weekend, saved_key,
+  week_key,
 }
 import ./helpers { march, on_dates }
 import ./journal { Care, Visit }

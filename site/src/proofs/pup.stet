@@ -1,4 +1,4 @@
-// What follows from a Pup's claims, about midnight, weekends and what it says is next.
+// What follows from a Pup's claims, about midnight, weekends, what it says is next and calming.
 part of pup
 
 // Three nights' visits near midnight have a habit beside them, whichever side of midnight each is
@@ -52,11 +52,46 @@ pub proof fn days_off_stay_quiet(pup: Pup, care: Care, kind: DayKind) {
 }
 
 // Whoever next comes at the time that the pup said finds it at the door, or else just tucked in.
-pub proof fn it_keeps_its_word(journal: Journal, week: Week, now: Int, said: Expectation) {
-  require Pup.at(journal, week, now).next_expected() == said
+pub proof fn it_keeps_its_word(
+  journal: Journal,
+  week: Week,
+  now: Int,
+  calms: [Time],
+  said: Expectation,
+) {
+  require Pup.at(journal, week, now, calms: calms).next_expected() == said
   require journal.until(said.due) == journal.until(now)
-  claim Pup.at(journal, week, said.due).awaited is not none
+  claim Pup.at(journal, week, said.due, calms: calms).awaited is not none
     or was_last(:bedtime, 90, journal.until(now), said.due)
+}
+
+// Calming only ever turns a howl into a wait for the same dinner. It isn't a visit, teaches the pup
+// nothing, and neither brings it to the door nor sends it away.
+pub proof fn calming_only_quiets(journal: Journal, week: Week, now: Int, calms: [Time]) {
+  spec usual = Pup.at(journal, week, now)
+  spec petted = Pup.at(journal, week, now, calms: calms)
+  claim petted.visits == usual.visits and petted.routine == usual.routine
+  claim petted.awaited == usual.awaited
+  claim if usual.activity == :howling and any time in calms { time <= now <= time + 9 } {
+    petted.activity == :waiting
+  } else {
+    petted.activity == usual.activity
+  }
+}
+
+// Once it's calmed it never takes up that howl again, even if its visits or the week change.
+pub proof fn a_calm_outlasts_the_howl(
+  howler: Pup,
+  journal: Journal,
+  week: Week,
+  later: Int,
+  calms: [Time],
+) {
+  require howler.activity == :howling and howler.now <= later
+  require any time in calms { time == howler.now }
+
+  spec pup = Pup.at(journal, week, later, calms: calms)
+  claim if pup.activity == :howling { pup.awaited != howler.awaited }
 }
 
 spec fn is_remembered_at_midnight(visit: Visit, kind: DayKind, pup: Pup) -> Bool {
