@@ -116,6 +116,18 @@ test "petting a pup that's already calm doesn't make the calm last longer" {
   expect_at_door(tab, "howling")
 }
 
+test "a three-year-old pup can be calmed" {
+  set_time_limit(240s)
+  dates = List.filled_by(3 * 365, i => -i)
+  tab = open_later(
+    on_dates(:meal, dates, "18:00") + on_dates(:walk, dates, "17:30"),
+    march(1, "17:52"),
+  )
+  expect_at_door(tab, "howling")
+  tab.click("Pet Juniper")
+  expect_at_door(tab, "waiting")
+}
+
 // The practice clock starts at six in the morning on day 1.
 fn wind_to(tab: BrowserTab, day: Int, time: Str) {
   tab.type("Time in the month", "{march(day, time) - march(1, "06:00")}")
