@@ -4,7 +4,7 @@ import ./browsing {
   last_week, mark_in, marks_in, open_my_week, week_key, open_in, open_later, open_with, read,
   saved_key, story_in,
 }
-import ./helpers { march, on_dates, run_of, week_marked }
+import ./helpers { dinners_and_snacks, march, on_dates, run_of, week_marked }
 import ./days { DayKind }
 
 with test_tabs
@@ -48,6 +48,13 @@ test "three uneven dinners near six bring it to the door on the fourth day" {
   wait(40m)
   expect story_in(tab)
     == "Juniper is howling at the door. It expects dinner at about 5:55 PM. Pet it to calm it."
+}
+
+test "a snack leaves dinner on the clock" {
+  tab = open_later(dinners_and_snacks(), march(1, "16:40"))
+  tab.click("Feed")
+  expect read(tab, ".routine li")
+    == ["Dinner 4:40 PM seen on 8 days", "Dinner 6:00 PM seen on 10 days"]
 }
 
 test "it naps through the afternoon, and howls just before dinner" {

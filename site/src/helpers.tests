@@ -26,6 +26,14 @@ pub fn on_dates(care: Care, dates: [Int], time_of_day: Str) -> List<Visit> {
   dates.map(date => Visit { care, at: march(date, time_of_day) })
 }
 
+// February 15 to 19 and 22 to 26.
+pub const ten_weekdays: List<Int> = [-13, -12, -11, -10, -9, -6, -5, -4, -3, -2]
+
+// Some care at 6:00 PM on all ten weekdays, and at 4:40 on seven of them.
+pub fn dinners_and_snacks(care: Care = :meal) -> List<Visit> {
+  on_dates(care, ten_weekdays, "18:00") + on_dates(care, [-13, -11, -10, -6, -5, -4, -2], "16:40")
+}
+
 pub fn journal_of(visits: [Visit]) -> Journal {
   var logged = Journal()
   for visit in visits { logged.log(visit) }

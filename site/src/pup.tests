@@ -1,5 +1,7 @@
 import ./days { Minute }
-import ./helpers { AnyWeek, journal_of, march, on_dates, run_of, week_marked }
+import ./helpers {
+  AnyWeek, clock, dinners_and_snacks, journal_of, march, on_dates, run_of, week_marked,
+}
 
 // Some care at one time of day, on a few dates running.
 data Spell {
@@ -53,6 +55,23 @@ test "if it has no evening meal, its last meal is dinner" {
 
 test "a late snack doesn't stop it from howling for dinner" {
   expect doing(three_days() + on_dates(:meal, [1, 2, 3], "23:00"), 4, "17:55") == :howling
+}
+
+test "after a snack and a missed dinner, it goes on expecting both" {
+  var visits = dinners_and_snacks() + on_dates(:meal, [1], "16:40")
+  expect doing(visits, 2, "18:00") == :waiting
+  for date in [2, 3, 4, 5, 8, 9, 10, 11, 12, 15, 16] {
+    has_snack = [3, 5, 8, 10, 11, 12, 15].has(date)
+    if has_snack { visits += on_dates(:meal, [date], "16:40") }
+
+    // A snack is early enough to count for dinner too.
+    expect doing(visits, date, "17:55") == if has_snack { :napping } else { :howling }
+    visits += on_dates(:meal, [date], "18:00")
+    for time in ["12:00", "16:40", "18:00"] {
+      habits = Pup.at(journal_of(visits), Week(), march(date, time)).routine.habits
+      expect habits.map(habit => habit.minute) == [clock("16:40"), clock("18:00")]
+    }
+  }
 }
 
 test "it howls for dinner even while a walk is overdue" {

@@ -1,4 +1,4 @@
-import ./helpers { AnyWeek, clock, day_in_march, march, on_dates }
+import ./helpers { AnyWeek, clock, day_in_march, dinners_and_snacks, march, on_dates }
 
 type Wobble = Int where -45 <= it <= 45
 type Wobbles = List<Wobble> where 3 <= it.size <= 6
@@ -374,4 +374,15 @@ test "a habit outlasts a holiday, but not five weeks" {
 test "besides today, it remembers ten weekdays and six weekend days" {
   habits = routine_on(29, on_dates(:meal, List.filled_by(28, i => i + 1), "18:00")).habits
   expect habits.map(habit => (habit.kind, habit.days.size)) == [(:weekday, 10), (:weekend, 6)]
+}
+
+test "one more snack leaves a settled dinner where it was, and likewise for walks and bedtimes" {
+  care = each(Care.meal, Care.walk, Care.bedtime)
+  learned = routine_on(1, dinners_and_snacks(care: care) + on_dates(care, [1], "16:40"))
+  expect summary(learned.habits) == [(clock("16:40"), 8), (clock("18:00"), 10)]
+}
+
+test "a dinner that has moved by 85 minutes is still one habit" {
+  visits = on_dates(:meal, [-6, -5, -4], "18:00") + on_dates(:meal, [-3, -2], "19:25")
+  expect expected(visits, 1) == [clock("18:34")]
 }
