@@ -26,6 +26,19 @@ data Sitting { offset: Wobble, more_after: Pause? }
 type Pause = Int where 1 <= it <= 90
 type Sittings = List<Sitting> where 3 <= it.size <= 14
 
+// How far a usual time strays on each of its days, away from the other usual time.
+type Spread = Int where 0 <= it <= 30
+type Spreads = List<Spread> where 3 <= it.size <= 6
+
+// Two usual times whose visits are at least `apart`. The later skips its first few days, but one
+// day always has both.
+data Twice {
+  apart: Int where 46 <= it <= 120,
+  earlier: Spreads,
+  later: Spreads,
+  skipped: Int where 0 <= it <= 2,
+}
+
 const two_working_weeks: List<Int> = [1, 2, 3, 4, 5, 8, 9, 10, 11, 12]
 
 fn routine_on(date: Int, visits: [Visit]) -> Routine {
@@ -50,6 +63,8 @@ fn meals_at(times: [Str]) -> List<Visit> {
 fn meal_near(minute: Minute, date: Int, offset: Int) -> Visit {
   Visit { care: :meal, at: time_on(day_of(march(date, "12:00")), minute) + offset }
 }
+
+fn as_care(care: Care, meals: [Visit]) -> List<Visit> { meals.map(it => Visit { care, at: it.at }) }
 
 test "two days make a hunch, and the third makes a habit" {
   twice = on_dates(:meal, [1], "17:50") + on_dates(:meal, [2], "18:20")
@@ -380,6 +395,27 @@ test "one more snack leaves a settled dinner where it was, and likewise for walk
   care = each(Care.meal, Care.walk, Care.bedtime)
   learned = routine_on(1, dinners_and_snacks(care: care) + on_dates(care, [1], "16:40"))
   expect summary(learned.habits) == [(clock("16:40"), 8), (clock("18:00"), 10)]
+}
+
+test "two usual times that share a day each teach just what they would alone" (
+  care: Care,
+  minute: Minute,
+  twice: Twice,
+) {
+  // Midweek days are weekdays on both sides of 4 AM.
+  dates = [2, 3, 4, 9, 10, 11]
+  usual = each(minute, clock("23:30"), clock("03:30"))
+  earlier = List.filled_by(twice.earlier.size, i => meal_near(usual, dates[i], -twice.earlier[i]))
+  later = List.filled_by(
+    twice.later.size,
+    i => meal_near(usual, dates[(i + twice.skipped) % 6], twice.apart + twice.later[i]),
+  )
+
+  alone =
+    routine_on(12, as_care(care, earlier)).habits + routine_on(12, as_care(care, later)).habits
+  together = routine_on(12, as_care(care, earlier + later))
+  expect alone.size == 2 and together.hunches.is_empty()
+  expect together.habits == alone.sorted_by(habit => into_day(habit.minute))
 }
 
 test "a dinner that has moved by 85 minutes is still one habit" {
