@@ -16,13 +16,16 @@ const width = 2 * near
 
 pub data Cluster { middle: Minute, days: List<Int> }
 
+type Length = Int where 0 <= it <= width
+
 // The visits in one stretch of the clock. Each day that has any gives one offset, which is how long
 // after `start` its first came.
-type Bunch { start: Minute, days: List<Int> = [], offsets: List<Int> = [] }
-  claim has_no_repeats(@days) and every offset in @offsets { 0 <= offset <= width }
+type Bunch { start: Minute, length: Length = width, days: List<Int> = [], offsets: List<Int> = [] }
+  claim has_no_repeats(@days) and @days.size == @offsets.size
+  claim every offset in @offsets { 0 <= offset <= width }
 
 // The clusters of `times` that fall on the days given, with the habits first. Each is found in a
-// stretch that's `width` minutes across, and no time is in two of them.
+// stretch that's up to `width` minutes across, and no time is in two of them.
 pub fn find(times: [Int], on_days: [Int]) -> List<Cluster> {
   proved require has_no_repeats(on_days)
   claim terminates
@@ -30,6 +33,7 @@ pub fn find(times: [Int], on_days: [Int]) -> List<Cluster> {
     if is_among(trio, times, on_days) { is_gathered(trio, result, times, on_days) }
   }
 
+  dividers = dividers_of(times)
   var unclaimed: List<Int> = copy times, found = List<Cluster>()
   loop {
     decreases unclaimed.size
@@ -41,10 +45,10 @@ pub fn find(times: [Int], on_days: [Int]) -> List<Cluster> {
       }
     }
 
-    (best, offset) = best_bunch(times, unclaimed, on_days) else return found
+    (best, offset) = best_bunch(times, unclaimed, on_days, dividers) else return found
     spec before = unclaimed
     found.push(best.cluster_at(offset))
-    unclaimed.retain(time => minute_of(time - best.start) > width)
+    unclaimed.retain(time => minute_of(time - best.start) > best.length)
 
     // A habit may be at the edge of its stretch, and the times just past that are its own too.
     middle = minute_of(best.start + offset)
@@ -57,9 +61,30 @@ pub fn find(times: [Int], on_days: [Int]) -> List<Cluster> {
   }
 }
 
+// Care that comes again over 45 minutes later is a second meal, walk or bedtime, and not the first
+// one moved. So the clock is divided between the two, where it has the widest gap between visits.
+// Each divider is the last minute before such a gap.
+fn dividers_of(times: [Int]) -> List<Minute> {
+  // Care that comes once a day is free to drift.
+  claim result.is_empty() == every first in times {
+    every second in times { not (45 < second - first <= 180) }
+  }
+
+  times.filter_map(first => {
+    second = try times.filter(time => near < time - first <= 2 * width).min()
+    between = times.map(time => minute_of(time - first)).filter(it => it <= second - first).sorted()
+    var widest = 0
+    for i in 1..between.size - 1 {
+      if between[i + 1] - between[i] > between[widest + 1] - between[widest] { widest = i }
+    }
+
+    minute_of(first + between[widest])
+  })
+}
+
 // The best bunch that's a habit, or else the best of all, and the offset of its middle. Away from
 // the mean only unclaimed times count, so a bunch can't move over to borrow another habit's visits.
-fn best_bunch(times: [Int], unclaimed: [Int], on_days: [Int]) -> (Bunch, Int)? {
+fn best_bunch(times: [Int], unclaimed: [Int], on_days: [Int], dividers: [Minute]) -> (Bunch, Int)? {
   proved require has_no_repeats(on_days)
   proved require every time in unclaimed { times.has(time) }
   claim if result is some((_, offset)) { 0 <= offset <= width }
@@ -68,8 +93,11 @@ fn best_bunch(times: [Int], unclaimed: [Int], on_days: [Int]) -> (Bunch, Int)? {
     result is some((best, offset)) and has_three_days(best.days, best.start, offset, times, on_days)
   }
 
-  bunches = ranked_bunches(unclaimed, on_days)
-  candidates = bunches + dawn_bunches(unclaimed, on_days)
+  (whole, at_dawn) = (ranked_bunches(unclaimed, on_days), dawn_bunches(unclaimed, on_days))
+  bunches = divided(whole, dividers)
+
+  // Three days always make a habit, so as a last resort one may reach across a divider.
+  candidates = bunches + divided(at_dawn, dividers) + whole + at_dawn
   proof some_bunch_is_a_habit(candidates, unclaimed, on_days)
   for at, bunch in candidates {
     invariant every other in candidates[..at] { not could_be_habit(other, unclaimed, on_days) }
@@ -83,16 +111,28 @@ fn best_bunch(times: [Int], unclaimed: [Int], on_days: [Int]) -> (Bunch, Int)? {
   (best, best.mean())
 }
 
-// The stretches with the most days come first, then the tightest, then the earliest in the pup's
-// day. Any stretch can slide later until it starts at a visit without losing one, so only those
-// starts have to be tried.
+// Any stretch can slide later until it starts at a visit without losing one, so only those starts
+// have to be tried.
 fn ranked_bunches(times: [Int], on_days: [Int]) -> List<Bunch> {
   proved require has_no_repeats(on_days)
   claim every bunch in result { starts_at_one_of(bunch, times) }
   claim has_every_stretch(result, times, on_days)
 
-  times
-    .map(time => bunch_from(minute_of(time), times, on_days))
+  ranked(times.map(time => bunch_from(minute_of(time), times, on_days)))
+}
+
+fn divided(bunches: [Bunch], dividers: [Minute]) -> List<Bunch> {
+  claim every part in result {
+    not part.offsets.is_empty() and any bunch in bunches { part.start == bunch.start }
+  }
+
+  ranked(bunches.map(bunch => bunch.up_to(dividers)))
+}
+
+// The stretches with the most days come first, then the tightest, then the earliest in the pup's
+// day.
+fn ranked(bunches: [Bunch]) -> List<Bunch> {
+  bunches
     .filter(bunch => not bunch.offsets.is_empty())
     .sorted_by(bunch => (-bunch.offsets.size, bunch.scatter(), into_day(bunch.start)))
 }
@@ -118,7 +158,7 @@ fn dawn_bunches(times: [Int], on_days: [Int]) -> List<Bunch> {
 
 fn bunch_from(start: Minute, times: [Int], on_days: [Int]) -> Bunch {
   proved require has_no_repeats(on_days)
-  claim result.start == start and result.days.size == result.offsets.size
+  claim result.start == start
   claim every day in on_days {
     every time in times {
       if is_in_stretch(time, day, start) { result.days.has(day) }
@@ -134,6 +174,23 @@ fn bunch_from(start: Minute, times: [Int], on_days: [Int]) -> Bunch {
   }
 
   bunch
+}
+
+// The part of the bunch that's on this side of every divider.
+fn Bunch.up_to(self, dividers: [Minute]) -> Bunch {
+  claim result.start == @start
+
+  length = min(dividers.map(divider => minute_of(divider - @start)).min() else width, width)
+  var part = Bunch { start: @start, length }
+  for i, offset in @offsets {
+    invariant has_no_repeats(part.days) and every day in part.days { @days[..i].has(day) }
+
+    if offset > length { continue }
+    part.days.push(@days[i])
+    part.offsets.push(offset)
+  }
+
+  part
 }
 
 // The nearest offset to the mean at which the bunch is a habit, or the earlier of two that tie. It

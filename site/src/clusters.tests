@@ -22,7 +22,9 @@ test "the cluster with more days comes first" {
 }
 
 test "second helpings don't drag a cluster later" {
-  expect middles_of(["18:00 18:30 18:40 18:50", "18:00", "18:00"]) == [clock("18:00")]
+  expect middles_of(["18:00 18:30 18:40 18:45", "18:00", "18:00"]) == [clock("18:00")]
+  expect middles_of(["18:00 18:30 18:40 18:50", "18:00", "18:00"])
+    == [clock("18:00"), clock("18:50")]
 }
 
 test "times on both sides of midnight average to midnight, and not to noon" {
@@ -39,4 +41,13 @@ test "a second helping counts toward the nearest habit, and the earlier of two t
   on_days = [3, 2, 1].map(date => day_of(march(date, "12:00")))
   bunch = bunch_from(clock("16:10"), times, on_days)
   expect bunch.nearest_habit(times, on_days) == clock(nearest) - bunch.start
+}
+
+test "another habit's visit can keep a bunch at its average, but can't draw it anywhere else" {
+  (snack, early, middle) = each(("16:30", "17:50", "17:23"), ("16:10", "17:40", "16:55"))
+  unclaimed = [march(1, snack), march(2, early), march(3, early)]
+  on_days = [3, 2, 1].map(date => day_of(march(date, "12:00")))
+  (bunch, offset) = best_bunch(unclaimed + [march(1, "18:00")], unclaimed, on_days, [])
+    else panic("there are visits")
+  expect bunch.start + offset == clock(middle)
 }

@@ -287,10 +287,11 @@ test "3:55 AM on a Monday counts toward Sunday night, and not toward Monday's br
   expect learned.pattern_of(early, Week())?.kind == :weekend
 }
 
-test "a Saturday meal doesn't turn the weekdays' second helpings into a habit" {
-  weekdays = on_dates(:meal, [1, 2, 3], "18:00") + on_dates(:meal, [1, 2, 3], "19:00")
-  expect expected(weekdays, 8) == [clock("18:00")]
-  expect expected(weekdays + on_dates(:meal, [6], "17:00"), 8) == [clock("18:00")]
+test "a second helping is its own habit from 46 minutes on, whatever Saturday's meal" {
+  (again, habits) = each(("18:45", 1), ("18:46", 2), ("19:00", 2))
+  weekdays = on_dates(:meal, [1, 2, 3], "18:00") + on_dates(:meal, [1, 2, 3], again)
+  expect expected(weekdays, 8) == [clock("18:00"), clock(again)][..habits]
+  expect expected(weekdays + on_dates(:meal, [6], "17:00"), 8) == expected(weekdays, 8)
 }
 
 test "what it learns of one kind of day doesn't depend on the other kind's visits" (
@@ -354,10 +355,6 @@ test "a cluster can't move to where another habit's visits give it three days" {
   late = on_dates(:meal, [2, 3], "02:10") + on_dates(:meal, [4, 5, 6], "03:00")
   early = on_dates(:meal, [4], "03:50") + on_dates(:meal, [5, 6], "05:10")
   expect expected(late + early, 8) == [clock("02:40")]
-
-  dinners = on_dates(:meal, [1], "18:00") + on_dates(:meal, [2, 3, 4, 5], "18:50")
-  expect expected(dinners + meals_at(["16:10", "17:40", "17:40"]), 5)
-    == [clock("16:55"), clock("18:40")]
 }
 
 test "a habit can't leave its cluster, and take the visits that another needs with it" {
@@ -366,10 +363,10 @@ test "a habit can't leave its cluster, and take the visits that another needs wi
   expect expected(late + early, 15) == [clock("06:00"), clock("03:05")]
 }
 
-test "a habit stays at its average if any visits on three of its days are near that" {
+test "a meal between two usual times goes with those on its side of the widest gap" {
+  (snack, early, learned) = each(("16:10", "17:40", "17:47"), ("16:30", "17:50", "17:53"))
   dinners = on_dates(:meal, [1], "18:00") + on_dates(:meal, [2, 3, 4, 5], "18:50")
-  expect expected(dinners + meals_at(["16:30", "17:50", "17:50"]), 5)
-    == [clock("17:23"), clock("18:40")]
+  expect expected(dinners + meals_at([snack, early, early]), 5) == [clock(learned), clock("18:50")]
 }
 
 test "meals within 45 minutes of a habit don't help to start another, but earlier ones do" {
@@ -421,4 +418,31 @@ test "two usual times that share a day each teach just what they would alone" (
 test "a dinner that has moved by 85 minutes is still one habit" {
   visits = on_dates(:meal, [-6, -5, -4], "18:00") + on_dates(:meal, [-3, -2], "19:25")
   expect expected(visits, 1) == [clock("18:34")]
+}
+
+test "the first snack before dinner is a hunch of its own, and so is the second" {
+  dinners = on_dates(:meal, two_working_weeks, "18:00")
+  snacks = on_dates(:meal, [12, 15], "16:40")
+  count = each(1, 2)
+  learned = routine_on(15, dinners + snacks[..count])
+  expect summary(learned.habits) == [(clock("18:00"), 10)]
+  expect summary(learned.hunches) == [(clock("16:40"), count)]
+}
+
+test "a snack stays apart from dinner, though dinner is later on the days that have both" {
+  dinners = on_dates(:meal, two_working_weeks[2..], "18:00") + on_dates(:meal, [1, 2], "18:15")
+  expect summary(routine_on(15, dinners + on_dates(:meal, [1, 2, 15], "16:30")).habits)
+    == [(clock("16:30"), 3), (clock("18:03"), 10)]
+}
+
+test "a dinner still drifts if there's a breakfast, or a snack well before it" {
+  other = on_dates(:meal, [1, 2, 3, 4, 5], each("07:00", "16:15"))
+  dinners = meals_at(["18:00", "18:00", "18:00", "19:25", "19:25"])
+  expect expected(other + dinners, 8)[1..] == [clock("18:34")]
+}
+
+test "until either of two meals has three days, they can make one habit between them" {
+  meals = on_dates(:meal, [1, 2], "16:40") + on_dates(:meal, [2, 3], "18:00")
+  expect summary(routine_on(3, meals).habits) == [(clock("17:15"), 3)]
+  expect expected(meals + on_dates(:meal, [4], "18:00"), 4) == [clock("18:00")]
 }
