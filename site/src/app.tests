@@ -57,6 +57,14 @@ test "a snack leaves dinner on the clock" {
     == ["Dinner 4:40 PM seen on 8 days", "Dinner 6:00 PM seen on 10 days"]
 }
 
+test "just after dinner, it says that the walk is next, and then waits for it" {
+  tab = open_later(last_week() + on_dates(:walk, [-4, -3, -2], "18:30"), march(1, "18:00"))
+  tab.click("Feed")
+  expect story_in(tab) == "Juniper is wolfing it down. Next it expects a walk, at 6:30 PM."
+  wait(10m)
+  expect story_in(tab) == "Juniper is waiting at the door. It expects a walk at about 6:30 PM."
+}
+
 test "it naps through the afternoon, and howls just before dinner" {
   set_time_limit(240s)
   tab = open_with(last_week())
