@@ -1,4 +1,4 @@
-import ./days { Minute }
+import ./days { Minute, day_start, time_on }
 import ./helpers {
   AnyWeek, clock, dinners_and_snacks, journal_of, march, on_dates, run_of, week_marked,
 }
@@ -12,6 +12,17 @@ data Spell {
 }
 
 type Spells = List<Spell> where it.size <= 4
+
+// Some care that's due about now. If it's fading, the oldest of its days is forgotten at 4 AM.
+data Nearby {
+  care: Care,
+  due_in: Int where -60 <= it <= 120,
+  oldest_late_by: Int where -90 <= it <= 90,
+  has_spare_day: Bool,
+  is_fading: Bool,
+}
+
+type Nearbys = List<Nearby> where 1 <= it.size <= 3
 
 fn journal_with(spells: [Spell]) -> Journal {
   journal_of(spells.flat_map(it => List.filled_by(it.days, i => Visit {
@@ -231,6 +242,57 @@ test "for any week, it names the first visit that it will come to expect" (
     expect said?.care == coming.first()?.care
     if said is some(it) { expect (it.due - coming[0].due).abs() <= 45 }
   }
+}
+
+// The visits that a watcher would see it go to the door for first, if nobody came. They watch for
+// ten minutes more, since a howl comes before a visit that's overdue.
+fn first_seen(pup: Pup) -> List<Expectation> {
+  for day in day_of(pup.now)..day_of(pup.now) + 50 {
+    habits = routine.learn(pup.visits, pup.week, day).habits
+    if habits.is_empty() { continue }
+    for time in max(pup.now, time_on(day, day_start))..time_on(day + 1, day_start) {
+      if choose_activity(habits, pup.visits, pup.week, time, false).1 is none { continue }
+      return List
+        .filled_by(11, i => time + i)
+        .filter_map(later => choose_activity(habits, pup.visits, pup.week, later, false).1)
+    }
+  }
+
+  []
+}
+
+fn expect_names_the_soonest(pup: Pup) {
+  (said, soonest) = (pup.next_expected(), first_seen(pup).min_by(it => it.due))
+  expect said?.care == soonest?.care
+  if said is some(named) and soonest is some(seen) {
+    // A habit may shift when the day turns.
+    is_today = day_of(seen.due) == day_of(pup.now) and day_of(pup.now + 90) == day_of(pup.now)
+    expect (named.due - seen.due).abs() <= if is_today { 0 } else { 45 }
+  }
+}
+
+test "whatever it's busy with, it names the soonest visit that it will go to the door for" (
+  nearbys: Nearbys,
+  minute: Minute,
+  parting_care: Care,
+  since: u8,
+) {
+  now = time_on(day_of(march(17, "12:00")), each(minute, clock("03:10"), clock("03:55")))
+
+  // Its memory is full, since somebody has come on every day.
+  var visits = List.filled_by(15, i => Visit { care: :walk, at: now - 600 - i * 1440 })
+  for it in nearbys {
+    ages: List<Int> = if it.has_spare_day { [1, 2, 6] } else { [1, 2] }
+    for age in ages {
+      visits.push(Visit { care: it.care, at: now + it.due_in - age * 1440 })
+    }
+
+    oldest = now + it.due_in - 1440 * if it.is_fading { 14 } else { 7 }
+    visits.push(Visit { care: it.care, at: oldest + it.oldest_late_by })
+  }
+
+  visits.push(Visit { care: parting_care, at: now - since % busy_for(parting_care) })
+  expect_names_the_soonest(Pup.at(journal_of(visits), Week(), now))
 }
 
 test "it grows by the day, however often it's fed" {

@@ -65,6 +65,17 @@ pub proof fn it_keeps_its_word(
     or was_last(:bedtime, 90, journal.until(now), said.due)
 }
 
+// Whatever it goes to the door for later in its day, the visit that it names is due no later.
+pub proof fn it_skips_nothing(journal: Journal, week: Week, now: Int, later: Int, calms: [Time]) {
+  require now <= later and exact_day(later) == exact_day(now)
+  require journal.until(later) == journal.until(now)
+
+  spec said = Pup.at(journal, week, now, calms: calms).next_expected()
+  claim if Pup.at(journal, week, later, calms: calms).awaited is some(it) {
+    said is some(named) and named.due <= it.due
+  }
+}
+
 // Calming only ever turns a howl into a wait for the same dinner. It isn't a visit, teaches the pup
 // nothing, and neither brings it to the door nor sends it away.
 pub proof fn calming_only_quiets(journal: Journal, week: Week, now: Int, calms: [Time]) {
