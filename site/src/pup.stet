@@ -2,7 +2,7 @@
 // journal, the week, the calms and the time, so it can't matter whether anyone was watching in
 // between.
 import ./days { DayKind, day_of, exact_day, hour, is_within, minute_of }
-import ./expectations { Expectation }
+import ./expectations { Expectation, is_nearly_dinner }
 import ./journal { Care, Journal, Time, Visit }
 import ./routine { Habit, Routine }
 import ./trios { Sighting, Trio }
@@ -10,7 +10,6 @@ import ./week { Week }
 
 part proofs/pup
 
-pub const howl_length = 10
 const calm_length = 10
 const play_length = 45
 const night_length = 8 * hour
@@ -93,8 +92,7 @@ fn choose_activity(
   }
 
   awaited = expectations.awaited(habits, visits, week, now)
-  if awaited.first_where(it => 0 < it.due - now <= howl_length and it.is_for_dinner(habits, week))
-      is some(dinner) {
+  if awaited.first_where(it => it.is_worth_a_howl(habits, week, now)) is some(dinner) {
     return (if is_calm { :waiting } else { :howling }, dinner)
   }
 
@@ -117,7 +115,13 @@ pub fn Pup.days_together(self) -> Int { Set.of(@visits.map(visit => day_of(visit
 pub fn Pup.size(self) -> F64 { 0.95 + 0.008 * F64(min(@days_together(), 30)) }
 
 pub fn Pup.next_expected(self) -> Expectation? {
-  expectations.next(@routine.habits, @visits, @week, @now)
+  expectations.next(@routine.habits, @visits, @week, @now, @free_at())
+}
+
+// The first minute from now on at which it can go to the door.
+fn Pup.free_at(self) -> Int {
+  last = @visits.last() else return @now
+  max(@now, last.at + busy_for(last.care))
 }
 
 // No visit is due about now, not even one that has already come.
@@ -162,16 +166,4 @@ spec fn behaves(
 // The last visit was this care, less than so many minutes ago.
 spec fn was_last(care: Care, minutes: Int, visits: [Visit], now: Int) -> Bool {
   visits.last() is some(last) and last.care == care and now - last.at < minutes
-}
-
-spec fn is_nearly_dinner(
-  it: Expectation,
-  habits: [Habit],
-  visits: [Visit],
-  week: Week,
-  now: Int,
-) -> Bool {
-  expectations.is_awaited(it, habits, visits, week, now)
-    and expectations.counts_as_dinner(it, habits, week)
-    and 0 < it.due - now <= 10
 }

@@ -207,10 +207,25 @@ test "on every day of a routine's life, what it says is next is due when the tim
       continue
     }
 
-    later = Pup.at(journal_of(pup.visits), Week(), said.due)
+    later = Pup.at(journal_of(pup.visits), Week(), max(said.due, pup.free_at()))
     due = expectations.awaited(later.routine.habits, later.visits, later.week, later.now)
     expect due.any(it => it.care == said.care)
   }
+}
+
+test "it names a dinner, and not a walk whose wait will end while it howls for that" {
+  (walk, care) = each(("17:14", Care.meal), ("17:15", Care.walk))
+  usual = on_dates(:walk, [1, 2, 3], walk) + on_dates(:meal, [1, 2, 3], "18:00")
+  pup = Pup.at(journal_of(usual + on_dates(:bedtime, [4], "16:22")), Week(), march(4, "17:00"))
+  expect pup.next_expected()?.care == care
+}
+
+test "if it will forget a habit at 4 AM, halfway through the wait, it names that wait's end" {
+  logged = journal_of(on_dates(:meal, [1, 2, 3], "04:20"))
+  expect Pup.at(logged, Week(), march(35, "22:00")).next_expected()?.due == march(36, "04:20")
+  expect Pup.at(logged, Week(), march(36, "22:00")).next_expected()?.due == march(37, "03:59")
+  expect doing(logged.visits, 37, "03:59") == :waiting
+    and doing(logged.visits, 37, "04:00") == :playing
 }
 
 test "it looks past a long holiday, for as long as it will remember" {
@@ -233,14 +248,7 @@ test "for any week, it names the first visit that it will come to expect" (
 ) {
   (logged, week) = (journal_with(spells), any_week.week())
   for date in 3..=45 by 6 {
-    pup = Pup.at(logged, week, march(date, "00:00") + minute)
-    coming = List
-      .filled_by(50, i => day_of(pup.now) + i)
-      .flat_map(day => expectations.on_day(routine.learn(pup.visits, week, day).habits, week, day))
-      .filter(it => it.due > pup.now + 45 and not it.is_met(pup.visits))
-    said = pup.next_expected()
-    expect said?.care == coming.first()?.care
-    if said is some(it) { expect (it.due - coming[0].due).abs() <= 45 }
+    expect_names_the_soonest(Pup.at(logged, week, march(date, "00:00") + minute))
   }
 }
 

@@ -32,7 +32,13 @@ pub fn reason(pup: Pup) -> Text {
 fn outlook(pup: Pup) -> Text {
   next = pup.next_expected()
     else return "It doesn't know when to expect you. Come at about the same time on three days."
-  plan = "Next it expects {words.wish(next)}, {words.when(next.due, pup.now)}."
+  (wish, when) = (words.wish(next), words.when(next.due, pup.now))
+  plan = if next.due < pup.now {
+    "It still expects {wish}, which was due {when}."
+  } else {
+    "Next it expects {wish}, {when}."
+  }
+
   if pup.activity == :napping and pup.is_usually_alone() {
     "You're usually away now. {plan}"
   } else {

@@ -1,9 +1,9 @@
 // One kind of day as the pup imagines it, ready to be drawn on the clock.
 import ./clusters { near }
 import ./days { DayKind, Minute, day_length, day_of, into_day, minute_of }
-import ./expectations
+import ./expectations { howl_length }
 import ./journal { Visit }
-import ./pup { Pup, howl_length }
+import ./pup { Pup }
 import ./routine { Habit }
 
 pub data Stretch { start: Minute, length: Int }

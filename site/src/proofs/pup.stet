@@ -51,18 +51,21 @@ pub proof fn days_off_stay_quiet(pup: Pup, care: Care, kind: DayKind) {
   }
 }
 
-// Whoever next comes at the time that the pup said finds it at the door, or else just tucked in.
+// Whoever next comes at the time that the pup said finds it at the door. If it's still busy then,
+// or that time has passed, it's there as soon as it's free.
 pub proof fn it_keeps_its_word(
   journal: Journal,
   week: Week,
   now: Int,
   calms: [Time],
   said: Expectation,
+  comes: Int,
 ) {
   require Pup.at(journal, week, now, calms: calms).next_expected() == said
-  require journal.until(said.due) == journal.until(now)
-  claim Pup.at(journal, week, said.due, calms: calms).awaited is not none
-    or was_last(:bedtime, 90, journal.until(now), said.due)
+  require comes >= max(now, said.due) and not is_busy(journal.until(now), comes)
+  require comes == max(now, said.due) or is_busy(journal.until(now), comes - 1)
+  require journal.until(comes) == journal.until(now)
+  claim Pup.at(journal, week, comes, calms: calms).awaited is not none
 }
 
 // Whatever it goes to the door for later in its day, the visit that it names is due no later.
@@ -103,6 +106,12 @@ pub proof fn a_calm_outlasts_the_howl(
 
   spec pup = Pup.at(journal, week, later, calms: calms)
   claim if pup.activity == :howling { pup.awaited != howler.awaited }
+}
+
+spec fn is_busy(visits: [Visit], now: Int) -> Bool {
+  was_last(:meal, 10, visits, now)
+    or was_last(:walk, 20, visits, now)
+    or was_last(:bedtime, 90, visits, now)
 }
 
 spec fn is_remembered_at_midnight(visit: Visit, kind: DayKind, pup: Pup) -> Bool {
