@@ -1,7 +1,14 @@
 // Every change to the pup or the week is saved, or the person is told that it wasn't.
+import json { Json }
 import test_tabs { BrowserTab, css, open_tab, wait }
-import ./browsing { last_wednesday_to_friday, open_later, read }
-import ./helpers { march, on_dates }
+import ./browsing {
+  last_wednesday_to_friday, open_later, open_my_week, open_with, read, save_mark, save_weekend,
+  saved_key, week_key,
+}
+import ./days { DayOfWeek }
+import ./helpers { day_in_march, march, on_dates, run_of, week_marked }
+import ./journal { Journal, Visit }
+import ./week { Week }
 
 with test_tabs
 
@@ -42,4 +49,80 @@ test "each visit that isn't saved is warned of, and once there's room they're sa
     "Dinner Feb 25, 2027, 6:00 PM Thursday (weekday)",
     "Dinner Feb 24, 2027, 6:00 PM Wednesday (weekday)",
   ]
+}
+
+type Change = feed | remove | undo | rename | set_weekend | mark | unmark
+data Step { change: Change, is_second_tab: Bool, is_full: Bool }
+type Steps = List<Step> where it.size <= 4
+
+data Stored { name: Text = "Juniper", journal: Journal }
+Stored is Json
+
+// Step `n` has a visit, a name, a day of the week and a date of its own, so each can be looked for.
+fn make(tab: BrowserTab, change: Change, n: Int) {
+  match change {
+    :feed => tab.click("Feed")
+    :remove | :undo => {
+      tab.click(css(".diary summary"))
+      tab.click("Remove Dinner, Feb {22 + n}, 2027, 6:00 PM")
+      if change == :undo { tab.click("Undo") }
+      tab.click(css(".diary summary"))
+    }
+    :rename => {
+      tab.click(css(`[aria-label^="More about"]`))
+      tab.click("Rename…")
+      tab.type("Your pup's name", "Pup {n}")
+      tab.click("Save")
+    }
+    :set_weekend =>
+      save_weekend(tab, [["Monday", "Tuesday", "Wednesday", "Thursday"][n]], "For all days")
+    :mark => save_mark(tab, "2027-03-1{n}", "2027-03-1{n}", "Weekend")
+    :unmark => {
+      open_my_week(tab)
+      tab.click("Remove Mar {20 + 2 * n}, 2027")
+      tab.click("Close")
+    }
+  }
+}
+
+fn is_saved(tab: BrowserTab, change: Change, n: Int) -> Bool {
+  pup = json.decode<Stored>(tab.stored(:unsent, saved_key) else "")
+  week = json.decode<Week>(tab.stored(:unsent, week_key) else "")
+  has_dinner = pup.journal.visits.has(Visit { care: :meal, at: march(n - 6, "18:00") })
+  match change {
+    :feed => pup.journal.visits.has(Visit { care: :meal, at: march(1, "09:00") + n })
+    :remove => not has_dinner
+    :undo => has_dinner
+    :rename => pup.name == "Pup {n}"
+    :set_weekend => week.weekend_on(day_in_march(1)) == [DayOfWeek.all[n]]
+    :mark => week.mark_on(day_in_march(10 + n)) == :weekend
+    :unmark => week.mark_on(day_in_march(20 + 2 * n)) is none
+  }
+}
+
+test "any change in either tab is warned of, or else is saved and stays saved" (steps: Steps) {
+  set_time_limit(240s)
+  first = open_with(on_dates(:meal, [-6, -5, -4, -3], "18:00"))
+  marks = [20, 22, 24, 26].map(date => run_of(date, date, :weekend))
+  first.store(:unsent, week_key, json.encode(week_marked(marks)))
+  second = open_tab("/")
+
+  var promised = List<(Change, Int)>()
+  for n, step in steps {
+    tab = if step.is_second_tab { second } else { first }
+    tab.set_storage_full(step.is_full)
+    make(tab, step.change, n)
+    wait(1m)
+
+    // A later name or weekend may take the place of an earlier one.
+    if step.change is :rename | :set_weekend { promised.retain(it => it.0 != step.change) }
+    if is_warned(tab) {
+      expect step.is_full
+      tab.click("Dismiss")
+    } else {
+      promised.push((step.change, n))
+    }
+
+    expect promised.filter(it => not is_saved(tab, it.0, it.1)) == []
+  }
 }
