@@ -7,6 +7,7 @@ import widgets/toasts
 import ./days { DayOfWeek, day_of }
 import ./journal { Care, Journal, Time, Visit }
 import ./pup { Pup }
+import ./saving { Part }
 import ./wall_clock
 import ./week { Reach, Run, Week }
 
@@ -22,16 +23,20 @@ const week_slot_name = "{slot_name}.week"
 const calm_slot_name = "{slot_name}.calm"
 
 // Earlier versions kept the pup here, and it stands in until this one first saves.
-live earlier = storage.slot(slot_name, Saved {})
+live earlier = storage.slot(slot_name, Saved {}, on.outside_change: follow(:pup))
 
 // This is the one area that outlasts a browser that's killed just after a visit.
-live saved =
-  storage.slot(slot_name, @earlier.value, area: :unsent, on.outside_change: wall_clock.refresh())
+live pup_reader =
+  storage.slot(slot_name, @earlier.value, area: :unsent, on.outside_change: follow(:pup))
+
+live pup_writer = storage.slot(slot_name, @earlier.value, area: :unsent, shows_notice: false)
 
 // The week has a key of its own, or a tab that's still running the last version would drop it at
 // its next visit. That version's Start over removes this key too.
-live saved_week =
-  storage.slot(week_slot_name, Week(), area: :unsent, on.outside_change: wall_clock.refresh())
+live week_reader =
+  storage.slot(week_slot_name, Week(), area: :unsent, on.outside_change: follow(:week))
+
+live week_writer = storage.slot(week_slot_name, Week(), area: :unsent, shows_notice: false)
 
 // A calm is saved, or a reopened page would howl where an open one waits. It has a key of its own,
 // so that petting never writes the journal.
@@ -40,22 +45,39 @@ live saved_calm =
 
 // Once another tab has started over, Undo here would give the new pup an earlier one's visit.
 live other_tabs =
-  storage.watch(slot_name, on.outside_change: if @saved.value == Saved {} { erase.stop() })
+  storage.watch(slot_name, on.outside_change: if @pup_reader.value == Saved {} { erase.stop() })
 
-pub live name = @saved.value.name
-pub live is_unreadable = @saved.is_unreadable or (@saved.found is none and @earlier.is_unreadable)
-pub live visits = @saved.value.journal.visits
-pub live week = @saved_week.value
+live saved = if saving.is_unsaved(:pup) { @pup_writer.value } else { @pup_reader.value }
+pub live name = @saved.name
+
+pub live is_unreadable =
+  @pup_reader.is_unreadable or (@pup_reader.found is none and @earlier.is_unreadable)
+
+pub live visits = @saved.journal.visits
+pub live week = if saving.is_unsaved(:week) { @week_writer.value } else { @week_reader.value }
 pub live marks = @week.runs()
-pub live is_week_unreadable = @saved_week.is_unreadable
+pub live is_week_unreadable = @week_reader.is_unreadable
 pub live today = day_of(wall_clock.now)
 live calms: List<Time> = if @saved_calm.value is some(calm) { [calm.at] } else { [] }
-pub live current = Pup.at(@saved.value.journal, @week, wall_clock.now, calms: @calms)
+pub live current = Pup.at(@saved.journal, @week, wall_clock.now, calms: @calms)
+
+fn follow(part: Part) {
+  saving.drop_unsaved(part)
+  wall_clock.refresh()
+}
+
+fn change_pup(make_change: pure fn(edit Saved)) {
+  saving.change(:pup, @pup_reader, @pup_writer, make_change)
+}
+
+fn change_week<E>(make_change: pure fn(edit Week) fails E) fails E {
+  saving.change(:week, @week_reader, @week_writer, make_change)
+}
 
 pub fn give(care: Care) {
   wall_clock.refresh()
   visit = Visit { care, at: wall_clock.now }
-  @saved.change(it => it.journal.log(visit))
+  change_pup(it => it.journal.log(visit))
 }
 
 pub fn pet() {
@@ -71,27 +93,27 @@ pub action erase(visit: Visit) {
   restart if running
 
   place = @visits.find(visit) else return
-  @saved.change(it => it.journal.erase(visit))
+  change_pup(it => it.journal.erase(visit))
   if await toasts.show_with_button("The visit was removed.", "Undo") {
-    @saved.change(it => it.journal.restore(visit, place))
+    change_pup(it => it.journal.restore(visit, place))
   }
 }
 
-pub fn rename(new_name: Str) { @saved.change(it => it.name = new_name) }
+pub fn rename(new_name: Str) { change_pup(it => it.name = new_name) }
 
 pub fn set_weekend(ticked: [DayOfWeek], reach: Reach) {
   wall_clock.refresh()
   day = @today
-  @saved_week.change(it => it.set_weekend(ticked, reach, day))
+  change_week(it => it.set_weekend(ticked, reach, day))
 }
 
 pub fn mark(run: Run) {
   wall_clock.refresh()
   day = @today
-  @saved_week.change(it => it.mark(run, day))
+  change_week(it => it.mark(run, day))
 }
 
-pub fn unmark(run: Run) { @saved_week.change(it => it.unmark(run)) }
+pub fn unmark(run: Run) { change_week(it => it.unmark(run)) }
 
 pub fn start_over() {
   erase.stop()
@@ -104,8 +126,11 @@ pub fn start_over() {
     }
   }
 
-  @saved.set(Saved {})
-  @saved_week.set(Week())
+  saving.set(:pup, @pup_reader, @pup_writer, Saved {})
+  saving.set(:week, @week_reader, @week_writer, Week())
+
+  // With the keys gone, storage has a new pup and week even if those saves failed.
+  for part in Part.all { saving.drop_unsaved(part) }
 
   // A calm that couldn't be saved has no key to remove, and is only in the slot.
   if @saved_calm.has_failed { @saved_calm.set(none) }

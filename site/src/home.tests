@@ -290,9 +290,7 @@ test "petting calms it even with storage full, and starting over in either tab e
   fresh = open_tab("/", browser: "new")
   for tab in [first, second] { expect read(tab, "main") == read(fresh, "main") }
 
-  // A tab keeps a pup that it couldn't save, so it has to save before it can be given these visits.
   first.set_storage_full(false)
-  starter.click("Walk")
   save_visits(first, last_week())
   expect second.is_visible("Juniper is howling at the door")
 

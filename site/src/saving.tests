@@ -1,12 +1,12 @@
 // Every change to the pup or the week is saved, or the person is told that it wasn't.
 import json { Json }
-import test_tabs { BrowserTab, css, open_tab, wait }
+import test_tabs { BrowserTab, TabStorageArea, css, open_tab, wait }
 import ./browsing {
-  last_wednesday_to_friday, open_later, open_my_week, open_with, read, save_mark, save_weekend,
-  saved_key, week_key,
+  last_wednesday_to_friday, open_later, open_my_week, open_with, read, save_mark, save_visits,
+  save_weekend, saved_key, week_key,
 }
 import ./days { DayOfWeek }
-import ./helpers { day_in_march, march, on_dates, run_of, week_marked }
+import ./helpers { day_in_march, journal_of, march, on_dates, run_of, week_marked }
 import ./journal { Journal, Visit }
 import ./week { Week }
 
@@ -49,6 +49,82 @@ test "each visit that isn't saved is warned of, and once there's room they're sa
     "Dinner Feb 25, 2027, 6:00 PM Thursday (weekday)",
     "Dinner Feb 24, 2027, 6:00 PM Wednesday (weekday)",
   ]
+}
+
+fn diary_in(tab: BrowserTab) -> Text { read(tab, ".diary summary").join("") }
+
+test "visits that weren't saved still show under one warning, and are saved with the next" {
+  tab = open_tab("/")
+  tab.set_storage_full(true)
+  for button in ["Feed", "Walk"] { tab.click(button) }
+
+  wait(10m)
+  expect diary_in(tab) == "Diary (2 visits)" and tab.count(css(".toast")) == 1 and is_warned(tab)
+  tab.set_storage_full(false)
+  tab.click("Tuck in")
+  expect not is_warned(tab)
+  tab.reload()
+  expect diary_in(tab) == "Diary (3 visits)"
+}
+
+test "the warning about my week stays, though a visit is then saved" {
+  tab = open_tab("/")
+  tab.set_storage_full(true)
+  save_weekend(tab, ["Friday"], "For all days")
+  tab.set_storage_full(false)
+  tab.click("Feed")
+  expect is_warned(tab)
+}
+
+test "after a failure it loses nothing that was saved unheard, or by an earlier version" {
+  (area, is_heard) = each(
+    (TabStorageArea.unsent, true),
+    (TabStorageArea.unsent, false),
+    (TabStorageArea.local, true),
+  )
+  tab = open_tab("/")
+  tab.set_storage_full(true)
+  tab.click("Walk")
+  tab.set_storage_full(false)
+  dinners = journal_of(on_dates(:meal, last_wednesday_to_friday, "18:00"))
+  tab.store(area, saved_key, json.encode(Stored { journal: dinners }), is_heard: is_heard)
+  expect diary_in(tab) == if is_heard { "Diary (3 visits)" } else { "Diary (1 visit)" }
+  tab.click("Feed")
+  tab.reload()
+  expect read(tab, ".care small") == ["just now", "not yet", "not yet"]
+  expect diary_in(tab) == "Diary (4 visits)"
+}
+
+fn start_over_in(tab: BrowserTab) {
+  for button in ["More about Juniper", "Start over…", "Start over"] { tab.click(button) }
+}
+
+test "a first visit that wasn't saved doesn't stop the next pup's from being saved" {
+  (first, second) = (open_tab("/"), open_tab("/"))
+  first.set_storage_full(true)
+  first.click("Walk")
+  (starter, is_full) = each((first, true), (first, false), (second, false))
+  first.set_storage_full(is_full)
+  start_over_in(starter)
+  first.set_storage_full(false)
+  first.click("Feed")
+  expect not is_warned(first) and read(second, ".care small") == ["just now", "not yet", "not yet"]
+}
+
+test "nothing that wasn't saved comes back after another tab starts over" {
+  first = open_with(on_dates(:meal, last_wednesday_to_friday, "18:00"))
+  second = open_tab("/")
+  first.set_storage_full(true)
+  first.click("Walk")
+  first.click(css(".diary summary"))
+  first.click("Remove Dinner, Feb 24, 2027, 6:00 PM")
+  expect first.is_visible("Undo")
+  first.set_storage_full(each(false, true))
+  start_over_in(second)
+  expect not first.is_visible("Undo") and diary_in(first) == "Diary (0 visits)"
+  first.set_storage_full(false)
+  first.click("Feed")
+  expect diary_in(second) == "Diary (1 visit)"
 }
 
 type Change = feed | remove | undo | rename | set_weekend | mark | unmark
@@ -100,9 +176,9 @@ fn is_saved(tab: BrowserTab, change: Change, n: Int) -> Bool {
   }
 }
 
-test "any change in either tab is warned of, or else is saved and stays saved" (steps: Steps) {
-  set_time_limit(240s)
-  first = open_with(on_dates(:meal, [-6, -5, -4, -3], "18:00"))
+fn expect_saved_or_warned(steps: [Step]) {
+  first = open_tab("/")
+  save_visits(first, on_dates(:meal, [-6, -5, -4, -3], "18:00"))
   marks = [20, 22, 24, 26].map(date => run_of(date, date, :weekend))
   first.store(:unsent, week_key, json.encode(week_marked(marks)))
   second = open_tab("/")
@@ -125,4 +201,21 @@ test "any change in either tab is warned of, or else is saved and stays saved" (
 
     expect promised.filter(it => not is_saved(tab, it.0, it.1)) == []
   }
+}
+
+test "any change in either tab is warned of, or else is saved and stays saved" (steps: Steps) {
+  set_time_limit(240s)
+  expect_saved_or_warned(steps)
+}
+
+test "each kind of change is warned of twice, and then saved beside another tab's" {
+  set_time_limit(240s)
+  change = Change.all[each(0..Change.all.size)]
+  expect_saved_or_warned(
+    [(false, true), (false, true), (true, false), (false, false)].map(it => Step {
+      change,
+      is_second_tab: it.0,
+      is_full: it.1,
+    })
+  )
 }
