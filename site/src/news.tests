@@ -1,6 +1,6 @@
 import test_tabs { open_tab, wait }
-import ./browsing { last_week, open_with, read }
-import ./helpers { on_dates }
+import ./browsing { last_week, open_later, open_with, read }
+import ./helpers { march, on_dates, ten_weekdays }
 
 with test_tabs
 
@@ -22,6 +22,25 @@ test "each visit says how far along its habit is" {
     == ["Last visit: Breakfast at 9:00 AM. That's 2 of the 3 days that make a habit."]
   tab.click("Walk")
   expect read(tab, ".news p") == ["Last visit: Walk at 9:00 AM. It's a habit, seen on 3 days."]
+}
+
+test "a weekly walk isn't called a habit, unless it will still be one next time" {
+  (first, lesson, next_noon) = each(
+    (
+      -13,
+      "That's 3 days, but the oldest will be forgotten before next time.",
+      "napping by the stove",
+    ),
+    (-12, "It's a habit, seen on 3 days.", "waiting at the door"),
+  )
+  visits = on_dates(:meal, ten_weekdays, "18:00") + on_dates(:walk, [first, -6], "12:00")
+  tab = open_later(visits, march(1, "12:00"))
+  tab.click("Walk")
+  expect read(tab, ".news p") == ["Last visit: Walk at 12:00 PM. {lesson}"]
+  expect read(tab, ".habits li")[0] == "Walk 12:00 PM seen on 3 days"
+  tab.close()
+  wait(24h)
+  expect open_tab("/").is_visible("Juniper is {next_noon}")
 }
 
 test "missed visits are told until the next one" {
