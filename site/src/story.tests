@@ -1,6 +1,6 @@
 import messages
 import ./days { Minute, day_of, time_on }
-import ./helpers { journal_of, march, on_dates }
+import ./helpers { AnyWeek, day_in_march, journal_of, march, on_dates }
 import ./journal { Care, Visit }
 import ./timetable { Timetable }
 import ./week { Week }
@@ -74,4 +74,47 @@ test "it doesn't name a walk that it will sleep through" {
   )
   expect reason_at(last_week(:walk, "22:15") + on_dates(:bedtime, [1], tucked_in), 1, tucked_in)
     == said
+}
+
+type Age = Int where 1 <= it <= 35
+type Ages = List<Age> where 1 <= it.size <= 8
+
+test "it calls a walk a habit just when it will be at the door for that next time" (
+  any_week: AnyWeek,
+  minute: Minute,
+  ages: Ages,
+  is_fed_daily: Bool,
+  seen_after: u16,
+) {
+  (week, today) = (any_week.week(), day_in_march(each(22, 27)))
+  walked = time_on(today, minute)
+  weekly: List<Int> = [0, 7]
+  var visits =
+    (weekly + ages.map(age => Int(age))).map(age => Visit { care: :walk, at: walked - age * 1440 })
+  if is_fed_daily {
+    visits += List.filled_by(40, i => Visit { care: :meal, at: walked - 720 - i * 1440 })
+  }
+
+  logged = journal_of(visits)
+  days_on = List
+      .filled_by(80, i => i + 1)
+      .first_where(it => week.kind_of(today + it) == week.kind_of(today))
+    else panic("the marks end before then")
+  next_time = walked + days_on * 1440
+  will_wait = Pup.at(logged, week, next_time).awaited is not none
+
+  // The note stays up until the next visit, or the first that's missed.
+  for now in [walked, min(walked + seen_after, next_time)] {
+    pup = Pup.at(logged, week, now)
+    note = lesson(pup) else panic("it has had a visit")
+    days = pup.routine.habits.first_where(
+      it => it.care == :walk and it.kind == week.kind_of(today)
+    )?.days
+    expect note.contains("It's a habit") == will_wait
+    if days is some(seen) and not will_wait and seen[0] == today {
+      expect note.ends_with(
+        "That's {seen.size} days, but the oldest will be forgotten before next time."
+      )
+    }
+  }
 }
