@@ -73,6 +73,19 @@ pub fn Routine.pattern_of(self, visit: Visit, week: Week) -> Habit? {
   )
 }
 
+// Whether it will still be a habit on the next day of its kind, with no more care. That's today, if
+// it last came on an earlier day.
+pub fn Habit.will_last(self, visits: [Visit], week: Week, today: Int) -> Bool {
+  for day in max(@days[0] + 1, today)..=today + memory_span {
+    if week.kind_of(day) != @kind { continue }
+    return learn(visits, week, day).habits.any(
+      it => it.care == @care and it.kind == @kind and gap(it.minute, @minute) <= near
+    )
+  }
+
+  false
+}
+
 // The days of one kind that the pup's memory reaches back over, latest first.
 pub fn remembered_days(visits: [Visit], week: Week, kind: DayKind, today: Int) -> List<Int> {
   claim are_different(result) and every day in result { week.kind_of(day) == kind }

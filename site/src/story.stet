@@ -1,7 +1,7 @@
 // Says what the pup is doing, and why.
 import locale
 import ./clusters { days_to_learn }
-import ./days { minute_of }
+import ./days { day_of, minute_of }
 import ./expectations { Expectation }
 import ./pup { Activity, Pup }
 import ./words
@@ -63,6 +63,11 @@ pub fn lesson(pup: Pup) -> Text? {
   what = "{words.occasion(visit.care, minute_of(visit.at))} {words.when(visit.at, pup.now)}."
   pattern = pup.routine.pattern_of(visit, pup.week) else return what
   seen = pattern.days.size
-  if seen >= days_to_learn { return "{what} It's a habit, seen on {seen} days." }
-  "{what} That's {seen} of the {days_to_learn} days that make a habit."
+  if seen < days_to_learn {
+    "{what} That's {seen} of the {days_to_learn} days that make a habit."
+  } else if pattern.will_last(pup.visits, pup.week, day_of(pup.now)) {
+    "{what} It's a habit, seen on {seen} days."
+  } else {
+    "{what} That's {seen} days, but the oldest will be forgotten before next time."
+  }
 }

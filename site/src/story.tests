@@ -1,6 +1,6 @@
 import messages
 import ./days { Minute, day_of, time_on }
-import ./helpers { AnyWeek, day_in_march, journal_of, march, on_dates }
+import ./helpers { AnyWeek, day_in_march, journal_of, march, on_dates, run_of, week_marked }
 import ./journal { Care, Visit }
 import ./timetable { Timetable }
 import ./week { Week }
@@ -74,6 +74,17 @@ test "it doesn't name a walk that it will sleep through" {
   )
   expect reason_at(last_week(:walk, "22:15") + on_dates(:bedtime, [1], tucked_in), 1, tucked_in)
     == said
+}
+
+test "before a long holiday, it says how many days it has and that they won't last" {
+  logged = journal_of(last_week(:walk, "12:00") + on_dates(:walk, [1], "12:00"))
+  (holiday_ends, ending) = each(
+    (31, "It's a habit, seen on 4 days."),
+    (32, "That's 4 days, but the oldest will be forgotten before next time."),
+    (99, "That's 4 days, but the oldest will be forgotten before next time."),
+  )
+  pup = Pup.at(logged, week_marked([run_of(2, holiday_ends, :weekend)]), march(1, "12:00"))
+  expect (lesson(pup) else "").ends_with(ending)
 }
 
 type Age = Int where 1 <= it <= 35
