@@ -1,9 +1,10 @@
+import json
 import test_tabs { BrowserTab, TabStorageArea, css, in_row, open_blank_tab, open_tab }
 import ./browsing {
-  calm_key, last_week, mark_in, marks_in, save_mark, open_later, open_my_week, read, save_visits,
-  save_weekend, saved_key, tick_only, ticked_in, week_key,
+  calm_key, last_wednesday_to_friday, last_week, mark_in, marks_in, save_mark, open_later,
+  open_my_week, read, save_visits, save_weekend, saved_key, tick_only, ticked_in, week_key,
 }
-import ./helpers { march }
+import ./helpers { journal_of, march, on_dates }
 
 with test_tabs
 
@@ -97,6 +98,29 @@ test "a save that couldn't be read is kept until starting over, and no longer" {
   tab.reload()
   expect read(tab, ".alert, .routine h2, .diary summary")
     == ["What Juniper expects", "Diary (0 visits)"]
+}
+
+const new_pup_warning = "The pup saved in this browser couldn't be read, so this is a new one."
+
+test "a damaged save gives a new pup, and not the one from before it was carried over" {
+  tab = open_blank_tab()
+  dinners = journal_of(on_dates(:meal, last_wednesday_to_friday, "18:00"))
+  tab.store(:local, saved_key, json.encode(Saved { name: "Moss", journal: dinners }))
+  tab.visit("/")
+  for button in ["Walk", "Tuck in"] { tab.click(button) }
+
+  expect read(tab, ".diary summary") == ["Diary (5 visits)"]
+  whole = tab.stored(:unsent, saved_key) else panic("it was saved")
+  damaged = whole.first_bytes(whole.size - 20)
+  tab.store(:unsent, saved_key, damaged, is_heard: false)
+  tab.reload()
+  expect read(tab, ".alert, .routine h2, .routine li, .diary summary")
+    == [new_pup_warning, "What Juniper expects", "Diary (0 visits)"]
+
+  tab.click("Feed")
+  tab.reload()
+  expect read(tab, ".routine h2, .diary summary") == ["What Juniper expects", "Diary (1 visit)"]
+  expect all_kept(tab).has(damaged)
 }
 
 const new_save = `{"name":"Juniper","journal":{"visits":[]}}`
