@@ -161,6 +161,42 @@ test "whatever was saved, and even with storage full, starting over keeps only a
     == ["What Juniper expects", "Diary (0 visits)"]
 }
 
+test "whatever else was saved, a pup that's called a new one is just what a new browser has" {
+  set_time_limit(240s)
+  tab = open_tab("/")
+  leftover = Leftover.all[each(0..Leftover.all.size)]
+  damaged = each(unreadable_save, "", "null")
+  tab.store(:local, "{saved_key}{leftover.suffix}", leftover.text)
+  tab.store(:unsent, saved_key, damaged)
+  tab.reload()
+
+  fresh = open_tab("/", browser: "new")
+  expect read(tab, ".alert") == [new_pup_warning]
+  expect read(tab, ".board, .diary") == read(fresh, ".board, .diary")
+  for each_tab in [tab, fresh] { each_tab.click("Feed") }
+
+  expect tab.stored(:unsent, saved_key) == fresh.stored(:unsent, saved_key)
+  expect all_kept(tab).has(damaged)
+}
+
+test "an open tab that still has the pup and the week doesn't call them new, and saves them again" {
+  tab = open_earlier_save()
+  tab.set_storage_full(each(false, true))
+  tab.click("Walk")
+  save_weekend(tab, ["Friday"], "For all days")
+  tab.set_storage_full(false)
+  for key in [saved_key, week_key] { tab.store(:unsent, key, "woof") }
+
+  expect read(tab, ".alert, .routine h2, .routine .week, .diary summary")
+    == ["What Moss expects", "The usual weekend is Friday.", "Diary (3 visits)"]
+  tab.click("Feed")
+  save_mark(tab, "2027-03-03", "2027-03-03", "Weekend")
+  tab.reload()
+  expect read(tab, ".alert, .routine h2, .routine .week, .diary summary")
+    == ["What Moss expects", "The usual weekend is Friday.", "Diary (4 visits)"]
+  expect all_kept(tab).count(text => text == "woof") == 2
+}
+
 test "starting over leaves what another page at this address keeps" {
   tab = open_earlier_save()
   tab.store(:local, "{saved_key}-scores", "12")
