@@ -25,11 +25,12 @@ const calm_slot_name = "{slot_name}.calm"
 // Earlier versions kept the pup here, and it stands in until this one first saves.
 live earlier = storage.slot(slot_name, Saved {}, on.outside_change: follow(:pup))
 
-// This is the one area that outlasts a browser that's killed just after a visit.
-live pup_reader =
-  storage.slot(slot_name, @earlier.value, area: :unsent, on.outside_change: follow(:pup))
+// A save that can't be read was made after the earlier copy, so that's out of date.
+live stand_in: Saved = if @pup_reader.is_unreadable { Saved {} } else { @earlier.value }
 
-live pup_writer = storage.slot(slot_name, @earlier.value, area: :unsent, shows_notice: false)
+// This is the one area that outlasts a browser that's killed just after a visit.
+live pup_reader = storage.slot(slot_name, Saved {}, area: :unsent, on.outside_change: follow(:pup))
+live pup_writer = storage.slot(slot_name, @stand_in, area: :unsent, shows_notice: false)
 
 // The week has a key of its own, or a tab that's still running the last version would drop it at
 // its next visit. That version's Start over removes this key too.
@@ -45,18 +46,19 @@ live saved_calm =
 
 // Once another tab has started over, Undo here would give the new pup an earlier one's visit.
 live other_tabs =
-  storage.watch(slot_name, on.outside_change: if @pup_reader.value == Saved {} { erase.stop() })
+  storage.watch(slot_name, on.outside_change: if @stored == Saved {} { erase.stop() })
 
-live saved = if saving.is_unsaved(:pup) { @pup_writer.value } else { @pup_reader.value }
+live stored = @pup_reader.found else @stand_in
+live saved = if saving.is_unsaved(:pup) { @pup_writer.value } else { @stored }
 pub live name = @saved.name
 
 pub live is_unreadable =
-  @pup_reader.is_unreadable or (@pup_reader.found is none and @earlier.is_unreadable)
+  saving.is_missing(:pup, @pup_reader) and (@pup_reader.is_unreadable or @earlier.is_unreadable)
 
 pub live visits = @saved.journal.visits
 pub live week = if saving.is_unsaved(:week) { @week_writer.value } else { @week_reader.value }
 pub live marks = @week.runs()
-pub live is_week_unreadable = @week_reader.is_unreadable
+pub live is_week_unreadable = saving.is_missing(:week, @week_reader) and @week_reader.is_unreadable
 pub live today = day_of(wall_clock.now)
 live calms: List<Time> = if @saved_calm.value is some(calm) { [calm.at] } else { [] }
 pub live current = Pup.at(@saved.journal, @week, wall_clock.now, calms: @calms)
@@ -67,11 +69,11 @@ fn follow(part: Part) {
 }
 
 fn change_pup(make_change: pure fn(edit Saved)) {
-  saving.change(:pup, @pup_reader, @pup_writer, make_change)
+  saving.change(:pup, @pup_reader, @pup_writer, @stand_in, make_change)
 }
 
 fn change_week<E>(make_change: pure fn(edit Week) fails E) fails E {
-  saving.change(:week, @week_reader, @week_writer, make_change)
+  saving.change(:week, @week_reader, @week_writer, Week(), make_change)
 }
 
 pub fn give(care: Care) {

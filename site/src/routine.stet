@@ -78,9 +78,8 @@ pub fn Routine.pattern_of(self, visit: Visit, week: Week) -> Habit? {
 pub fn Habit.will_last(self, visits: [Visit], week: Week, today: Int) -> Bool {
   for day in max(@days[0] + 1, today)..=today + memory_span {
     if week.kind_of(day) != @kind { continue }
-    return learn(visits, week, day).habits.any(
-      it => it.care == @care and it.kind == @kind and gap(it.minute, @minute) <= near
-    )
+    return learn(visits, week, day).habits
+      .any(it => it.care == @care and it.kind == @kind and gap(it.minute, @minute) <= near)
   }
 
   false

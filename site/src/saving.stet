@@ -14,6 +14,11 @@ var unsaved: List<Part> = []
 
 pub fn is_unsaved(part: Part) -> Bool { @unsaved.has(part) }
 
+// A tab that's open when a save is damaged still has what was in it.
+pub fn is_missing<T: Json + Copy + Owned>(part: Part, reader: storage.slot<T>) -> Bool {
+  reader.found is none and not is_unsaved(part)
+}
+
 // What another tab has saved takes the place of what this one couldn't.
 pub fn drop_unsaved(part: Part) { @unsaved.retain(other => other != part) }
 
@@ -21,12 +26,13 @@ pub fn change<T: Json + Copy + Owned, E>(
   part: Part,
   reader: storage.slot<T>,
   writer: storage.slot<T>,
+  default: T,
   make_change: pure fn(edit T) fails E,
 ) fails E {
   // A tab that was frozen hasn't heard of other tabs' saves.
   reader.read_again()
   if writer.has_failed {
-    var newest = if is_unsaved(part) { copy writer.value } else { copy reader.value }
+    var newest = if is_unsaved(part) { copy writer.value } else { copy reader.found else default }
     make_change(edit newest)
     writer.set(newest)
   } else {
