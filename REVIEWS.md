@@ -1,5 +1,7 @@
 # Reviews
 
+Bugs 1 to 4 have been fixed, and the owner has answered all eight questions. README.md says what holds today.
+
 ## January 8, 2027, at 8ecab11
 
 I used the built page in Chromium, with its clock set by hand. I tried:
