@@ -33,7 +33,7 @@ pub fn find(times: [Int], on_days: [Int]) -> List<Cluster> {
     if is_among(trio, times, on_days) { is_gathered(trio, result, times, on_days) }
   }
 
-  dividers = dividers_of(times)
+  dividers = dividers_of(times).sorted()
   var unclaimed: List<Int> = copy times, found = List<Cluster>()
   loop {
     decreases unclaimed.size
@@ -112,13 +112,24 @@ fn best_bunch(times: [Int], unclaimed: [Int], on_days: [Int], dividers: [Minute]
 }
 
 // Any stretch can slide later until it starts at a visit without losing one, so only those starts
-// have to be tried.
+// have to be tried, and each only once.
 fn ranked_bunches(times: [Int], on_days: [Int]) -> List<Bunch> {
   proved require has_no_repeats(on_days)
   claim every bunch in result { starts_at_one_of(bunch, times) }
   claim has_every_stretch(result, times, on_days)
 
-  ranked(times.map(time => bunch_from(minute_of(time), times, on_days)))
+  var starts = List<Minute>()
+  for at, time in times {
+    invariant every start in starts {
+      any it in times { start == it.floor_mod(day_length) }
+    }
+
+    invariant every done in times[..at] { starts.has(done.floor_mod(day_length)) }
+
+    if not starts.has(minute_of(time)) { starts.push(minute_of(time)) }
+  }
+
+  ranked(starts.map(start => bunch_from(start, times, on_days)))
 }
 
 fn divided(bunches: [Bunch], dividers: [Minute]) -> List<Bunch> {
@@ -176,11 +187,12 @@ fn bunch_from(start: Minute, times: [Int], on_days: [Int]) -> Bunch {
   bunch
 }
 
-// The part of the bunch that's on this side of every divider.
+// The part of the bunch that's on this side of every divider. They're in the clock's order.
 fn Bunch.up_to(self, dividers: [Minute]) -> Bunch {
   claim result.start == @start
 
-  length = min(dividers.map(divider => minute_of(divider - @start)).min() else width, width)
+  next = dividers.get(dividers.partition_point(divider => divider < @start)) else dividers.first()
+  length = if next is some(divider) { min(minute_of(divider - @start), width) } else { width }
   var part = Bunch { start: @start, length }
   for i, offset in @offsets {
     invariant has_no_repeats(part.days) and every day in part.days { @days[..i].has(day) }
