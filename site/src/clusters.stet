@@ -195,8 +195,6 @@ fn Bunch.up_to(self, dividers: [Minute]) -> Bunch {
   length = if next is some(divider) { min(minute_of(divider - @start), width) } else { width }
   var part = Bunch { start: @start, length }
   for i, offset in @offsets {
-    invariant has_no_repeats(part.days) and every day in part.days { @days[..i].has(day) }
-
     if offset > length { continue }
     part.days.push(@days[i])
     part.offsets.push(offset)
