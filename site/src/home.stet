@@ -44,9 +44,8 @@ live week_writer = storage.slot(week_slot_name, Week(), area: :unsent, shows_not
 live saved_calm =
   storage.slot<Calm?>(calm_slot_name, none, area: :unsent, on.outside_change: wall_clock.refresh())
 
-// Once another tab has started over, Undo here would give the new pup an earlier one's visit.
 live other_tabs =
-  storage.watch(slot_name, on.outside_change: if @stored == Saved {} { erase.stop() })
+  storage.watch(slot_name, on.outside_change: if @stored == Saved {} { forget_earlier_pup() })
 
 live stored = @pup_reader.found else @stand_in
 live saved = if saving.is_unsaved(:pup) { @pup_writer.value } else { @stored }
@@ -66,6 +65,13 @@ pub live current = Pup.at(@saved.journal, @week, wall_clock.now, calms: @calms)
 fn follow(part: Part) {
   saving.drop_unsaved(part)
   wall_clock.refresh()
+}
+
+// Once another tab has started over, Undo here would give the new pup an earlier one's visit. A
+// week that was never saved has no key whose removal could be heard.
+fn forget_earlier_pup() {
+  erase.stop()
+  saving.drop_unsaved(:week)
 }
 
 fn change_pup(make_change: pure fn(edit Saved)) {

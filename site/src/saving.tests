@@ -115,6 +115,7 @@ test "nothing that wasn't saved comes back after another tab starts over" {
   first = open_with(on_dates(:meal, last_wednesday_to_friday, "18:00"))
   second = open_tab("/")
   first.set_storage_full(true)
+  save_weekend(first, ["Friday"], "For all days")
   first.click("Walk")
   first.click(css(".diary summary"))
   first.click("Remove Dinner, Feb 24, 2027, 6:00 PM")
@@ -122,6 +123,7 @@ test "nothing that wasn't saved comes back after another tab starts over" {
   first.set_storage_full(each(false, true))
   start_over_in(second)
   expect not first.is_visible("Undo") and diary_in(first) == "Diary (0 visits)"
+  expect read(first, ".routine .week") == ["The usual weekend is Saturday and Sunday."]
   first.set_storage_full(false)
   first.click("Feed")
   expect diary_in(second) == "Diary (1 visit)"
