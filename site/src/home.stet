@@ -44,8 +44,12 @@ live week_writer = storage.slot(week_slot_name, Week(), area: :unsent, shows_not
 live saved_calm =
   storage.slot<Calm?>(calm_slot_name, none, area: :unsent, on.outside_change: wall_clock.refresh())
 
-live other_tabs =
-  storage.watch(slot_name, on.outside_change: if @stored == Saved {} { forget_earlier_pup() })
+live other_tabs = storage.watch(
+  slot_name,
+  on.outside_change: if @stored == Saved {} and not @pup_reader.is_unreadable {
+    forget_earlier_pup()
+  },
+)
 
 live stored = @pup_reader.found else @stand_in
 live saved = if saving.is_unsaved(:pup) { @pup_writer.value } else { @stored }
