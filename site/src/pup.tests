@@ -274,7 +274,7 @@ fn expect_names_the_soonest(pup: Pup) {
   expect said?.care == soonest?.care
   if said is some(named) and soonest is some(seen) {
     // A habit may shift when the day turns.
-    is_today = day_of(seen.due) == day_of(pup.now) and day_of(pup.now + 90) == day_of(pup.now)
+    is_today = day_of(seen.wait_end()) == day_of(pup.now)
     expect (named.due - seen.due).abs() <= if is_today { 0 } else { 45 }
   }
 }
