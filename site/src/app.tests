@@ -57,6 +57,17 @@ test "a snack leaves dinner on the clock" {
     == ["Dinner 4:40 PM seen on 8 days", "Dinner 6:00 PM seen on 10 days"]
 }
 
+test "two dinners are one habit once no day has both, and Undo parts them again" {
+  tab = open_with(on_dates(:meal, [-6, -5, -4], "18:00") + on_dates(:meal, [-4, -3, -2], "19:25"))
+  both: List<Text> = ["Dinner 6:00 PM seen on 3 days", "Dinner 7:25 PM seen on 3 days"]
+  expect read(tab, ".routine li") == both
+  tab.click(css(".diary summary"))
+  tab.click("Remove Dinner, Feb 24, 2027, 7:25 PM")
+  expect read(tab, ".routine li") == ["Dinner 6:34 PM seen on 3 days"]
+  tab.click("Undo")
+  expect read(tab, ".routine li") == both
+}
+
 test "just after dinner, it says that the walk is next, and then waits for it" {
   tab = open_later(last_week() + on_dates(:walk, [-4, -3, -2], "18:30"), march(1, "18:00"))
   tab.click("Feed")

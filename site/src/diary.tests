@@ -25,6 +25,19 @@ test "the diary lists visits with the newest first, and a double click only once
   expect read(tab, ".diary summary") == ["Diary (3 visits)"]
 }
 
+test "a meal is breakfast from 4 AM, lunch from 11 and dinner from 4 PM" {
+  friday = ["04:00", "10:59", "11:00", "15:59", "16:00"].flat_map(it => on_dates(:meal, [-2], it))
+  tab = open_diary(friday + on_dates(:meal, [-1], "03:59"))
+  expect read(tab, ".diary tbody tr").reversed() == [
+    "Breakfast Feb 26, 2027, 4:00 AM Friday (weekday)",
+    "Breakfast Feb 26, 2027, 10:59 AM Friday (weekday)",
+    "Lunch Feb 26, 2027, 11:00 AM Friday (weekday)",
+    "Lunch Feb 26, 2027, 3:59 PM Friday (weekday)",
+    "Dinner Feb 26, 2027, 4:00 PM Friday (weekday)",
+    "Dinner Feb 27, 2027, 3:59 AM Friday night (weekday)",
+  ]
+}
+
 test "removing one of three dinners unlearns the habit, and Undo brings it back" {
   tab = open_diary(on_dates(:meal, last_wednesday_to_friday, "18:00"))
   tab.click(in_row("Thursday (weekday)", css("button")))
@@ -33,6 +46,16 @@ test "removing one of three dinners unlearns the habit, and Undo brings it back"
   tab.click("Undo")
   tab.reload()
   expect read(tab, ".routine li") == ["Dinner 6:00 PM seen on 3 days"]
+}
+
+test "only the latest removal can be undone" {
+  tab = open_diary(on_dates(:meal, last_wednesday_to_friday, "18:00"))
+  for date in [24, 25] { tab.click("Remove Dinner, Feb {date}, 2027, 6:00 PM") }
+
+  expect tab.count(css("button", text: "Undo")) == 1
+  tab.click("Undo")
+  expect read(tab, ".diary td:nth-child(2)") == ["Feb 26, 2027, 6:00 PM", "Feb 25, 2027, 6:00 PM"]
+  expect not tab.is_visible("Undo")
 }
 
 test "removing a meal and undoing that doesn't wake a pup that was tucked in after it" {

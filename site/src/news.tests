@@ -55,6 +55,17 @@ test "missed visits are told until the next one" {
   expect read(later, ".news b") == ["Last visit:"]
 }
 
+test "three missed visits are each named, and a fourth has them summed up" {
+  tab = open_later(last_week(), march(2, "10:45"))
+  expect read(tab, ".news p") == [
+    "While you were away: Juniper hoped for a walk on Monday at 10:00 AM, dinner on Monday at 6:00 PM, and bedtime on Monday at 10:30 PM. All is forgiven.",
+  ]
+  wait(1m)
+  expect read(tab, ".news p") == [
+    "While you were away: Juniper hoped for 4 visits, and the last was a walk at 10:00 AM. All is forgiven.",
+  ]
+}
+
 test "a long absence is summed up, and the routine is forgotten" {
   open_with(last_week()).close()
   wait(24h * 70)

@@ -2,8 +2,8 @@
 import json { Json }
 import test_tabs { BrowserTab, TabStorageArea, css, open_tab, wait }
 import ./browsing {
-  last_wednesday_to_friday, open_later, open_my_week, open_with, read, save_mark, save_visits,
-  save_weekend, saved_key, week_key,
+  last_wednesday_to_friday, marks_in, open_later, open_my_week, open_with, read, save_mark,
+  save_visits, save_weekend, saved_key, ticked_in, week_key,
 }
 import ./days { DayOfWeek }
 import ./helpers { day_in_march, journal_of, march, on_dates, run_of, week_marked }
@@ -67,13 +67,51 @@ test "visits that weren't saved still show under one warning, and are saved with
   expect diary_in(tab) == "Diary (3 visits)"
 }
 
-test "the warning about my week stays, though a visit is then saved" {
+fn rename(tab: BrowserTab, name: Str) {
+  tab.click(css(`[aria-label^="More about"]`))
+  tab.click("Rename…")
+  tab.type("Your pup's name", name)
+  tab.click("Save")
+}
+
+test "a name that wasn't saved still shows, and is saved with the next visit" {
+  tab = open_tab("/")
+  tab.set_storage_full(true)
+  rename(tab, "Moss")
+  expect tab.is_visible("What Moss expects") and is_warned(tab)
+  tab.click("OK")
+  expect not is_warned(tab)
+  tab.set_storage_full(false)
+  tab.click("Feed")
+  expect not is_warned(tab)
+  tab.reload()
+  expect read(tab, ".routine h2, .diary summary") == ["What Moss expects", "Diary (1 visit)"]
+}
+
+test "the warning about my week stays, though a visit is then saved, until the week is too" {
   tab = open_tab("/")
   tab.set_storage_full(true)
   save_weekend(tab, ["Friday"], "For all days")
   tab.set_storage_full(false)
   tab.click("Feed")
   expect is_warned(tab)
+  save_mark(tab, "2027-03-03", "2027-03-03", "Weekend")
+  expect not is_warned(tab)
+  tab.reload()
+  open_my_week(tab)
+  expect ticked_in(tab) == ["Friday"] and marks_in(tab) == ["Mar 3, 2027 Weekend"]
+  expect diary_in(tab) == "Diary (1 visit)"
+}
+
+test "a calm that wasn't saved is warned of, and holds only in its own tab until a reload" {
+  first = open_later(on_dates(:meal, last_wednesday_to_friday, "18:00"), march(1, "17:52"))
+  second = open_tab("/")
+  first.set_storage_full(true)
+  first.click("Pet Juniper")
+  expect first.is_visible("Juniper is waiting at the door") and is_warned(first)
+  expect second.is_visible("Juniper is howling at the door")
+  first.reload()
+  expect first.is_visible("Juniper is howling at the door")
 }
 
 test "after a failure it loses nothing that was saved unheard, or by an earlier version" {
@@ -146,12 +184,7 @@ fn make(tab: BrowserTab, change: Change, n: Int) {
       if change == :undo { tab.click("Undo") }
       tab.click(css(".diary summary"))
     }
-    :rename => {
-      tab.click(css(`[aria-label^="More about"]`))
-      tab.click("Rename…")
-      tab.type("Your pup's name", "Pup {n}")
-      tab.click("Save")
-    }
+    :rename => rename(tab, "Pup {n}")
     :set_weekend =>
       save_weekend(tab, [["Monday", "Tuesday", "Wednesday", "Thursday"][n]], "For all days")
     :mark => save_mark(tab, "2027-03-1{n}", "2027-03-1{n}", "Weekend")

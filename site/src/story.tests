@@ -76,6 +76,14 @@ test "it doesn't name a walk that it will sleep through" {
     == said
 }
 
+test "it names tomorrow's day, until the visit is under six hours off" {
+  (time, said) = each(
+    ("23:00", "Next it expects breakfast, on Tuesday at 5:00 AM."),
+    ("23:01", "Next it expects breakfast, at 5:00 AM."),
+  )
+  expect reason_at(last_week(:meal, "05:00"), 1, time) == "You're usually away now. {said}"
+}
+
 test "before a long holiday, it says how many days it has and that they won't last" {
   logged = journal_of(last_week(:walk, "12:00") + on_dates(:walk, [1], "12:00"))
   (holiday_ends, ending) = each(
