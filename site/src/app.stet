@@ -13,6 +13,7 @@ import ./practice_panel { PracticePanel }
 import ./pup { Pup }
 import ./pup_menu { PupMenu }
 import ./routine_panel { RoutinePanel }
+import ./saving
 import ./story
 import ./tracks { Tracks }
 import ./wall_clock { Device, ThisDevice }
@@ -86,12 +87,12 @@ view Page() {
 }
 
 view RealPup() {
-  if home.is_unreadable {
+  if saving.is_pup_lost {
     <p class="alert warning">
       "The pup saved in this browser couldn't be read, so this is a new one."
     </p>
   }
-  if home.is_week_unreadable {
+  if saving.is_week_lost {
     <p class="alert warning">
       "The week saved in this browser couldn't be read, so your weekend is Saturday and Sunday."
     </p>

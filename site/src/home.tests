@@ -5,6 +5,7 @@ import ./browsing {
   open_my_week, read, save_visits, save_weekend, saved_key, tick_only, ticked_in, week_key,
 }
 import ./helpers { journal_of, march, on_dates }
+import ./saving { SavedPup }
 
 with test_tabs
 
@@ -105,7 +106,7 @@ const new_pup_warning = "The pup saved in this browser couldn't be read, so this
 test "a damaged save gives a new pup, and not the one from before it was carried over" {
   tab = open_blank_tab()
   dinners = journal_of(on_dates(:meal, last_wednesday_to_friday, "18:00"))
-  tab.store(:local, saved_key, json.encode(Saved { name: "Moss", journal: dinners }))
+  tab.store(:local, saved_key, json.encode(SavedPup { name: "Moss", journal: dinners }))
   tab.visit("/")
   for button in ["Walk", "Tuck in"] { tab.click(button) }
 

@@ -3,7 +3,7 @@ import json { Json }
 import test_tabs { BrowserTab, TabStorageArea, css, open_tab, wait }
 import ./browsing {
   last_wednesday_to_friday, marks_in, open_later, open_my_week, open_with, read, save_mark,
-  save_visits, save_weekend, saved_key, ticked_in, week_key,
+  save_visits, save_weekend, saved_key, ticked_in,
 }
 import ./days { DayOfWeek }
 import ./helpers { day_in_march, journal_of, march, on_dates, run_of, week_marked }
@@ -197,17 +197,17 @@ fn make(tab: BrowserTab, change: Change, n: Int) {
 }
 
 fn is_saved(tab: BrowserTab, change: Change, n: Int) -> Bool {
-  pup = json.decode<Stored>(tab.stored(:unsent, saved_key) else "")
-  week = json.decode<Week>(tab.stored(:unsent, week_key) else "")
-  has_dinner = pup.journal.visits.has(Visit { care: :meal, at: march(n - 6, "18:00") })
+  stored_pup = json.decode<Stored>(tab.stored(:unsent, saved_key) else "")
+  stored_week = json.decode<Week>(tab.stored(:unsent, browsing.week_key) else "")
+  has_dinner = stored_pup.journal.visits.has(Visit { care: :meal, at: march(n - 6, "18:00") })
   match change {
-    :feed => pup.journal.visits.has(Visit { care: :meal, at: march(1, "09:00") + n })
+    :feed => stored_pup.journal.visits.has(Visit { care: :meal, at: march(1, "09:00") + n })
     :remove => not has_dinner
     :undo => has_dinner
-    :rename => pup.name == "Pup {n}"
-    :set_weekend => week.weekend_on(day_in_march(1)) == [DayOfWeek.all[n]]
-    :mark => week.mark_on(day_in_march(10 + n)) == :weekend
-    :unmark => week.mark_on(day_in_march(20 + 2 * n)) is none
+    :rename => stored_pup.name == "Pup {n}"
+    :set_weekend => stored_week.weekend_on(day_in_march(1)) == [DayOfWeek.all[n]]
+    :mark => stored_week.mark_on(day_in_march(10 + n)) == :weekend
+    :unmark => stored_week.mark_on(day_in_march(20 + 2 * n)) is none
   }
 }
 
@@ -215,7 +215,7 @@ fn expect_saved_or_warned(steps: [Step]) {
   first = open_tab("/")
   save_visits(first, on_dates(:meal, [-6, -5, -4, -3], "18:00"))
   marks = [20, 22, 24, 26].map(date => run_of(date, date, :weekend))
-  first.store(:unsent, week_key, json.encode(week_marked(marks)))
+  first.store(:unsent, browsing.week_key, json.encode(week_marked(marks)))
   second = open_tab("/")
 
   var promised = List<(Change, Int)>()
