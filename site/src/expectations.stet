@@ -74,56 +74,80 @@ pub fn awaited(habits: [Habit], visits: [Visit], week: Week, now: Int) -> List<E
   found
 }
 
-// The soonest visit that the pup will go to the door for, if it's busy until `free`. That may be
-// overdue already, and marks can put it weeks away.
+// The visit that "Next it expects…" names. It's the soonest that the pup will go to the door for,
+// if it's busy until `free`. That may be overdue already, and marks can put it weeks away.
 pub fn next(habits: [Habit], visits: [Visit], week: Week, now: Int, free: Int) -> Expectation? {
   proved require now <= free
   claim if result is some(said) { is_hoped_for(said.care, visits, week, max(said.due, free)) }
   claim skips_nothing(result, visits, week, exact_day(now), free)
 
   today = day_of(now)
-  var known_kinds: List<DayKind> = DayKind.all
+  (day, soonest) = try first_day_at_door(visits, week, today, free)
+  named = if day == today { soonest } else { soonest.by_todays_clock(habits, week, now) }
+
+  // A wait can run across 4 AM, where the pup may forget the habit or have only just learned it. It
+  // then names a time on the side where it has the habit.
+  arrival = max(named.due, free)
+  if day_of(arrival) == day or will_await(named.care, visits, week, arrival) {
+    named
+  } else {
+    Expectation { ..soonest, due: soonest.due.clamp(first_minute(day), last_minute(day)) }
+  }
+}
+
+// The first day on which the pup will go to the door if nobody comes, and that day's soonest visit.
+// Each day is learned afresh, since by then it may have forgotten a habit or moved it.
+fn first_day_at_door(visits: [Visit], week: Week, today: Int, free: Int) -> (Int, Expectation)? {
+  claim if result is some((day, soonest)) {
+    day >= today
+      and soonest
+        == soonest_during(day, routine.learn(visits, week, day).habits, visits, week, free)
+  }
+
+  claim result?.0 == today or skips_nothing(none, visits, week, today, free)
+
+  var kinds_with_habits: List<DayKind> = DayKind.all
   for day in today..today + routine.memory_span + 1 {
     invariant if day == today {
-      known_kinds == DayKind.all
+      kinds_with_habits == DayKind.all
     } else {
       skips_nothing(none, visits, week, today, free)
     }
 
-    // A wait may reach across 4 AM, from the day before or after.
-    if not [day - 1, day, day + 1].any(it => known_kinds.has(week.kind_of(it))) { continue }
-
-    // By that day it may have forgotten one of today's habits, or moved it.
-    by_then = routine.learn(visits, week, day).habits
+    if not may_have_a_wait(day, kinds_with_habits, week) { continue }
+    habits = routine.learn(visits, week, day).habits
+    if soonest_during(day, habits, visits, week, free) is some(soonest) { return (day, soonest) }
 
     // From tomorrow on it can only forget, so a kind of day that has no habit won't gain one.
     if day > today {
-      known_kinds.retain(kind => by_then.any(habit => habit.kind == kind))
+      kinds_with_habits.retain(kind => habits.any(habit => habit.kind == kind))
     }
-
-    expected = soonest_during(day, by_then, visits, week, free) else continue
-
-    // If it has only moved a little, the time that's on the clock today is still good.
-    on_the_clock = on_day(habits, week, day_of(expected.due)).first_where(
-      it => day > today
-        and it.care == expected.care
-        and it.wait_start() > now
-        and (it.due - expected.due).abs() <= near
-    )
-    said = on_the_clock else expected
-    meeting = max(said.due, free)
-    if day_of(meeting) == day { return said }
-
-    // This wait runs across 4 AM. If it only has the habit on this side, it names a time here.
-    other_side = routine.learn(visits, week, day_of(meeting)).habits
-    if awaited(other_side, visits, week, meeting).any(it => it.care == said.care) { return said }
-    return Expectation { ..expected, due: expected.due.clamp(first_minute(day), last_minute(day)) }
   }
 
   none
 }
 
-// The same for one of the pup's days, throughout which it has these habits.
+// A wait may reach across 4 AM, from the day before or after.
+fn may_have_a_wait(day: Int, kinds_with_habits: [DayKind], week: Week) -> Bool {
+  [day - 1, day, day + 1].any(it => kinds_with_habits.has(week.kind_of(it)))
+}
+
+// If a habit will only shift a little overnight, the time that's on the clock today is still good.
+// Naming that keeps the two from differing by a minute or so every evening.
+fn Expectation.by_todays_clock(self, todays_habits: [Habit], week: Week, now: Int) -> Expectation {
+  on_day(todays_habits, week, day_of(@due)).first_where(
+    it => it.care == @care and it.wait_start() > now and (it.due - @due).abs() <= near
+  ) else self
+}
+
+// Whether this care will be due at that time, by the habits that the pup will have then.
+fn will_await(care: Care, visits: [Visit], week: Week, time: Int) -> Bool {
+  habits = routine.learn(visits, week, day_of(time)).habits
+  awaited(habits, visits, week, time).any(it => it.care == care)
+}
+
+// The soonest visit that the pup will go to the door for during one of its days, if it has these
+// habits all that day and is busy until `free`. It may be due up to 45 minutes outside that day.
 fn soonest_during(
   day: Int,
   habits: [Habit],
