@@ -1,8 +1,14 @@
 // Finds the times of day that visits bunch round. These are only proposals, and routine.stet
 // decides which of them the pup may expect.
+//
+// - A *stretch* is a span of the clock, such as 5:30 to 7:00, on every day alike. It's 90 minutes
+//   long, unless it's cut short at a *divider* between two meals, walks or bedtimes of one day.
+// - A *bunch* is a stretch with each day's first visit in it. Many are tried, and they overlap.
+// - A *cluster* is a bunch that was chosen, and given a middle. It uses up its stretch's visits, so
+//   no visit is in two clusters.
 import ./days {
-  Minute, day_length, day_of, day_start, exact_day, exact_time, gap, into_day, is_within, minute_of,
-  time_on,
+  Minute, day_length, day_of, day_start, exact_day, exact_time, gap, hour, into_day, is_within,
+  minute_of, time_on,
 }
 import ./trios { Sighting, Trio }
 
@@ -12,20 +18,25 @@ part proofs/clusters
 pub const near = 45
 pub const days_to_learn = 3
 
-const width = 2 * near
+// The length of a stretch that no divider has cut short.
+const full_length = 2 * near
 
 pub data Cluster { middle: Minute, days: List<Int> }
 
-type Length = Int where 0 <= it <= width
+type Length = Int where 0 <= it <= full_length
 
-// The visits in one stretch of the clock. Each day that has any gives one offset, which is how long
-// after `start` its first came.
-type Bunch { start: Minute, length: Length = width, days: List<Int> = [], offsets: List<Int> = [] }
+// Each day with a visit in the stretch gives one offset, which is how long after `start` its first
+// came.
+type Bunch {
+  start: Minute,
+  length: Length = full_length,
+  days: List<Int> = [],
+  offsets: List<Int> = [],
+}
   claim has_no_repeats(@days) and @days.size == @offsets.size
-  claim every offset in @offsets { 0 <= offset <= width }
+  claim every offset in @offsets { 0 <= offset <= @length }
 
-// The clusters of `times` that fall on the days given, with the habits first. Each is found in a
-// stretch that's up to `width` minutes across, and no time is in two of them.
+// The clusters of `times` that fall on the days given, with the habits first.
 pub fn find(times: [Int], on_days: [Int]) -> List<Cluster> {
   proved require has_no_repeats(on_days)
   claim terminates
@@ -56,64 +67,102 @@ pub fn find(times: [Int], on_days: [Int]) -> List<Cluster> {
       unclaimed.retain(time => gap(minute_of(time), middle) > near)
     }
 
-    // A cluster's middle is inside its stretch, and so is beside each time that it takes.
+    // The middle and the stretch both lie in the 90 minutes from its start, so the middle is beside
+    // each time that the cluster takes.
     prove every time in before { unclaimed.has(time) or is_within(90, time, middle) }
   }
 }
 
-// Care that comes again over 45 minutes later is a second meal, walk or bedtime, and not the first
-// one moved. So the clock is divided between the two, where it has the widest gap between visits.
-// Each divider is the last minute before such a gap.
+// Care that comes again soon is a second meal, walk or bedtime, and not the first one moved. So the
+// clock is divided between the two. Each divider is the last minute of the earlier side.
 fn dividers_of(times: [Int]) -> List<Minute> {
   // Care that comes once a day is free to drift.
   claim result.is_empty() == every first in times {
     every second in times { not (45 < second - first <= 180) }
   }
 
-  times.filter_map(first => {
-    second = try times.filter(time => near < time - first <= 2 * width).min()
-    between = times.map(time => minute_of(time - first)).filter(it => it <= second - first).sorted()
-    var widest = 0
-    for i in 1..between.size - 1 {
-      if between[i + 1] - between[i] > between[widest + 1] - between[widest] { widest = i }
-    }
-
-    minute_of(first + between[widest])
-  })
+  times.filter_map(first => start_of_widest_gap(first, try repeat_of(first, times), times))
 }
 
-// The best bunch that's a habit, or else the best of all, and the offset of its middle. Away from
-// the mean only unclaimed times count, so a bunch can't move over to borrow another habit's visits.
+// The soonest time that's over 45 minutes and up to three hours after `first`.
+fn repeat_of(first: Int, times: [Int]) -> Int? {
+  claim (result is none) == every time in times { not (45 < time - first <= 180) }
+
+  times.filter(time => near < time - first <= 3 * hour).min()
+}
+
+// The minute of the visit before the widest gap that every day's visits leave on the clock between
+// `first` and `second`. Of two gaps that tie, it's the earlier.
+fn start_of_widest_gap(first: Int, second: Int, times: [Int]) -> Minute {
+  between = times.map(time => minute_of(time - first)).filter(it => it <= second - first).sorted()
+  var widest = 0
+  for i in 1..between.size - 1 {
+    if between[i + 1] - between[i] > between[widest + 1] - between[widest] { widest = i }
+  }
+
+  minute_of(first + between[widest])
+}
+
+// The bunch that makes the next cluster, and the offset of its middle.
 fn best_bunch(times: [Int], unclaimed: [Int], on_days: [Int], dividers: [Minute]) -> (Bunch, Int)? {
   proved require has_no_repeats(on_days)
   proved require every time in unclaimed { times.has(time) }
-  claim if result is some((_, offset)) { 0 <= offset <= width }
+  claim if result is some((_, offset)) { 0 <= offset <= full_length }
   claim if result is some((best, _)) { starts_at_one_of(best, unclaimed) }
   claim if is_regular(unclaimed, on_days) {
     result is some((best, offset)) and has_three_days(best.days, best.start, offset, times, on_days)
   }
 
-  (whole, at_dawn) = (ranked_bunches(unclaimed, on_days), dawn_bunches(unclaimed, on_days))
-  bunches = divided(whole, dividers)
+  (whole, whole_at_dawn) = (bunches_of(unclaimed, on_days), dawn_bunches(unclaimed, on_days))
+  (cut, cut_at_dawn) = (cut_short(whole, dividers), cut_short(whole_at_dawn, dividers))
 
-  // Three days always make a habit, so as a last resort one may reach across a divider.
-  candidates = bunches + divided(at_dawn, dividers) + whole + at_dawn
-  proof some_bunch_is_a_habit(candidates, unclaimed, on_days)
-  for at, bunch in candidates {
-    invariant every other in candidates[..at] { not could_be_habit(other, unclaimed, on_days) }
+  // The first choice is a habit that keeps to one side of every divider.
+  if best_habit(cut, times, unclaimed, on_days) is some(habit) { return habit }
+  if best_habit(cut_at_dawn, times, unclaimed, on_days) is some(habit) { return habit }
 
-    if bunch.days.size < days_to_learn { continue }
+  // Three days always make a habit, so the second choice is one that reaches across a divider.
+  if best_habit(whole, times, unclaimed, on_days) is some(habit) { return habit }
+  if best_habit(whole_at_dawn, times, unclaimed, on_days) is some(habit) { return habit }
+  proof some_bunch_is_a_habit(whole + whole_at_dawn, unclaimed, on_days)
+
+  // With no habit left, it's a hunch.
+  hunch = try cut.min_by(bunch => bunch.rank())
+  (hunch, hunch.mean())
+}
+
+// The best of these bunches that's a habit, and the offset of its middle. Away from the mean only
+// unclaimed times count, so a bunch can't move over to borrow another habit's visits.
+fn best_habit(bunches: [Bunch], times: [Int], unclaimed: [Int], on_days: [Int]) -> (Bunch, Int)? {
+  proved require every time in unclaimed { times.has(time) }
+  claim if result is some((best, offset)) {
+    bunches.has(best)
+      and 0 <= offset <= full_length
+      and has_three_days(best.days, best.start, offset, times, on_days)
+  }
+
+  claim if result is none {
+    every bunch in bunches { not could_be_habit(bunch, unclaimed, on_days) }
+  }
+
+  ranked =
+    bunches.filter(bunch => bunch.days.size >= days_to_learn).sorted_by(bunch => bunch.rank())
+  for at, bunch in ranked {
+    invariant every other in ranked[..at] { not could_be_habit(other, unclaimed, on_days) }
+
     if bunch.is_habit_at(bunch.mean(), times, on_days) { return (bunch, bunch.mean()) }
     if bunch.nearest_habit(unclaimed, on_days) is some(offset) { return (bunch, offset) }
   }
 
-  best = try bunches.first()
-  (best, best.mean())
+  none
 }
+
+// The lowest rank is the best. That's the most days, then the tightest, then the earliest in the
+// pup's day.
+fn Bunch.rank(self) -> (Int, Int, Minute) { (-@days.size, @scatter(), into_day(@start)) }
 
 // Any stretch can slide later until it starts at a visit without losing one, so only those starts
 // have to be tried, and each only once.
-fn ranked_bunches(times: [Int], on_days: [Int]) -> List<Bunch> {
+fn bunches_of(times: [Int], on_days: [Int]) -> List<Bunch> {
   proved require has_no_repeats(on_days)
   claim every bunch in result { starts_at_one_of(bunch, times) }
   claim has_every_stretch(result, times, on_days)
@@ -129,23 +178,7 @@ fn ranked_bunches(times: [Int], on_days: [Int]) -> List<Bunch> {
     if not starts.has(minute_of(time)) { starts.push(minute_of(time)) }
   }
 
-  ranked(starts.map(start => bunch_from(start, times, on_days)))
-}
-
-fn divided(bunches: [Bunch], dividers: [Minute]) -> List<Bunch> {
-  claim every part in result {
-    not part.offsets.is_empty() and any bunch in bunches { part.start == bunch.start }
-  }
-
-  ranked(bunches.map(bunch => bunch.up_to(dividers)))
-}
-
-// The stretches with the most days come first, then the tightest, then the earliest in the pup's
-// day.
-fn ranked(bunches: [Bunch]) -> List<Bunch> {
-  bunches
-    .filter(bunch => not bunch.offsets.is_empty())
-    .sorted_by(bunch => (-bunch.offsets.size, bunch.scatter(), into_day(bunch.start)))
+  starts.map(start => bunch_from(start, times, on_days)).filter(bunch => not bunch.days.is_empty())
 }
 
 // A habit soon after 4 AM may have a stretch that opens before that, on the day before its own.
@@ -154,10 +187,11 @@ fn dawn_bunches(times: [Int], on_days: [Int]) -> List<Bunch> {
   claim every bunch in result { starts_at_one_of(bunch, times) }
   claim has_every_dawn_stretch(result, times, on_days)
 
-  at_dawn =
-    times.filter(time => gap(minute_of(time), day_start) <= width and on_days.has(day_of(time)))
+  at_dawn = times.filter(
+    time => gap(minute_of(time), day_start) <= full_length and on_days.has(day_of(time))
+  )
   eves = on_days.map(day => day - 1)
-  bunches = ranked_bunches(at_dawn, eves)
+  bunches = bunches_of(at_dawn, eves)
 
   // Without this step, the proof takes a long search.
   prove every bunch in bunches {
@@ -179,7 +213,7 @@ fn bunch_from(start: Minute, times: [Int], on_days: [Int]) -> Bunch {
   var bunch = Bunch { start }
   for day in on_days {
     opens = time_on(day, start)
-    first = times.filter(time => opens <= time <= opens + width).min() else continue
+    first = times.filter(time => opens <= time <= opens + full_length).min() else continue
     bunch.days.push(day)
     bunch.offsets.push(first - opens)
   }
@@ -187,12 +221,29 @@ fn bunch_from(start: Minute, times: [Int], on_days: [Int]) -> Bunch {
   bunch
 }
 
-// The part of the bunch that's on this side of every divider. They're in the clock's order.
-fn Bunch.up_to(self, dividers: [Minute]) -> Bunch {
+// Ends each bunch at the first divider in its stretch, and drops any that's left with no visit.
+fn cut_short(bunches: [Bunch], dividers: [Minute]) -> List<Bunch> {
+  claim every part in result {
+    not part.days.is_empty() and any bunch in bunches { part.start == bunch.start }
+  }
+
+  bunches
+    .map(bunch => bunch.up_to(length_from(bunch.start, dividers)))
+    .filter(part => not part.days.is_empty())
+}
+
+// How long a stretch from `start` can be without crossing a divider. They're in the clock's order.
+fn length_from(start: Minute, dividers: [Minute]) -> Length {
+  if dividers.is_empty() { return full_length }
+
+  // A stretch can run past midnight, so after the clock's last divider comes its first.
+  next = dividers.get(dividers.partition_point(divider => divider < start)) else dividers[0]
+  min(minute_of(next - start), full_length)
+}
+
+fn Bunch.up_to(self, length: Length) -> Bunch {
   claim result.start == @start
 
-  next = dividers.get(dividers.partition_point(divider => divider < @start)) else dividers.first()
-  length = if next is some(divider) { min(minute_of(divider - @start), width) } else { width }
   var part = Bunch { start: @start, length }
   for i, offset in @offsets {
     if offset > length { continue }
@@ -203,16 +254,17 @@ fn Bunch.up_to(self, dividers: [Minute]) -> Bunch {
   part
 }
 
-// The nearest offset to the mean at which the bunch is a habit, or the earlier of two that tie. It
-// stays inside the stretch, since those are the visits that the habit will use up.
+// The nearest offset to the mean at which the bunch is a habit, or the earlier of two that tie.
+// This goes by the full length, even if the bunch was cut short. A divider settles which visits the
+// bunch has and uses up, but at about 4 AM the only minutes with three days may be past it.
 fn Bunch.nearest_habit(self, times: [Int], on_days: [Int]) -> Int? {
   claim if result is some(offset) { has_three_days(@days, @start, offset, times, on_days) }
-  claim if result is some(offset) { 0 <= offset <= width }
+  claim if result is some(offset) { 0 <= offset <= full_length }
   claim if could_be_habit(self, times, on_days) { result is not none }
 
   mean = @mean()
-  for distance in 0..width + 1 {
-    invariant every offset in 0..=width {
+  for distance in 0..full_length + 1 {
+    invariant every offset in 0..=full_length {
       if mean - distance < offset < mean + distance {
         not has_three_days(@days, @start, offset, times, on_days)
       }
@@ -220,7 +272,7 @@ fn Bunch.nearest_habit(self, times: [Int], on_days: [Int]) -> Int? {
 
     (earlier, later) = (mean - distance, mean + distance)
     if earlier >= 0 and @is_habit_at(earlier, times, on_days) { return earlier }
-    if later <= width and @is_habit_at(later, times, on_days) { return later }
+    if later <= full_length and @is_habit_at(later, times, on_days) { return later }
   }
 
   none
@@ -263,7 +315,7 @@ fn Bunch.cluster_at(self, offset: Int) -> Cluster {
 
 // This is rounded to the nearest minute.
 fn Bunch.mean(self) -> Int {
-  claim 0 <= result <= width
+  claim 0 <= result <= full_length
 
   (@offsets.sum() + @offsets.size / 2) / @offsets.size
 }

@@ -441,6 +441,13 @@ test "a dinner still drifts if there's a breakfast, or a snack well before it" {
   expect expected(other + dinners, 8)[1..] == [clock("18:34")]
 }
 
+// The divider is at 4:05, and no minute before 4:40 is near a meal on each of the three days.
+test "at about 4 AM, a habit may be past the divider that ends its cluster" {
+  tuesday = on_dates(:meal, [2], "03:10") + on_dates(:meal, [2], "05:25")
+  learned = routine_on(8, on_dates(:meal, [1, 3], "04:05") + tuesday)
+  expect summary(learned.habits) == [(clock("04:40"), 3)] and learned.hunches.is_empty()
+}
+
 test "until either of two meals has three days, they can make one habit between them" {
   meals = on_dates(:meal, [1, 2], "16:40") + on_dates(:meal, [2, 3], "18:00")
   expect summary(routine_on(3, meals).habits) == [(clock("17:15"), 3)]

@@ -58,7 +58,7 @@ pub spec fn on_three(days: [Int], holds: fn(Int) -> Bool) -> Bool {
 }
 
 spec fn is_in_stretch(time: Int, day: Int, start: Int) -> Bool {
-  0 <= time - exact_time(day, start) <= width
+  0 <= time - exact_time(day, start) <= full_length
 }
 
 spec fn starts_at_one_of(bunch: Bunch, times: [Int]) -> Bool {
@@ -72,7 +72,7 @@ spec fn could_be_habit(bunch: Bunch, times: [Int], on_days: [Int]) -> Bool {
 }
 
 spec fn is_at_dawn(time: Int, on_days: [Int]) -> Bool {
-  (time.floor_mod(day_length) - day_start).abs() <= width and on_days.has(exact_day(time))
+  (time.floor_mod(day_length) - day_start).abs() <= full_length and on_days.has(exact_day(time))
 }
 
 // The bunch has every day on which there's a time in its stretch.
