@@ -10,7 +10,7 @@ import ./days {
   Minute, day_length, day_of, day_start, exact_day, exact_time, gap, hour, into_day, is_within,
   minute_of, time_on,
 }
-import ./trios { Sighting, Trio }
+import ./proofs/trios { Sighting, Trio }
 
 part proofs/clusters
 

@@ -5,7 +5,7 @@ import ./days { DayKind, day_of, exact_day, hour, is_within, minute_of }
 import ./expectations { Expectation, is_nearly_dinner }
 import ./journal { Care, Journal, Time, Visit }
 import ./routine { Habit, Routine }
-import ./trios { Sighting, Trio }
+import ./proofs/trios { Sighting, Trio }
 import ./week { Week }
 
 part proofs/pup
@@ -127,43 +127,4 @@ fn Pup.free_at(self) -> Int {
 // No visit is due about now, not even one that has already come.
 pub fn Pup.is_usually_alone(self) -> Bool {
   expectations.awaited(@routine.habits, [], @week, @now).is_empty()
-}
-
-// What the pup does in every case. This calls none of the code that it checks, and has its own
-// copy of each number.
-spec fn behaves(
-  activity: Activity,
-  awaited: Expectation?,
-  habits: [Habit],
-  visits: [Visit],
-  week: Week,
-  now: Int,
-  is_calm: Bool,
-) -> Bool {
-  if was_last(:meal, 10, visits, now) { return activity == :eating and awaited is none }
-  if was_last(:walk, 20, visits, now) { return activity == :walking and awaited is none }
-  if was_last(:bedtime, 90, visits, now) { return activity == :sleeping and awaited is none }
-
-  if any it: Expectation { is_nearly_dinner(it, habits, visits, week, now) } {
-    return activity == (if is_calm { :waiting } else { :howling })
-      and awaited is some(it)
-      and is_nearly_dinner(it, habits, visits, week, now)
-  }
-
-  if any it: Expectation { expectations.is_awaited(it, habits, visits, week, now) } {
-    return activity == :waiting
-      and awaited is some(it)
-      and expectations.is_awaited(it, habits, visits, week, now)
-  }
-
-  if was_last(:bedtime, 8 * 60, visits, now) { return activity == :sleeping and awaited is none }
-
-  is_alone = every visit in visits { now - visit.at >= 45 }
-  knows_the_day = any habit in habits { habit.kind == week.exact_kind(exact_day(now)) }
-  awaited is none and activity == if is_alone and knows_the_day { :napping } else { :playing }
-}
-
-// The last visit was this care, less than so many minutes ago.
-spec fn was_last(care: Care, minutes: Int, visits: [Visit], now: Int) -> Bool {
-  visits.last() is some(last) and last.care == care and now - last.at < minutes
 }

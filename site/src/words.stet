@@ -8,6 +8,8 @@ import ./expectations { Expectation }
 import ./journal { Care, Time }
 import ./week { Run }
 
+part proofs/words
+
 pub fn clock_time(minute: Minute) -> Text {
   locale.time(time.TimeOfDay.from_ms_since_midnight(minute * 60_000))
 }
@@ -65,11 +67,6 @@ pub fn ago(at: Int, now: Int) -> Text {
   if minutes < hour { return "{minutes} min ago" }
   if minutes < 2 * day_length { return "{(minutes / hour).with_noun("hour", "hours")} ago" }
   "{day_of(now) - day_of(at)} days ago"
-}
-
-pub proof fn one_day_has_one_age(earlier: Time, later: Time, now: Time) {
-  require earlier <= later <= now - 48 * hour and day_of(earlier) == day_of(later)
-  claim ago(earlier, now) == ago(later, now)
 }
 
 pub table plural(care: Care) -> Str {

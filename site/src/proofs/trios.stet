@@ -1,5 +1,5 @@
 // What the claims mean by "near one time on three different days". None of this is built.
-import ./days { Minute, exact_time, is_within }
+import ../days { Minute, exact_time, is_within }
 
 // The time of a visit, and the day that it's put forward for.
 pub spec data Sighting { day: Int, time: Int }
