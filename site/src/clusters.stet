@@ -288,7 +288,7 @@ fn Bunch.is_habit_at(self, offset: Int, times: [Int], on_days: [Int]) -> Bool {
 
   prove has_no_repeats(seen_on)
   prove every day in seen_on {
-    @days.has(day) and counts(exact_time(day, @start) + offset, times, on_days)
+    @days.has(day) and is_met_on_a_given_day(exact_time(day, @start) + offset, times, on_days)
   }
 
   prove if seen_on.size >= 3 {

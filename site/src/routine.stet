@@ -89,7 +89,7 @@ pub fn Habit.will_last(self, visits: [Visit], week: Week, today: Int) -> Bool {
 
 // The days of one kind that the pup's memory reaches back over, latest first.
 pub fn remembered_days(visits: [Visit], week: Week, kind: DayKind, today: Int) -> List<Int> {
-  claim are_different(result) and every day in result { week.kind_of(day) == kind }
+  claim is_latest_first(result) and every day in result { week.kind_of(day) == kind }
   claim every day: Int {
     result.has(day) == is_remembered(day, kind, visits, week, today)
   }
@@ -136,11 +136,11 @@ fn remembered_times(visits: [Visit], care: Care, remembered: [Int]) -> List<Int>
 
 // The habits and hunches of one care, on one kind of day.
 fn patterns(care: Care, kind: DayKind, times: [Int], remembered: [Int]) -> List<Habit> {
-  proved require are_different(remembered)
+  proved require is_latest_first(remembered)
   claim every habit in result {
     habit.care == care
       and habit.kind == kind
-      and are_different(habit.days)
+      and is_latest_first(habit.days)
       and every day in habit.days {
         remembered.has(day) and has_time_near(day, habit.minute, times)
       }
@@ -161,7 +161,7 @@ fn patterns(care: Care, kind: DayKind, times: [Int], remembered: [Int]) -> List<
 
 // Those of a cluster's days on which the care really came near its middle.
 fn days_near(cluster: Cluster, times: [Int], remembered: [Int]) -> List<Int> {
-  claim if are_different(remembered) { are_different(result) }
+  claim if is_latest_first(remembered) { is_latest_first(result) }
   claim if clusters.has_three_days(cluster.days, cluster.middle, 0, times, remembered) {
     result.size >= 3
   }

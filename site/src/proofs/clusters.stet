@@ -34,10 +34,11 @@ pub spec fn has_three_days(
   times: [Int],
   on_days: [Int],
 ) -> Bool {
-  on_three(days, day => counts(exact_time(day, minute) + offset, times, on_days))
+  on_three(days, day => is_met_on_a_given_day(exact_time(day, minute) + offset, times, on_days))
 }
 
-pub spec fn counts(due: Int, times: [Int], on_days: [Int]) -> Bool {
+// `due` falls on one of `on_days`, and one of the times is within 45 minutes of it.
+pub spec fn is_met_on_a_given_day(due: Int, times: [Int], on_days: [Int]) -> Bool {
   on_days.has(exact_day(due)) and any time in times { -45 <= time - due <= 45 }
 }
 
@@ -162,9 +163,9 @@ proof fn the_earliest_starts_a_bunch(bunches: [Bunch], times: [Int], on_days: [I
 
   // The habit can be at `minute`, or at the stretch's start if that's later.
   offset = max(-late, 0)
-  prove counts(exact_time(first.day + shift, start) + offset, times, on_days)
-  prove counts(exact_time(second.day + shift, start) + offset, times, on_days)
-  prove counts(exact_time(third.day + shift, start) + offset, times, on_days)
+  prove is_met_on_a_given_day(exact_time(first.day + shift, start) + offset, times, on_days)
+  prove is_met_on_a_given_day(exact_time(second.day + shift, start) + offset, times, on_days)
+  prove is_met_on_a_given_day(exact_time(third.day + shift, start) + offset, times, on_days)
   if shift == -1 {
     prove is_at_dawn(first.time, on_days)
     prove is_at_dawn(second.time, on_days)

@@ -36,7 +36,7 @@ pub spec fn is_earned(habit: Habit, visits: [Visit], week: Week, today: Int) -> 
 }
 
 spec fn has_true_days(habit: Habit, visits: [Visit], week: Week, today: Int) -> Bool {
-  are_different(habit.days) and every day in habit.days {
+  is_latest_first(habit.days) and every day in habit.days {
     is_remembered(day, habit.kind, visits, week, today)
       and any visit in visits { teaches(visit, habit, day, week) }
   }
@@ -54,9 +54,10 @@ spec fn has_time_near(day: Int, minute: Minute, times: [Int]) -> Bool {
   any time in times { -45 <= time - exact_time(day, minute) <= 45 }
 }
 
-spec fn are_different(latest_first: [Int]) -> Bool {
-  every i in 0..latest_first.size {
-    every j in 0..i { latest_first[i] < latest_first[j] }
+// The order is strict, so the days are all different too.
+spec fn is_latest_first(days: [Int]) -> Bool {
+  every i in 0..days.size {
+    every j in 0..i { days[i] < days[j] }
   }
 }
 
