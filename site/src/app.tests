@@ -1,11 +1,13 @@
 import json
-import test_tabs { TabStorageArea, css, open_blank_tab, open_tab, wait }
+import test_tabs { TabStorageArea, css, open_tab, wait }
 import ./browsing {
-  last_week, mark_in, marks_in, open_my_week, week_key, open_in, open_later, open_with, read,
-  saved_key, story_in,
+  mark_in, marks_in, open_in, open_later, open_my_week, open_with, read, saved_key, story_in,
+  week_key,
 }
-import ./helpers { dinners_and_snacks, march, on_dates, run_of, week_marked }
 import ./days { DayKind }
+import ./helpers {
+  dinners_and_snacks, last_week, last_weeks_routine, march, on_dates, run_of, week_marked,
+}
 
 with test_tabs
 
@@ -58,7 +60,7 @@ test "a snack leaves dinner on the clock" {
 }
 
 test "two dinners are one habit once no day has both, and Undo parts them again" {
-  tab = open_with(on_dates(:meal, [-6, -5, -4], "18:00") + on_dates(:meal, [-4, -3, -2], "19:25"))
+  tab = open_with(on_dates(:meal, [-6, -5, -4], "18:00") + last_week(:meal, "19:25"))
   both: List<Text> = ["Dinner 6:00 PM seen on 3 days", "Dinner 7:25 PM seen on 3 days"]
   expect read(tab, ".routine li") == both
   tab.click(css(".diary summary"))
@@ -69,7 +71,7 @@ test "two dinners are one habit once no day has both, and Undo parts them again"
 }
 
 test "just after dinner, it says that the walk is next, and then waits for it" {
-  tab = open_later(last_week() + on_dates(:walk, [-4, -3, -2], "18:30"), march(1, "18:00"))
+  tab = open_later(last_weeks_routine() + last_week(:walk, "18:30"), march(1, "18:00"))
   tab.click("Feed")
   expect story_in(tab) == "Juniper is wolfing it down. Next it expects a walk, at 6:30 PM."
   wait(10m)
@@ -78,7 +80,7 @@ test "just after dinner, it says that the walk is next, and then waits for it" {
 
 test "it naps through the afternoon, and howls just before dinner" {
   set_time_limit(240s)
-  tab = open_with(last_week())
+  tab = open_with(last_weeks_routine())
   wait(5h)
   expect story_in(tab)
     == "Juniper is napping by the stove. You're usually away now. Next it expects dinner, at 6:00 PM."
@@ -90,8 +92,8 @@ test "it naps through the afternoon, and howls just before dinner" {
 test "time away has the same effect whether the page was open or closed" {
   set_time_limit(960s)
   away = each(1h, 8h + 55m, 57h)
-  left_open = open_with(last_week(), browser: "open")
-  closed = open_with(last_week(), browser: "closed")
+  left_open = open_with(last_weeks_routine(), browser: "open")
+  closed = open_with(last_weeks_routine(), browser: "closed")
   left_open.click("Feed")
   closed.click("Feed")
   saved = left_open.stored(:unsent, saved_key)
@@ -141,7 +143,7 @@ test "a save that can't be read is reported, and a new pup takes over" {
 }
 
 test "the tab's title calls you to the door, even from the background" {
-  tab = open_with(last_week())
+  tab = open_with(last_weeks_routine())
   expect tab.title() == "The Dinnertime Wolf"
   tab.hide()
   wait(1h)
@@ -157,7 +159,7 @@ test "the sound starts off, and can be turned on and off" {
 }
 
 test "both pups fit a small phone" {
-  tab = open_with(last_week())
+  tab = open_with(last_weeks_routine())
   tab.resize(340, 700)
   tab.click(css(".diary summary"))
   expect not tab.overflows_horizontally(css("html"))
@@ -210,5 +212,5 @@ test "a three-year-old pup can have every date marked, as 731 rows or as one" {
 
 test "the page stands up to someone pressing things at random" {
   set_time_limit(240s)
-  open_with(last_week()).run_random_steps(60)
+  open_with(last_weeks_routine()).run_random_steps(60)
 }

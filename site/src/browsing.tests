@@ -1,22 +1,12 @@
 // What the page tests share. Their clock starts on Monday, March 1, 2027, at nine in the morning.
 import json
 import test_tabs { BrowserTab, css, open_blank_tab, open_tab, wait }
-import ./helpers { journal_of, march, on_dates }
+import ./helpers { journal_of, march }
 import ./journal { Visit }
 
 pub const saved_key = "dinnertime-wolf"
 pub const week_key = "dinnertime-wolf.week"
 pub const calm_key = "dinnertime-wolf.calm"
-
-// Dates of 0 and below count back into February.
-pub const last_wednesday_to_friday: List<Int> = [-4, -3, -2]
-
-// A walk at 10 AM, dinner at 6 PM and bed at 10:30 PM.
-pub fn last_week() -> List<Visit> {
-  on_dates(:walk, last_wednesday_to_friday, "10:00")
-    + on_dates(:meal, last_wednesday_to_friday, "18:00")
-    + on_dates(:bedtime, last_wednesday_to_friday, "22:30")
-}
 
 // The page hears this as another tab's save.
 pub fn save_visits(tab: BrowserTab, visits: [Visit]) {

@@ -1,14 +1,11 @@
 // Petting a howling pup calms it.
 import test_tabs { BrowserTab, css, wait }
-import ./browsing { last_wednesday_to_friday, open_later, practice_as, read, saved_key, story_in }
-import ./helpers { march, on_dates }
-import ./journal { Visit }
+import ./browsing { open_later, practice_as, read, saved_key, story_in }
+import ./helpers { last_week, last_weeks_dinners, march, on_dates }
 
 with test_tabs
 
-fn dinners() -> List<Visit> { on_dates(:meal, last_wednesday_to_friday, "18:00") }
-
-fn open_at(time: Str) -> BrowserTab { open_later(dinners(), march(1, time)) }
+fn open_at(time: Str) -> BrowserTab { open_later(last_weeks_dinners(), march(1, time)) }
 
 // The headline, the tab's title and the picture all have it at the door, with its bowl.
 fn expect_at_door(tab: BrowserTab, doing: Str) {
@@ -81,10 +78,7 @@ test "calming isn't a visit, and it howls as usual the next day" {
 }
 
 test "it howls for a second dinner that evening, and can be calmed again" {
-  tab = open_later(
-    dinners() + on_dates(:meal, last_wednesday_to_friday, "19:40"),
-    march(1, "17:52"),
-  )
+  tab = open_later(last_weeks_dinners() + last_week(:meal, "19:40"), march(1, "17:52"))
   tab.click("Pet Juniper")
   wait(1h + 38m)
   expect story_in(tab)
@@ -94,7 +88,7 @@ test "it howls for a second dinner that evening, and can be calmed again" {
 }
 
 test "a calm carries on through midnight" {
-  tab = open_later(on_dates(:meal, last_wednesday_to_friday, "00:05"), march(1, "23:57"))
+  tab = open_later(last_week(:meal, "00:05"), march(1, "23:57"))
   expect_at_door(tab, "howling")
   tab.click("Pet Juniper")
   for (pause, time) in [(0m, "11:57 PM"), (3m, "12:00 AM"), (4m, "12:04 AM")] {

@@ -1,6 +1,6 @@
-import test_tabs { BrowserTab, css, in_row, open_tab, wait }
-import ./browsing { last_wednesday_to_friday, open_with, practice_as, read, saved_key }
-import ./helpers { march, on_dates }
+import test_tabs { BrowserTab, css, in_row, open_tab }
+import ./browsing { open_with, practice_as, read, saved_key }
+import ./helpers { last_weeks_dinners, march, on_dates }
 
 with test_tabs
 
@@ -39,7 +39,7 @@ test "a meal is breakfast from 4 AM, lunch from 11 and dinner from 4 PM" {
 }
 
 test "removing one of three dinners unlearns the habit, and Undo brings it back" {
-  tab = open_diary(on_dates(:meal, last_wednesday_to_friday, "18:00"))
+  tab = open_diary(last_weeks_dinners())
   tab.click(in_row("Thursday (weekday)", css("button")))
   expect read(tab, ".routine li") == ["Dinner 6:00 PM a hunch, 2 of 3 days"]
   expect not tab.has_text(css(".diary"), "Thursday")
@@ -49,7 +49,7 @@ test "removing one of three dinners unlearns the habit, and Undo brings it back"
 }
 
 test "only the latest removal can be undone" {
-  tab = open_diary(on_dates(:meal, last_wednesday_to_friday, "18:00"))
+  tab = open_diary(last_weeks_dinners())
   for date in [24, 25] { tab.click("Remove Dinner, Feb {date}, 2027, 6:00 PM") }
 
   expect tab.count(css("button", text: "Undo")) == 1

@@ -9,7 +9,8 @@ pub fn clock(text: Str) -> Minute {
   read.hour * 60 + read.minute
 }
 
-// A time on a date in March 2027, whose first day is a Monday. Later dates run on into April.
+// A time on a date in March 2027, whose first day is a Monday. Later dates run on into April, and
+// dates of 0 and below count back into February.
 pub fn march(date: Int, time_of_day: Str) -> Int {
   first = time.Date { year: 2027, month: 3, day: 1 }
   (first.day_number() + date - 1) * 1440 + clock(time_of_day)
@@ -24,6 +25,17 @@ pub fn run_of(first: Int, last: Int, kind: DayKind) -> Run {
 // The same care at the same time on each of these dates in March.
 pub fn on_dates(care: Care, dates: [Int], time_of_day: Str) -> List<Visit> {
   dates.map(date => Visit { care, at: march(date, time_of_day) })
+}
+
+// The same care at the same time on February 24, 25 and 26, which is just enough for a habit.
+pub fn last_week(care: Care, time_of_day: Str) -> List<Visit> {
+  on_dates(care, [-4, -3, -2], time_of_day)
+}
+
+pub fn last_weeks_dinners() -> List<Visit> { last_week(:meal, "18:00") }
+
+pub fn last_weeks_routine() -> List<Visit> {
+  last_week(:walk, "10:00") + last_weeks_dinners() + last_week(:bedtime, "22:30")
 }
 
 // February 15 to 19 and 22 to 26.

@@ -1,10 +1,10 @@
 import json
 import test_tabs { BrowserTab, TabStorageArea, css, in_row, open_blank_tab, open_tab }
 import ./browsing {
-  calm_key, last_wednesday_to_friday, last_week, mark_in, marks_in, save_mark, open_later,
-  open_my_week, read, save_visits, save_weekend, saved_key, tick_only, ticked_in, week_key,
+  calm_key, mark_in, marks_in, open_later, open_my_week, read, save_mark, save_visits, save_weekend,
+  saved_key, tick_only, ticked_in, week_key,
 }
-import ./helpers { journal_of, march, on_dates }
+import ./helpers { journal_of, last_weeks_dinners, last_weeks_routine, march }
 import ./saving { SavedPup }
 
 with test_tabs
@@ -105,7 +105,7 @@ const new_pup_warning = "The pup saved in this browser couldn't be read, so this
 
 test "a damaged save gives a new pup, and not the one from before it was carried over" {
   tab = open_blank_tab()
-  dinners = journal_of(on_dates(:meal, last_wednesday_to_friday, "18:00"))
+  dinners = journal_of(last_weeks_dinners())
   tab.store(:local, saved_key, json.encode(SavedPup { name: "Moss", journal: dinners }))
   tab.visit("/")
   for button in ["Walk", "Tuck in"] { tab.click(button) }
@@ -311,7 +311,7 @@ test "two tabs on an older save share visits and marks, until starting over" {
   expect all_kept(first) == [new_save, new_week]
 }
 
-fn open_while_howling() -> BrowserTab { open_later(last_week(), march(1, "17:52")) }
+fn open_while_howling() -> BrowserTab { open_later(last_weeks_routine(), march(1, "17:52")) }
 
 test "a calm reaches another tab, loses none of its visits, and outlasts a killed browser" {
   (first, second) = (open_while_howling(), open_tab("/"))
@@ -352,7 +352,7 @@ test "petting calms it even with storage full, and starting over in either tab e
   for tab in [first, second] { expect read(tab, "main") == read(fresh, "main") }
 
   first.set_storage_full(false)
-  save_visits(first, last_week())
+  save_visits(first, last_weeks_routine())
   expect second.is_visible("Juniper is howling at the door")
 
   // No tab can reach what another couldn't save, but a real new pup can't howl for days.

@@ -1,9 +1,9 @@
 import test_tabs { BrowserTab, css, open_tab, wait }
 import ./browsing {
-  last_wednesday_to_friday, mark_in, marks_in, save_mark, saved_key, week_key, open_later,
-  open_my_week, open_with, read, save_weekend, story_in, tick_only, ticked_in,
+  mark_in, marks_in, open_later, open_my_week, read, save_mark, save_weekend, saved_key, story_in,
+  tick_only, ticked_in,
 }
-import ./helpers { march, on_dates }
+import ./helpers { last_weeks_dinners, march, on_dates }
 import ./journal { Visit }
 
 with test_tabs
@@ -137,13 +137,11 @@ test "practice ignores my week, has no My week, and leaves mine as it was" {
   expect read(tab, ".routine .week") == ["The usual weekend is Friday."]
 }
 
-fn dinners() -> List<Visit> { on_dates(:meal, last_wednesday_to_friday, "18:00") }
-
 fn counts_as_in(tab: BrowserTab) -> List<Text> { read(tab, ".diary td:nth-child(3)") }
 
 test "marking one of three dinners' days makes two hunches, until the mark is removed" {
   set_time_limit(240s)
-  tab = open_later(dinners(), march(1, "17:55"))
+  tab = open_later(last_weeks_dinners(), march(1, "17:55"))
   tab.click(css(".diary summary"))
   (howling, saved) = (read(tab, "main"), tab.stored(:unsent, saved_key))
   expect tab.is_visible("Juniper is howling at the door")
@@ -161,7 +159,7 @@ test "marking one of three dinners' days makes two hunches, until the mark is re
 }
 
 test "on holiday it plays and misses nothing, and it howls on the first day back" {
-  tab = open_later(dinners(), march(1, "17:55"))
+  tab = open_later(last_weeks_dinners(), march(1, "17:55"))
   save_mark(tab, "2027-03-01", "2027-03-12", "Weekend")
   expect story_in(tab)
     == "Juniper is playing on the rug. Next it expects dinner, on Mar 15 at 6:00 PM."
@@ -187,7 +185,7 @@ test "the clock turns with today's mark, even after a look at the other tab" {
 }
 
 test "it names a visit that's weeks off, unless it will have forgotten by then" {
-  tab = open_later(dinners(), march(1, "17:55"))
+  tab = open_later(last_weeks_dinners(), march(1, "17:55"))
   save_mark(tab, "2027-03-01", "2027-03-30", "Weekend")
   expect read(tab, ".story p") == ["Next it expects dinner, on Mar 31 at 6:00 PM."]
   save_mark(tab, "2027-03-01", "2027-03-31", "Weekend")

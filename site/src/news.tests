@@ -1,6 +1,6 @@
 import test_tabs { open_tab, wait }
-import ./browsing { last_week, open_later, open_with, read }
-import ./helpers { march, on_dates, ten_weekdays }
+import ./browsing { open_later, open_with, read }
+import ./helpers { last_weeks_routine, march, on_dates, ten_weekdays }
 
 with test_tabs
 
@@ -44,7 +44,7 @@ test "a weekly walk isn't called a habit, unless it will still be one next time"
 }
 
 test "missed visits are told until the next one" {
-  tab = open_with(last_week())
+  tab = open_with(last_weeks_routine())
   tab.close()
   wait(10h)
   later = open_tab("/")
@@ -56,7 +56,7 @@ test "missed visits are told until the next one" {
 }
 
 test "three missed visits are each named, and a fourth has them summed up" {
-  tab = open_later(last_week(), march(2, "10:45"))
+  tab = open_later(last_weeks_routine(), march(2, "10:45"))
   expect read(tab, ".news p") == [
     "While you were away: Juniper hoped for a walk on Monday at 10:00 AM, dinner on Monday at 6:00 PM, and bedtime on Monday at 10:30 PM. All is forgiven.",
   ]
@@ -67,7 +67,7 @@ test "three missed visits are each named, and a fourth has them summed up" {
 }
 
 test "a long absence is summed up, and the routine is forgotten" {
-  open_with(last_week()).close()
+  open_with(last_weeks_routine()).close()
   wait(24h * 70)
   tab = open_tab("/")
 

@@ -1,5 +1,6 @@
 import test_tabs { BrowserTab, css, wait }
-import ./browsing { last_week, open_with, practice_as, read, saved_key, story_in }
+import ./browsing { open_with, practice_as, read, saved_key, story_in }
+import ./helpers { last_weeks_routine }
 
 with test_tabs
 
@@ -74,7 +75,7 @@ test "the month stands still while it's paused or out of sight" {
 }
 
 test "practice leaves the real pup alone" {
-  tab = open_with(last_week())
+  tab = open_with(last_weeks_routine())
   (screen, saved) = (tab.screen(), tab.stored(:unsent, saved_key))
   tab.click("Practice month")
   wait(2s)

@@ -1,6 +1,7 @@
 import ./days { Minute, day_start, time_on }
 import ./helpers {
-  AnyWeek, clock, dinners_and_snacks, journal_of, march, on_dates, run_of, week_marked,
+  AnyWeek, clock, dinners_and_snacks, journal_of, last_weeks_dinners, march, on_dates, run_of,
+  week_marked,
 }
 
 // Some care at one time of day, on a few dates running.
@@ -229,7 +230,7 @@ test "if it will forget a habit at 4 AM, halfway through the wait, it names that
 }
 
 test "it looks past a long holiday, for as long as it will remember" {
-  logged = journal_of(on_dates(:meal, [-4, -3, -2], "18:00"))
+  logged = journal_of(last_weeks_dinners())
   (last, due) = each((12, some(march(15, "18:00"))), (30, some(march(31, "18:00"))), (31, none))
   pup = Pup.at(logged, week_marked([run_of(1, last, :weekend)]), march(1, "17:55"))
   expect pup.activity == :playing and pup.next_expected()?.due == due

@@ -1,5 +1,6 @@
-import test_tabs { BrowserTab, css, open_tab }
-import ./browsing { last_week, open_with, read }
+import test_tabs { BrowserTab, css }
+import ./browsing { open_with, read }
+import ./helpers { last_weeks_routine }
 
 with test_tabs
 
@@ -9,7 +10,7 @@ fn choose(tab: BrowserTab, item: Str) {
 }
 
 test "a new name is kept along with the diary, but a blank or canceled one isn't" {
-  tab = open_with(last_week())
+  tab = open_with(last_weeks_routine())
   choose(tab, "Rename…")
   tab.type("Your pup's name", "  ")
   tab.press("enter")
@@ -25,7 +26,7 @@ test "a new name is kept along with the diary, but a blank or canceled one isn't
 }
 
 test "starting over asks first, and leaves nothing to undo" {
-  tab = open_with(last_week())
+  tab = open_with(last_weeks_routine())
   tab.click(css(".diary summary"))
   tab.click(css(`[aria-label^="Remove Walk, Feb 24"]`))
   choose(tab, "Start over…")

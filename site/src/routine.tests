@@ -13,13 +13,13 @@ type DawnMeals = List<DawnMeal> where it.size <= 12
 
 // Meals on a few weekdays running, up to three hours from the usual time. The offset is in tens of
 // minutes, so that clusters often tie.
-data Run {
+data Streak {
   from: Int where 1 <= it <= 3,
   days: Int where 1 <= it <= 3,
   tens: Int where -18 <= it <= 18,
 }
 
-type Runs = List<Run> where it.size <= 6
+type Streaks = List<Streak> where it.size <= 6
 
 // One day's meal, and the second helping that may follow it so many minutes later.
 data Sitting { offset: Wobble, more_after: Pause? }
@@ -208,16 +208,16 @@ test "nothing else that it learns of a care is within 45 minutes of a habit" (
 }
 
 // What these meals teach, with each time counted from the one that they're round.
-fn learned_round(usual: Minute, runs: [Run]) -> List<Habit> {
-  visits = runs.flat_map(
-    run => List.filled_by(run.days, i => meal_near(usual, run.from + i, 10 * run.tens))
+fn learned_round(usual: Minute, streaks: [Streak]) -> List<Habit> {
+  visits = streaks.flat_map(
+    streak => List.filled_by(streak.days, i => meal_near(usual, streak.from + i, 10 * streak.tens))
   )
   learned = routine_on(8, visits)
   (learned.habits + learned.hunches).map(it => Habit { ..it, minute: minute_of(it.minute - usual) })
 }
 
-test "meals round midnight teach just what the same meals round noon do" (runs: Runs) {
-  expect learned_round(clock("00:00"), runs) == learned_round(clock("12:00"), runs)
+test "meals round midnight teach just what the same meals round noon do" (streaks: Streaks) {
+  expect learned_round(clock("00:00"), streaks) == learned_round(clock("12:00"), streaks)
 }
 
 test "visits on both sides of four in the morning make one habit too" {

@@ -1,6 +1,6 @@
 import test_tabs { css, open_tab, wait }
-import ./browsing { last_wednesday_to_friday, last_week, open_with, read }
-import ./helpers { on_dates }
+import ./browsing { open_with, read }
+import ./helpers { last_week, last_weeks_dinners, last_weeks_routine, on_dates }
 
 with test_tabs
 
@@ -14,7 +14,7 @@ test "a third meal turns a hunch into a habit, at the average time" {
 }
 
 test "weekends have a clock of their own" {
-  tab = open_with(last_week() + on_dates(:meal, [-7, -1, 0], "12:30"))
+  tab = open_with(last_weeks_routine() + on_dates(:meal, [-7, -1, 0], "12:30"))
   expect read(tab, ".routine li") == [
     "Walk 10:00 AM seen on 3 days",
     "Dinner 6:00 PM seen on 3 days",
@@ -28,7 +28,7 @@ test "weekends have a clock of their own" {
 
 // Forty-five minutes is 11.25 degrees, whose sine is 0.1951 and whose cosine is 0.9808.
 test "six in the evening is drawn on the left, with a nap round the rest of the clock" {
-  tab = open_with(on_dates(:meal, last_wednesday_to_friday, "18:00"))
+  tab = open_with(last_weeks_dinners())
   expect tab.attribute(css(".dial .habit.meal"), "d") == "M68.6 226.1 A134 134 0 0 1 68.6 173.9"
   expect tab.attribute(css(".dial .nap"), "d") == "M46.0 169.4 A157 157 0 1 1 46.0 230.6"
   expect tab.attribute(css(".dial .howl"), "y") == "203.4"
@@ -43,7 +43,7 @@ test "a midnight habit is one arc across the top" {
 }
 
 test "there's no nap between waits that overlap" {
-  tab = open_with(last_week() + on_dates(:walk, last_wednesday_to_friday, "18:00"))
+  tab = open_with(last_weeks_routine() + last_week(:walk, "18:00"))
   expect tab.count(css(".dial .habit")) == 4 and tab.count(css(".dial .nap")) == 3
 }
 

@@ -2,11 +2,13 @@
 import json { Json }
 import test_tabs { BrowserTab, TabStorageArea, css, open_tab, wait }
 import ./browsing {
-  last_wednesday_to_friday, marks_in, open_later, open_my_week, open_with, read, save_mark,
-  save_visits, save_weekend, saved_key, ticked_in,
+  marks_in, open_later, open_my_week, open_with, read, save_mark, save_visits, save_weekend,
+  saved_key, ticked_in,
 }
 import ./days { DayOfWeek }
-import ./helpers { day_in_march, journal_of, march, on_dates, run_of, week_marked }
+import ./helpers {
+  day_in_march, journal_of, last_weeks_dinners, march, on_dates, run_of, week_marked,
+}
 import ./journal { Journal, Visit }
 import ./week { Week }
 
@@ -18,7 +20,7 @@ fn is_warned(tab: BrowserTab) -> Bool {
 
 test "each visit that isn't saved is warned of, and once there's room they're saved again" {
   set_time_limit(480s)
-  first = open_later(on_dates(:meal, last_wednesday_to_friday, "18:00"), march(1, "12:00"))
+  first = open_later(last_weeks_dinners(), march(1, "12:00"))
   second = open_tab("/")
   first.set_storage_full(true)
   for until_next in [1h, 5h] {
@@ -104,7 +106,7 @@ test "the warning about my week stays, though a visit is then saved, until the w
 }
 
 test "a calm that wasn't saved is warned of, and holds only in its own tab until a reload" {
-  first = open_later(on_dates(:meal, last_wednesday_to_friday, "18:00"), march(1, "17:52"))
+  first = open_later(last_weeks_dinners(), march(1, "17:52"))
   second = open_tab("/")
   first.set_storage_full(true)
   first.click("Pet Juniper")
@@ -124,7 +126,7 @@ test "after a failure it loses nothing that was saved unheard, or by an earlier 
   tab.set_storage_full(true)
   tab.click("Walk")
   tab.set_storage_full(false)
-  dinners = journal_of(on_dates(:meal, last_wednesday_to_friday, "18:00"))
+  dinners = journal_of(last_weeks_dinners())
   tab.store(area, saved_key, json.encode(Stored { journal: dinners }), is_heard: is_heard)
   expect diary_in(tab) == if is_heard { "Diary (3 visits)" } else { "Diary (1 visit)" }
   tab.click("Feed")
@@ -150,7 +152,7 @@ test "a first visit that wasn't saved doesn't stop the next pup's from being sav
 }
 
 test "nothing that wasn't saved comes back after another tab starts over" {
-  first = open_with(on_dates(:meal, last_wednesday_to_friday, "18:00"))
+  first = open_with(last_weeks_dinners())
   second = open_tab("/")
   first.set_storage_full(true)
   save_weekend(first, ["Friday"], "For all days")

@@ -1,5 +1,6 @@
 import test_tabs { css, open_tab, wait }
-import ./browsing { last_week, open_with, saved_key }
+import ./browsing { open_with, saved_key }
+import ./helpers { last_weeks_routine }
 
 with test_tabs
 
@@ -23,7 +24,7 @@ test "the bowl is only full during a meal" {
 
 test "the pup brings the right thing to the door, and naps in between" {
   set_time_limit(240s)
-  tab = open_with(last_week())
+  tab = open_with(last_weeks_routine())
   wait(1h)
   expect tab.count(css(".wolf.waiting")) == 1 and tab.count(css(".leash.fetched")) == 1
   wait(4h)

@@ -1,6 +1,9 @@
 import messages
 import ./days { Minute, day_of, time_on }
-import ./helpers { AnyWeek, day_in_march, journal_of, march, on_dates, run_of, week_marked }
+import ./helpers {
+  AnyWeek, day_in_march, journal_of, last_week, last_weeks_dinners, march, on_dates, run_of,
+  week_marked,
+}
 import ./journal { Care, Visit }
 import ./timetable { Timetable }
 import ./week { Week }
@@ -37,9 +40,6 @@ test "it says that you're usually away just when it naps where the clock has a n
   }
 }
 
-// Dates of 0 and below count back into February.
-fn last_week(care: Care, time: Str) -> List<Visit> { on_dates(care, [-4, -3, -2], time) }
-
 fn reason_at(visits: [Visit], date: Int, time: Str) -> Text {
   reason(Pup.at(journal_of(visits), Week(), march(date, time))).replace("\u{202f}", " ")
 }
@@ -55,7 +55,7 @@ test "while it eats, it names a walk that's nearly due, or overdue" {
     ("17:25", "18:00", "It still expects a walk, which was due at 5:25 PM."),
     ("17:24", "18:00", "Next it expects bedtime, at 10:30 PM."),
   )
-  usual = last_week(:meal, "18:00") + last_week(:walk, walk) + last_week(:bedtime, "22:30")
+  usual = last_weeks_dinners() + last_week(:walk, walk) + last_week(:bedtime, "22:30")
   expect reason_at(usual + on_dates(:meal, [1], "18:00"), 1, time) == said
 }
 

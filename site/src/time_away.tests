@@ -1,10 +1,9 @@
 // Time away has the same effect whether the page was open or closed.
 import test_tabs { BrowserTab, css, open_blank_tab, open_tab, wait }
 import ./browsing {
-  calm_key, last_week, open_in, open_later, open_with, read, save_mark, save_weekend, saved_key,
-  week_key,
+  calm_key, open_in, open_later, read, save_mark, save_weekend, saved_key, week_key,
 }
-import ./helpers { march, on_dates }
+import ./helpers { last_weeks_routine, march, on_dates }
 import ./journal { Care, Visit }
 
 with test_tabs
@@ -109,13 +108,13 @@ test "they match as a mark begins and ends, and as a new weekend first comes rou
 
 test "they match at each minute of a howl and the wait that follows it" {
   set_time_limit(240s)
-  tab = open_later(last_week(), march(1, "17:48"))
+  tab = open_later(last_weeks_routine(), march(1, "17:48"))
   for _ in 0..14 { expect_same_after(1m, tab) }
 }
 
 test "they match at each minute of a calm, and once it's over" {
   set_time_limit(240s)
-  tab = open_later(last_week(), march(1, "17:50"))
+  tab = open_later(last_weeks_routine(), march(1, "17:50"))
   tab.click("Pet Juniper")
   for _ in 0..11 {
     expect_same_after(1m, tab)
@@ -140,7 +139,7 @@ test "they match when the clocks go back to before the last visit, and as they c
 
 test "they match if the pup was fed from another tab meanwhile" {
   set_time_limit(240s)
-  tab = open_later(last_week(), march(1, "17:40"))
+  tab = open_later(last_weeks_routine(), march(1, "17:40"))
   wait(5m)
   open_tab("/").click("Feed")
   expect_same_after(10m, tab)

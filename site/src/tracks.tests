@@ -1,13 +1,11 @@
 import test_tabs { css, open_tab }
-import ./browsing { last_wednesday_to_friday, open_with, practice_as, read }
-import ./helpers { on_dates }
+import ./browsing { open_with, practice_as, read }
+import ./helpers { last_week, on_dates }
 
 with test_tabs
 
 test "a visit is a dot at its day and time, and a band starts on the day after the third" {
-  tab = open_with(
-    on_dates(:walk, last_wednesday_to_friday, "10:00") + on_dates(:bedtime, [0], "01:00")
-  )
+  tab = open_with(last_week(:walk, "10:00") + on_dates(:bedtime, [0], "01:00"))
   expect read(tab, ".column-date")[..7] == ["24", "25", "26", "27", "28", "1", "2"]
   expect tab.count(css(`.print.walk[cy="25%"]`)) == 3
 

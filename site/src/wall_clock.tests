@@ -1,6 +1,6 @@
 import test_tabs { open_tab, wait }
-import ./browsing { last_week, read, save_visits }
-import ./helpers { march }
+import ./browsing { read, save_visits }
+import ./helpers { last_weeks_routine, march }
 
 // It sleeps from half a minute past nine until 5:55 PM. No timer runs meanwhile, so to the page its
 // clock just jumps.
@@ -17,7 +17,7 @@ test "the page catches up as soon as a sleeping device wakes"
     with test_tabs, Device = SleepyDevice {} {
   // This doesn't reload, since a page that's unloading can't reach the test's provider.
   tab = open_tab("/")
-  save_visits(tab, last_week())
+  save_visits(tab, last_weeks_routine())
   tab.hide()
   wait(40s)
   expect tab.title() == "The Dinnertime Wolf"
@@ -28,7 +28,7 @@ test "the page catches up as soon as a sleeping device wakes"
 test "a pet goes by the true time, even if the page hasn't caught up yet"
     with test_tabs, Device = SleepyDevice {} {
   tab = open_tab("/")
-  save_visits(tab, last_week())
+  save_visits(tab, last_weeks_routine())
   wait(40s)
   expect read(tab, ".dial .time") == ["9:00 AM"]
   tab.click("Pet Juniper")
