@@ -2,7 +2,7 @@ import json
 import test_tabs { TabStorageArea, css, open_tab, wait }
 import ./browsing {
   mark_in, marks_in, open_in, open_later, open_my_week, open_with, read, saved_key, story_in,
-  week_key,
+  week_key, wind_to_end,
 }
 import ./days { DayKind }
 import ./helpers {
@@ -165,7 +165,7 @@ test "both pups fit a small phone" {
   expect not tab.overflows_horizontally(css("html"))
   tab.click("Practice month")
   expect not tab.overflows_horizontally(css("html, .practice"))
-  tab.type("Time in the month", "{month.last_minute}")
+  wind_to_end(tab)
   tab.click(css(".diary summary"))
   expect not tab.overflows_horizontally(css("html, .diary, .diary table"))
 }

@@ -3,6 +3,7 @@ import json
 import test_tabs { BrowserTab, css, open_blank_tab, open_tab, wait }
 import ./helpers { journal_of, march }
 import ./journal { Visit }
+import ./month
 
 pub const saved_key = "dinnertime-wolf"
 pub const week_key = "dinnertime-wolf.week"
@@ -41,6 +42,13 @@ pub fn practice_as(lifestyle: Str) -> BrowserTab {
   tab
 }
 
+// The practice clock starts at six in the morning on day 1.
+pub fn wind_to(tab: BrowserTab, day: Int, time: Str) {
+  tab.type("Time in the month", "{march(day, time) - march(1, "06:00")}")
+}
+
+pub fn wind_to_end(tab: BrowserTab) { tab.type("Time in the month", "{month.last_minute}") }
+
 // Some browsers put a narrow space before AM and PM.
 pub fn read(tab: BrowserTab, selector: Str) -> List<Text> {
   tab.texts(css(selector)).map(text => text.replace("\u{202f}", " "))
@@ -48,14 +56,21 @@ pub fn read(tab: BrowserTab, selector: Str) -> List<Text> {
 
 pub fn story_in(tab: BrowserTab) -> Text { read(tab, ".story h2, .story p").join(". ") }
 
+pub fn choose_in_menu(tab: BrowserTab, item: Str) {
+  tab.click(css(`[aria-label^="More about"]`))
+  tab.click(item)
+}
+
+pub fn press_start_over(tab: BrowserTab, answer: Str = "Start over") {
+  choose_in_menu(tab, "Start over…")
+  tab.click(answer)
+}
+
 const day_names: List<Text> = [
   "Monday", "Tuesday", "Wednesday", "Thursday", "Friday", "Saturday", "Sunday",
 ]
 
-pub fn open_my_week(tab: BrowserTab) {
-  tab.click(css(`[aria-label^="More about"]`))
-  tab.click("My week…")
-}
+pub fn open_my_week(tab: BrowserTab) { choose_in_menu(tab, "My week…") }
 
 pub fn ticked_in(tab: BrowserTab) -> List<Text> { day_names.filter(day => tab.is_checked(day)) }
 

@@ -1,6 +1,6 @@
 // Petting a howling pup calms it.
 import test_tabs { BrowserTab, css, wait }
-import ./browsing { open_later, practice_as, read, saved_key, story_in }
+import ./browsing { open_later, practice_as, read, saved_key, story_in, wind_to }
 import ./helpers { last_week, last_weeks_dinners, march, on_dates }
 
 with test_tabs
@@ -120,11 +120,6 @@ test "a three-year-old pup can be calmed" {
   expect_at_door(tab, "howling")
   tab.click("Pet Juniper")
   expect_at_door(tab, "waiting")
-}
-
-// The practice clock starts at six in the morning on day 1.
-fn wind_to(tab: BrowserTab, day: Int, time: Str) {
-  tab.type("Time in the month", "{march(day, time) - march(1, "06:00")}")
 }
 
 fn feed_pip_for_three_days(tab: BrowserTab) {

@@ -1,5 +1,5 @@
 import test_tabs { BrowserTab, css, in_row, open_tab }
-import ./browsing { open_with, practice_as, read, saved_key }
+import ./browsing { open_with, practice_as, read, saved_key, wind_to, wind_to_end }
 import ./helpers { last_weeks_dinners, march, on_dates }
 
 with test_tabs
@@ -133,20 +133,20 @@ test "the practice diary follows the clock either way, to the minute" {
   tab = practice_as("Just me")
   for button in [css(".diary summary"), "+1 day", "Feed"] { tab.click(button) }
 
-  tab.type("Time in the month", "0")
+  wind_to(tab, 1, "06:00")
   expect read(tab, ".diary summary") == ["Diary (0 visits)"]
   tab.click("Night owl")
   tab.press("escape")
   tab.click("+1 day")
   expect read(tab, ".diary summary, .diary tbody tr")
     == ["Diary (1 visit)", "Breakfast Day 2, 6:00 AM Tuesday (weekday)"]
-  tab.type("Time in the month", "1439")
+  wind_to(tab, 2, "05:59")
   expect read(tab, ".diary summary") == ["Diary (0 visits)"]
 }
 
 test "the practice diary has both people's visits, with the newest first even within a minute" {
   tab = practice_as("Nine to five")
-  tab.type("Time in the month", "1440")
+  wind_to(tab, 2, "06:00")
   for button in [css(".diary summary"), "Tuck in", "Feed", "Walk"] { tab.click(button) }
 
   expect read(tab, ".diary td:first-child")
@@ -155,13 +155,13 @@ test "the practice diary has both people's visits, with the newest first even wi
 
 test "a whole month can be paged by keyboard, and the next month shows its newest visits" {
   tab = practice_as("Nine to five")
-  tab.type("Time in the month", "{month.last_minute}")
+  wind_to_end(tab)
   tab.press_in(css(".diary summary"), "enter")
   expect read(tab, ".diary summary") == ["Diary (120 visits)"]
   for _ in 0..11 { tab.press_in("Next page", "enter") }
 
   expect read(tab, ".diary tbody tr")[9].starts_with("Breakfast Day 1,")
   tab.click("New job")
-  tab.type("Time in the month", "{month.last_minute}")
+  wind_to_end(tab)
   expect read(tab, ".diary tbody tr")[0].starts_with("Bedtime Day 30,")
 }

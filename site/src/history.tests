@@ -3,26 +3,28 @@ import ./helpers { AnyWeek, journal_of, march, on_dates }
 import ./journal { Care }
 import ./pup { Pup }
 
-test "the missed visits are just those that someone watching would have seen it wait for" {
-  visits = on_dates(:walk, [-7, -1, 0], "11:00") + on_dates(:meal, [1, 2, 3], "23:50")
+// The waits that someone would see, if they looked every so many minutes.
+fn watch(visits: [Visit], from: Int, until: Int, every_minutes: Int) -> List<Expectation> {
   logged = journal_of(visits)
   var watched = List<Expectation>()
-  for now in march(3, "23:50")..march(9, "12:00") by 5 {
+  for now in from..until by every_minutes {
     if Pup.at(logged, Week(), now).awaited is some(it) and not watched.has(it) { watched.push(it) }
   }
 
+  watched
+}
+
+test "the missed visits are just those that someone watching would have seen it wait for" {
+  visits = on_dates(:walk, [-7, -1, 0], "11:00") + on_dates(:meal, [1, 2, 3], "23:50")
+  watched = watch(visits, march(3, "23:50"), march(9, "12:00"), 5)
   expect watched.size == 5 and missed(visits, Week(), march(9, "12:00")) == watched
 }
 
 test "that holds for any care at any time of day" (care: Care, minute: Minute) {
   visits = [1, 2, 3].map(date => Visit { care, at: time_on(day_of(march(date, "12:00")), minute) })
-  (logged, leaves) = (journal_of(visits), visits[2].at)
+  leaves = visits[2].at
   returns = leaves + 5 * 1440 + 46
-  var watched = List<Expectation>()
-  for now in leaves..returns by 30 {
-    if Pup.at(logged, Week(), now).awaited is some(it) and not watched.has(it) { watched.push(it) }
-  }
-
+  watched = watch(visits, leaves, returns, 30)
   expect watched.size == 3 and missed(visits, Week(), returns) == watched
 }
 

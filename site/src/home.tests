@@ -1,8 +1,8 @@
 import json
 import test_tabs { BrowserTab, TabStorageArea, css, in_row, open_blank_tab, open_tab }
 import ./browsing {
-  calm_key, mark_in, marks_in, open_later, open_my_week, read, save_mark, save_visits, save_weekend,
-  saved_key, tick_only, ticked_in, week_key,
+  calm_key, choose_in_menu, mark_in, marks_in, open_later, open_my_week, press_start_over, read,
+  save_mark, save_visits, save_weekend, saved_key, tick_only, ticked_in, week_key,
 }
 import ./helpers { journal_of, last_weeks_dinners, last_weeks_routine, march }
 import ./saving { SavedPup }
@@ -62,12 +62,6 @@ test "what an earlier version's tab saves before the first change is carried ove
   expect read(tab, ".routine h2, .diary summary") == ["What Moss expects", "Diary (3 visits)"]
 }
 
-fn answer_start_over(tab: BrowserTab, answer: Str) {
-  tab.click(css(`[aria-label^="More about"]`))
-  tab.click("Start over…")
-  tab.click(answer)
-}
-
 // Every text in the browser's storage, under any key.
 fn all_kept(tab: BrowserTab) -> List<Text> {
   TabStorageArea.all.flat_map(
@@ -77,7 +71,7 @@ fn all_kept(tab: BrowserTab) -> List<Text> {
 
 test "starting over erases an earlier version's save too" {
   tab = open_earlier_save()
-  answer_start_over(tab, "Start over")
+  press_start_over(tab)
   tab.store(:unsent, saved_key, none)
   tab.reload()
   expect read(tab, ".routine h2, .diary summary") == ["What Juniper expects", "Diary (0 visits)"]
@@ -91,10 +85,10 @@ test "a save that couldn't be read is kept until starting over, and no longer" {
   tab.store(each(TabStorageArea.unsent, TabStorageArea.local), saved_key, unreadable_save)
   tab.reload()
   if each(true, false) { tab.click("Feed") }
-  answer_start_over(tab, "Cancel")
+  press_start_over(tab, answer: "Cancel")
   expect all_kept(tab).has(unreadable_save)
 
-  answer_start_over(tab, "Start over")
+  press_start_over(tab)
   expect all_kept(tab).filter(text => text.contains("Moss") or text.contains("care")) == []
   tab.reload()
   expect read(tab, ".alert, .routine h2, .diary summary")
@@ -153,10 +147,10 @@ test "whatever was saved, and even with storage full, starting over keeps only a
   tab.set_storage_full(each(false, true))
   if each(false, true) { tab.click("Feed") }
   before = all_kept(tab)
-  answer_start_over(tab, "Cancel")
+  press_start_over(tab, answer: "Cancel")
   expect all_kept(tab) == before
 
-  answer_start_over(tab, "Start over")
+  press_start_over(tab)
   expect all_kept(tab).filter(text => text != new_save and text != new_week) == []
   expect read(tab, ".alert, .routine h2, .diary summary")
     == ["What Juniper expects", "Diary (0 visits)"]
@@ -201,7 +195,7 @@ test "an open tab that still has the pup and the week doesn't call them new, and
 test "starting over leaves what another page at this address keeps" {
   tab = open_earlier_save()
   tab.store(:local, "{saved_key}-scores", "12")
-  answer_start_over(tab, "Start over")
+  press_start_over(tab)
   expect tab.stored(:local, "{saved_key}-scores") == "12"
 }
 
@@ -210,7 +204,7 @@ test "another tab's Undo doesn't bring back a visit after starting over" {
   first.click(css(".diary summary"))
   first.click(in_row("Dinner", css("button")))
   expect first.is_visible("Undo")
-  answer_start_over(second, "Start over")
+  press_start_over(second)
   if first.is_visible("Undo") { first.click("Undo") }
   expect all_kept(second) == [new_save, new_week]
 }
@@ -226,7 +220,7 @@ test "starting over in either tab leaves both showing just what a new browser do
   expect first.is_visible("Undo")
 
   second.set_storage_full(each(false, true))
-  answer_start_over(each(first, second), "Start over")
+  press_start_over(each(first, second))
   fresh = open_tab("/", browser: "new")
   for tab in [first, second] {
     expect not tab.is_visible("Undo") and read(tab, "main") == read(fresh, "main")
@@ -249,7 +243,7 @@ test "a week that can't be read is reported, and costs no visit" {
   expect tab.has_text(css(".alert"), "The week saved in this browser couldn't be read")
   save_weekend(tab, ["Friday"], "From today on")
   expect read(tab, ".alert, .diary summary") == ["Diary (2 visits)"]
-  answer_start_over(tab, "Start over")
+  press_start_over(tab)
   expect all_kept(tab) == [new_save, new_week]
 }
 
@@ -262,7 +256,7 @@ test "an open My week follows another tab's weekend, but its visits leave the ti
   save_weekend(second, ["Friday"], "For all days")
   expect ticked_in(first) == ["Friday"] and week_in(first) == "The usual weekend is Friday."
   first.click("Save")
-  answer_start_over(second, "Start over")
+  press_start_over(second)
   expect ticked_in(first) == ["Saturday", "Sunday"]
     and not first.has_text(css("dialog"), "is Friday")
 }
@@ -272,8 +266,7 @@ test "starting over says that it erases my week, and does, even with storage ful
   save_weekend(first, ["Friday"], "From today on")
   first.set_storage_full(each(false, true))
   save_weekend(first, ["Monday"], "From today on")
-  first.click("More about Juniper")
-  first.click("Start over…")
+  choose_in_menu(first, "Start over…")
   expect first.has_text(css("dialog"), "the diary and your week are erased")
   first.click("Start over")
   expect all_kept(first).filter(text => text != new_save and text != new_week) == []
@@ -294,7 +287,7 @@ test "two tabs on an older save share visits and marks, until starting over" {
   second.click("Feed")
   save_mark(second, "2027-03-03", "2027-03-03", "Weekend")
   mark_in(first, "2027-03-05", "2027-03-05", "Weekend")
-  answer_start_over(second, "Cancel")
+  press_start_over(second, answer: "Cancel")
   open_my_week(second)
   for tab in [first, second] {
     expect marks_in(tab) == ["Mar 3, 2027 Weekend", "Mar 5, 2027 Weekend"]
@@ -302,7 +295,7 @@ test "two tabs on an older save share visits and marks, until starting over" {
   }
 
   second.click("Close")
-  answer_start_over(second, "Start over")
+  press_start_over(second)
   open_my_week(second)
   for tab in [first, second] {
     expect ticked_in(tab) == ["Saturday", "Sunday"] and not tab.has_text(css("dialog"), "2027")
@@ -335,7 +328,7 @@ test "a calm that can't be read costs nothing but that calm" {
     == ["Juniper is howling at the door", "Diary (9 visits)"]
   tab.click("Pet Juniper")
   expect tab.is_visible("Juniper is waiting at the door")
-  answer_start_over(tab, "Start over")
+  press_start_over(tab)
   expect all_kept(tab) == [new_save, new_week]
 }
 
@@ -346,7 +339,7 @@ test "petting calms it even with storage full, and starting over in either tab e
   first.click("Pet Juniper")
   expect first.is_visible("Juniper is waiting at the door")
   starter = if is_same_tab { first } else { second }
-  answer_start_over(starter, "Start over")
+  press_start_over(starter)
   expect all_kept(first).filter(text => text != new_save and text != new_week) == []
   fresh = open_tab("/", browser: "new")
   for tab in [first, second] { expect read(tab, "main") == read(fresh, "main") }

@@ -1,7 +1,7 @@
 import test_tabs { BrowserTab, css, open_tab, wait }
 import ./browsing {
   mark_in, marks_in, open_later, open_my_week, read, save_mark, save_weekend, saved_key, story_in,
-  tick_only, ticked_in,
+  tick_only, ticked_in, wind_to,
 }
 import ./helpers { last_weeks_dinners, march, on_dates }
 import ./journal { Visit }
@@ -128,7 +128,7 @@ test "practice ignores my week, has no My week, and leaves mine as it was" {
   own = read(tab, "main")
   for button in ["Practice month", "Nine to five", css(".diary summary")] { tab.click(button) }
 
-  tab.type("Time in the month", "{4 * 1440 + 360}")
+  wind_to(tab, 5, "12:00")
   expect read(tab, ".diary td:last-child")[0] == "Friday (weekday)"
   expect tab.count(css(`[aria-label^="More about"]`)) == 0
   for button in ["Midweek off", "My pup"] { tab.click(button) }

@@ -1,5 +1,5 @@
 import test_tabs { BrowserTab, css, wait }
-import ./browsing { open_with, practice_as, read, saved_key, story_in }
+import ./browsing { open_with, practice_as, read, saved_key, story_in, wind_to, wind_to_end }
 import ./helpers { last_weeks_routine }
 
 with test_tabs
@@ -26,14 +26,14 @@ test "doing as Just me says has the pup at the door on day 4" {
 
 test "out on its walk, Pip says that breakfast is next" {
   tab = practice_as("Just me")
-  for day in 0..3 {
-    for (button, minutes) in [("Walk", 60), ("Feed", 90)] {
-      tab.type("Time in the month", "{day * 1440 + minutes}")
+  for day in 1..=3 {
+    for (button, time) in [("Walk", "07:00"), ("Feed", "07:30")] {
+      wind_to(tab, day, time)
       tab.click(button)
     }
   }
 
-  tab.type("Time in the month", "{3 * 1440 + 60}")
+  wind_to(tab, 4, "07:00")
   tab.click("Walk")
   expect read(tab, ".date") == ["Day 4 of 30 Thursday, 7:00 AM"]
   expect story_in(tab) == "Pip is out in the meadow. Next it expects breakfast, at 7:30 AM."
@@ -45,9 +45,9 @@ test "out on its walk, Pip says that breakfast is next" {
 test "a sprint plays the month within a minute, and ends just as skipping to the end does" {
   set_time_limit(240s)
   tab = practice_as("New job")
-  tab.type("Time in the month", "{month.last_minute}")
+  wind_to_end(tab)
   skipped = read(tab, ".board")
-  tab.type("Time in the month", "0")
+  wind_to(tab, 1, "06:00")
   expect read(tab, ".routine li").is_empty()
   tab.click("Sprint")
   tab.click("Play")
@@ -111,7 +111,7 @@ test "care still counts after winding back to before it, and Escape keeps it" {
   tab = practice_as("Just me")
   tab.click("+1 day")
   tab.click(each("Feed", "Walk", "Tuck in"))
-  tab.type("Time in the month", "0")
+  wind_to(tab, 1, "06:00")
   tab.click("Night owl")
   expect tab.is_visible(question)
   tab.press("escape")
@@ -150,7 +150,7 @@ test "asking pauses the month, Cancel leaves it paused, and New month plays the 
 test "Again asks first if care was given" {
   tab = practice_as("Just me")
   tab.click("Feed")
-  tab.type("Time in the month", "{month.last_minute}")
+  wind_to_end(tab)
   tab.click("Again")
   expect tab.is_visible(question)
   tab.click("Cancel")
@@ -163,7 +163,7 @@ test "Again asks first if care was given" {
 
 test "Again starts at once if only the pretend person came" {
   tab = practice_as("Night owl")
-  tab.type("Time in the month", "{month.last_minute}")
+  wind_to_end(tab)
   tab.click("Again")
   expect read(tab, ".date b") == ["Day 1 of 30"] and not tab.is_visible(question)
 }
@@ -188,8 +188,8 @@ test "Midweek off has Tuesday and Wednesday as the weekend, and the others Satur
   tab = practice_as(person)
   expect read(tab, ".routine .week") == ["The usual weekend is {weekend}."]
   tab.click(css(".diary summary"))
-  for (days_in, counts_as) in [(1, second), (5, sixth)] {
-    tab.type("Time in the month", "{days_in * 1440}")
+  for (day, counts_as) in [(2, second), (6, sixth)] {
+    wind_to(tab, day, "06:00")
     tab.click("Feed")
     expect read(tab, ".diary td:last-child")[0] == counts_as
   }
@@ -197,7 +197,7 @@ test "Midweek off has Tuesday and Wednesday as the weekend, and the others Satur
 
 test "Midweek off's month ends with four habits on each tab" {
   tab = practice_as("Midweek off")
-  tab.type("Time in the month", "{month.last_minute}")
+  wind_to_end(tab)
   for kind in ["Weekdays", "Weekends"] {
     tab.click(kind)
     expect read(tab, ".routine li b") == ["Breakfast", "Walk", "Dinner", "Bedtime"]

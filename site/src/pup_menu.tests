@@ -1,23 +1,18 @@
-import test_tabs { BrowserTab, css }
-import ./browsing { open_with, read }
+import test_tabs { css }
+import ./browsing { choose_in_menu, open_with, press_start_over, read }
 import ./helpers { last_weeks_routine }
 
 with test_tabs
 
-fn choose(tab: BrowserTab, item: Str) {
-  tab.click("More about Juniper")
-  tab.click(item)
-}
-
 test "a new name is kept along with the diary, but a blank or canceled one isn't" {
   tab = open_with(last_weeks_routine())
-  choose(tab, "Rename…")
+  choose_in_menu(tab, "Rename…")
   tab.type("Your pup's name", "  ")
   tab.press("enter")
   expect tab.is_disabled("Save")
   tab.type("Your pup's name", "Fang")
   tab.click("Cancel")
-  choose(tab, "Rename…")
+  choose_in_menu(tab, "Rename…")
   expect tab.value("Your pup's name") == "Juniper"
   tab.type("Your pup's name", " Moss ")
   tab.press("enter")
@@ -29,10 +24,8 @@ test "starting over asks first, and leaves nothing to undo" {
   tab = open_with(last_weeks_routine())
   tab.click(css(".diary summary"))
   tab.click(css(`[aria-label^="Remove Walk, Feb 24"]`))
-  choose(tab, "Start over…")
-  tab.click("Cancel")
+  press_start_over(tab, answer: "Cancel")
   expect read(tab, ".diary summary") == ["Diary (8 visits)"] and tab.is_visible("Undo")
-  choose(tab, "Start over…")
-  tab.click("Start over")
+  press_start_over(tab)
   expect read(tab, ".diary summary") == ["Diary (0 visits)"] and not tab.is_visible("Undo")
 }

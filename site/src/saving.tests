@@ -2,8 +2,8 @@
 import json { Json }
 import test_tabs { BrowserTab, TabStorageArea, css, open_tab, wait }
 import ./browsing {
-  marks_in, open_later, open_my_week, open_with, read, save_mark, save_visits, save_weekend,
-  saved_key, ticked_in,
+  choose_in_menu, marks_in, open_later, open_my_week, open_with, press_start_over, read, save_mark,
+  save_visits, save_weekend, saved_key, ticked_in,
 }
 import ./days { DayOfWeek }
 import ./helpers {
@@ -70,8 +70,7 @@ test "visits that weren't saved still show under one warning, and are saved with
 }
 
 fn rename(tab: BrowserTab, name: Str) {
-  tab.click(css(`[aria-label^="More about"]`))
-  tab.click("Rename…")
+  choose_in_menu(tab, "Rename…")
   tab.type("Your pup's name", name)
   tab.click("Save")
 }
@@ -135,17 +134,13 @@ test "after a failure it loses nothing that was saved unheard, or by an earlier 
   expect diary_in(tab) == "Diary (4 visits)"
 }
 
-fn start_over_in(tab: BrowserTab) {
-  for button in ["More about Juniper", "Start over…", "Start over"] { tab.click(button) }
-}
-
 test "a first visit that wasn't saved doesn't stop the next pup's from being saved" {
   (first, second) = (open_tab("/"), open_tab("/"))
   first.set_storage_full(true)
   first.click("Walk")
   (starter, is_full) = each((first, true), (first, false), (second, false))
   first.set_storage_full(is_full)
-  start_over_in(starter)
+  press_start_over(starter)
   first.set_storage_full(false)
   first.click("Feed")
   expect not is_warned(first) and read(second, ".care small") == ["just now", "not yet", "not yet"]
@@ -161,7 +156,7 @@ test "nothing that wasn't saved comes back after another tab starts over" {
   first.click("Remove Dinner, Feb 24, 2027, 6:00 PM")
   expect first.is_visible("Undo")
   first.set_storage_full(each(false, true))
-  start_over_in(second)
+  press_start_over(second)
   expect not first.is_visible("Undo") and diary_in(first) == "Diary (0 visits)"
   expect read(first, ".routine .week") == ["The usual weekend is Saturday and Sunday."]
   first.set_storage_full(false)
