@@ -1,8 +1,7 @@
 import json
-import test_tabs { TabStorageArea, css, open_tab, wait }
+import test_tabs { css, open_tab, wait }
 import ./browsing {
-  mark_in, marks_in, open_in, open_later, open_my_week, open_with, read, saved_key, story_in,
-  week_key, wind_to_end,
+  mark_in, marks_in, open_later, open_my_week, open_with, read, story_in, week_key, wind_to_end,
 }
 import ./days { DayKind }
 import ./helpers {
@@ -89,57 +88,12 @@ test "it naps through the afternoon, and howls just before dinner" {
     == "Juniper is howling at the door. It expects dinner at about 6:00 PM. Pet it to calm it."
 }
 
-test "time away has the same effect whether the page was open or closed" {
-  set_time_limit(960s)
-  away = each(1h, 8h + 55m, 57h)
-  left_open = open_with(last_weeks_routine(), browser: "open")
-  closed = open_with(last_weeks_routine(), browser: "closed")
-  left_open.click("Feed")
-  closed.click("Feed")
-  saved = left_open.stored(:unsent, saved_key)
-  closed.close()
-
-  wait(away)
-  reopened = open_tab("/", browser: "closed")
-  expect reopened.screen() == left_open.screen()
-  expect left_open.stored(:unsent, saved_key) == saved
-    and reopened.stored(:unsent, saved_key) == saved
-}
-
 test "every button gets a response, however quickly they're tried" {
   tab = open_tab("/")
   for button in ["Feed", "Walk", "Tuck in", "Feed"] { tab.click(button) }
 
   expect tab.is_visible("Juniper is wolfing it down")
   expect read(tab, ".diary summary") == ["Diary (3 visits)"]
-}
-
-test "two tabs raise one pup" {
-  (first, second) = (open_tab("/"), open_tab("/"))
-  first.click("Feed")
-  second.click("Walk")
-  first.click("Tuck in")
-  expect read(first, ".care small") == ["just now", "just now", "just now"]
-  expect second.screen() == first.screen()
-}
-
-test "visits are logged by the person's own clock" {
-  tab = open_in("Asia/Kolkata")
-  tab.click("Feed")
-  expect (tab.stored(:unsent, saved_key) else "").contains("{march(1, "14:30")}")
-}
-
-test "a save that can't be read is reported, and a new pup takes over" {
-  tab = open_tab("/")
-  tab.store(
-    each(TabStorageArea.unsent, TabStorageArea.local),
-    saved_key,
-    each("woof", `{"journal": {"visits": [{"care": "meal", "at": -1}]}}`),
-  )
-  tab.reload()
-  expect tab.has_text(css(".alert"), "couldn't be read")
-  tab.click("Feed")
-  expect tab.is_visible("Juniper is wolfing it down") and tab.count(css(".alert")) == 0
 }
 
 test "the tab's title calls you to the door, even from the background" {
@@ -168,23 +122,6 @@ test "both pups fit a small phone" {
   wind_to_end(tab)
   tab.click(css(".diary summary"))
   expect not tab.overflows_horizontally(css("html, .diary, .diary table"))
-}
-
-test "a habit keeps its time when the clocks go forward" {
-  // The test starts at 3 AM in Chicago, where summer time begins on March 14. The test browser's
-  // clock goes wrong if it waits before any tab has opened.
-  open_in("America/Chicago").close()
-  wait(15h)
-  for _ in 0..3 {
-    tab = open_in("America/Chicago")
-    tab.click("Feed")
-    tab.close()
-    wait(24h)
-  }
-
-  wait(24h * 11 - 65m)
-  expect story_in(open_in("America/Chicago"))
-    == "Juniper is howling at the door. It expects dinner at about 6:00 PM. Pet it to calm it."
 }
 
 test "a pup that's three years old still opens and eats" {

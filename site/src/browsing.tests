@@ -54,6 +54,14 @@ pub fn read(tab: BrowserTab, selector: Str) -> List<Text> {
   tab.texts(css(selector)).map(text => text.replace("\u{202f}", " "))
 }
 
+pub fn diary_in(tab: BrowserTab) -> Text { read(tab, ".diary summary").join("") }
+
+pub fn week_in(tab: BrowserTab) -> Text { read(tab, ".routine .week").join("") }
+
+pub fn is_warned(tab: BrowserTab) -> Bool {
+  tab.has_text(css("body"), "Your changes couldn't be saved on this device.")
+}
+
 pub fn story_in(tab: BrowserTab) -> Text { read(tab, ".story h2, .story p").join(". ") }
 
 pub fn choose_in_menu(tab: BrowserTab, item: Str) {

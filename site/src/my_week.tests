@@ -1,7 +1,7 @@
 import test_tabs { BrowserTab, css, open_tab, wait }
 import ./browsing {
-  mark_in, marks_in, open_later, open_my_week, read, save_mark, save_weekend, saved_key, story_in,
-  tick_only, ticked_in, wind_to,
+  mark_in, marks_in, open_later, open_my_week, press_start_over, read, save_mark, save_weekend,
+  saved_key, story_in, tick_only, ticked_in, week_in, wind_to,
 }
 import ./helpers { last_weeks_dinners, march, on_dates }
 import ./journal { Visit }
@@ -89,6 +89,20 @@ test "it opens on the weekend in force, and closing it without saving changes no
     if each(true, false) { tab.click("Close") } else { tab.press("escape") }
     expect tab.count(css("dialog")) == 0 and tab.stored_keys(:unsent).is_empty()
   }
+}
+
+test "an open My week follows another tab's weekend, but its visits leave the ticks alone" {
+  (first, second) = (open_tab("/"), open_tab("/"))
+  open_my_week(first)
+  tick_only(first, ["Monday"])
+  second.click("Feed")
+  expect ticked_in(first) == ["Monday"]
+  save_weekend(second, ["Friday"], "For all days")
+  expect ticked_in(first) == ["Friday"] and week_in(first) == "The usual weekend is Friday."
+  first.click("Save")
+  press_start_over(second)
+  expect ticked_in(first) == ["Saturday", "Sunday"]
+    and not first.has_text(css("dialog"), "is Friday")
 }
 
 test "no days and all seven are refused with the reason, but six or two apart are saved" {

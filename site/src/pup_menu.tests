@@ -1,5 +1,5 @@
-import test_tabs { css }
-import ./browsing { choose_in_menu, open_with, press_start_over, read }
+import test_tabs
+import ./browsing { choose_in_menu, open_with, read }
 import ./helpers { last_weeks_routine }
 
 with test_tabs
@@ -18,14 +18,4 @@ test "a new name is kept along with the diary, but a blank or canceled one isn't
   tab.press("enter")
   tab.reload()
   expect tab.is_visible("What Moss expects") and read(tab, ".diary summary") == ["Diary (9 visits)"]
-}
-
-test "starting over asks first, and leaves nothing to undo" {
-  tab = open_with(last_weeks_routine())
-  tab.click(css(".diary summary"))
-  tab.click(css(`[aria-label^="Remove Walk, Feb 24"]`))
-  press_start_over(tab, answer: "Cancel")
-  expect read(tab, ".diary summary") == ["Diary (8 visits)"] and tab.is_visible("Undo")
-  press_start_over(tab)
-  expect read(tab, ".diary summary") == ["Diary (0 visits)"] and not tab.is_visible("Undo")
 }

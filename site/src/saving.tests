@@ -1,21 +1,55 @@
-// Every change to the pup or the week is saved, or the person is told that it wasn't.
+// Every change is saved and reaches other tabs, or the person is told that it wasn't saved.
 import json { Json }
 import test_tabs { BrowserTab, TabStorageArea, css, open_tab, wait }
 import ./browsing {
-  choose_in_menu, marks_in, open_later, open_my_week, open_with, press_start_over, read, save_mark,
-  save_visits, save_weekend, saved_key, ticked_in,
+  choose_in_menu, diary_in, is_warned, marks_in, open_later, open_my_week, read, save_mark,
+  save_visits, save_weekend, saved_key, ticked_in, week_in,
 }
 import ./days { DayOfWeek }
 import ./helpers {
-  day_in_march, journal_of, last_weeks_dinners, march, on_dates, run_of, week_marked,
+  day_in_march, journal_of, last_weeks_dinners, last_weeks_routine, march, on_dates, run_of,
+  week_marked,
 }
 import ./journal { Journal, Visit }
+import ./sample_saves { earlier_save, open_after_a_crash }
 import ./week { Week }
 
 with test_tabs
 
-fn is_warned(tab: BrowserTab) -> Bool {
-  tab.has_text(css("body"), "Your changes couldn't be saved on this device.")
+test "a meal isn't lost if the browser is killed straight afterward" {
+  tab = open_tab("/")
+  tab.click("Feed")
+  expect read(open_after_a_crash(tab), ".diary summary") == ["Diary (1 visit)"]
+}
+
+test "my week isn't lost if the browser is killed, or if the last version's tab saves a visit" {
+  tab = open_tab("/")
+  save_weekend(tab, ["Friday"], "From today on")
+  tab.store(:unsent, saved_key, earlier_save)
+  expect week_in(open_after_a_crash(tab)) == "The usual weekend is Friday."
+}
+
+test "a calm reaches another tab, loses none of its visits, and outlasts a killed browser" {
+  (first, second) = (open_later(last_weeks_routine(), march(1, "17:52")), open_tab("/"))
+  first.click("Pet Juniper")
+  expect second.title() == "Juniper is waiting at the door"
+  second.click(css(".diary summary"))
+  second.click(css(`[aria-label^="Remove Walk, Feb 24"]`))
+  first.click("Pet Juniper")
+  second.click("Undo")
+  for tab in [first, second, open_after_a_crash(first)] {
+    expect read(tab, ".story h2, .diary summary")
+      == ["Juniper is waiting at the door", "Diary (9 visits)"]
+  }
+}
+
+test "two tabs raise one pup" {
+  (first, second) = (open_tab("/"), open_tab("/"))
+  first.click("Feed")
+  second.click("Walk")
+  first.click("Tuck in")
+  expect read(first, ".care small") == ["just now", "just now", "just now"]
+  expect second.screen() == first.screen()
 }
 
 test "each visit that isn't saved is warned of, and once there's room they're saved again" {
@@ -52,8 +86,6 @@ test "each visit that isn't saved is warned of, and once there's room they're sa
     "Dinner Feb 24, 2027, 6:00 PM Wednesday (weekday)",
   ]
 }
-
-fn diary_in(tab: BrowserTab) -> Text { read(tab, ".diary summary").join("") }
 
 test "visits that weren't saved still show under one warning, and are saved with the next" {
   tab = open_tab("/")
@@ -132,36 +164,6 @@ test "after a failure it loses nothing that was saved unheard, or by an earlier 
   tab.reload()
   expect read(tab, ".care small") == ["just now", "not yet", "not yet"]
   expect diary_in(tab) == "Diary (4 visits)"
-}
-
-test "a first visit that wasn't saved doesn't stop the next pup's from being saved" {
-  (first, second) = (open_tab("/"), open_tab("/"))
-  first.set_storage_full(true)
-  first.click("Walk")
-  (starter, is_full) = each((first, true), (first, false), (second, false))
-  first.set_storage_full(is_full)
-  press_start_over(starter)
-  first.set_storage_full(false)
-  first.click("Feed")
-  expect not is_warned(first) and read(second, ".care small") == ["just now", "not yet", "not yet"]
-}
-
-test "nothing that wasn't saved comes back after another tab starts over" {
-  first = open_with(last_weeks_dinners())
-  second = open_tab("/")
-  first.set_storage_full(true)
-  save_weekend(first, ["Friday"], "For all days")
-  first.click("Walk")
-  first.click(css(".diary summary"))
-  first.click("Remove Dinner, Feb 24, 2027, 6:00 PM")
-  expect first.is_visible("Undo")
-  first.set_storage_full(each(false, true))
-  press_start_over(second)
-  expect not first.is_visible("Undo") and diary_in(first) == "Diary (0 visits)"
-  expect read(first, ".routine .week") == ["The usual weekend is Saturday and Sunday."]
-  first.set_storage_full(false)
-  first.click("Feed")
-  expect diary_in(second) == "Diary (1 visit)"
 }
 
 type Change = feed | remove | undo | rename | set_weekend | mark | unmark

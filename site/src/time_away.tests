@@ -1,7 +1,7 @@
 // Time away has the same effect whether the page was open or closed.
 import test_tabs { BrowserTab, css, open_blank_tab, open_tab, wait }
 import ./browsing {
-  calm_key, open_in, open_later, read, save_mark, save_weekend, saved_key, week_key,
+  calm_key, open_in, open_later, open_with, read, save_mark, save_weekend, saved_key, week_key,
 }
 import ./helpers { last_weeks_routine, march, on_dates }
 import ./journal { Care, Visit }
@@ -76,6 +76,23 @@ test "an open page matches a reopened one, whatever the routine and whenever you
   if absence.is_petted { tab.click("Pet Juniper") }
   if absence.is_hidden { tab.hide() }
   expect_same_after(1m * absence.minutes + 1s * absence.seconds, tab)
+}
+
+test "time away has the same effect whether the page was open or closed" {
+  set_time_limit(960s)
+  away = each(1h, 8h + 55m, 57h)
+  left_open = open_with(last_weeks_routine(), browser: "open")
+  closed = open_with(last_weeks_routine(), browser: "closed")
+  left_open.click("Feed")
+  closed.click("Feed")
+  saved = left_open.stored(:unsent, saved_key)
+  closed.close()
+
+  wait(away)
+  reopened = open_tab("/", browser: "closed")
+  expect reopened.screen() == left_open.screen()
+  expect left_open.stored(:unsent, saved_key) == saved
+    and reopened.stored(:unsent, saved_key) == saved
 }
 
 test "they match as the date turns, the weekend starts and ends, and a habit is forgotten" {

@@ -1,5 +1,5 @@
 import test_tabs { open_tab, wait }
-import ./browsing { read, save_visits }
+import ./browsing { open_in, read, save_visits, saved_key, story_in }
 import ./helpers { last_weeks_routine, march }
 
 // It sleeps from half a minute past nine until 5:55 PM. No timer runs meanwhile, so to the page its
@@ -33,4 +33,27 @@ test "a pet goes by the true time, even if the page hasn't caught up yet"
   expect read(tab, ".dial .time") == ["9:00 AM"]
   tab.click("Pet Juniper")
   expect read(tab, ".story h2, .dial .time") == ["Juniper is waiting at the door", "5:55 PM"]
+}
+
+test "visits are logged by the person's own clock" with test_tabs {
+  tab = open_in("Asia/Kolkata")
+  tab.click("Feed")
+  expect (tab.stored(:unsent, saved_key) else "").contains("{march(1, "14:30")}")
+}
+
+test "a habit keeps its time when the clocks go forward" with test_tabs {
+  // The test starts at 3 AM in Chicago, where summer time begins on March 14. The test browser's
+  // clock goes wrong if it waits before any tab has opened.
+  open_in("America/Chicago").close()
+  wait(15h)
+  for _ in 0..3 {
+    tab = open_in("America/Chicago")
+    tab.click("Feed")
+    tab.close()
+    wait(24h)
+  }
+
+  wait(24h * 11 - 65m)
+  expect story_in(open_in("America/Chicago"))
+    == "Juniper is howling at the door. It expects dinner at about 6:00 PM. Pet it to calm it."
 }
