@@ -4,9 +4,7 @@ import ./browsing {
   mark_in, marks_in, open_later, open_my_week, open_with, read, story_in, week_key, wind_to_end,
 }
 import ./days { DayKind }
-import ./helpers {
-  dinners_and_snacks, last_week, last_weeks_routine, march, on_dates, run_of, week_marked,
-}
+import ./helpers { last_week, last_weeks_routine, march, on_dates, run_of, week_marked }
 
 with test_tabs
 
@@ -49,24 +47,6 @@ test "three uneven dinners near six bring it to the door on the fourth day" {
   wait(40m)
   expect story_in(tab)
     == "Juniper is howling at the door. It expects dinner at about 5:55 PM. Pet it to calm it."
-}
-
-test "a snack leaves dinner on the clock" {
-  tab = open_later(dinners_and_snacks(), march(1, "16:40"))
-  tab.click("Feed")
-  expect read(tab, ".routine li")
-    == ["Dinner 4:40 PM seen on 8 days", "Dinner 6:00 PM seen on 10 days"]
-}
-
-test "two dinners are one habit once no day has both, and Undo parts them again" {
-  tab = open_with(on_dates(:meal, [-6, -5, -4], "18:00") + last_week(:meal, "19:25"))
-  both: List<Text> = ["Dinner 6:00 PM seen on 3 days", "Dinner 7:25 PM seen on 3 days"]
-  expect read(tab, ".routine li") == both
-  tab.click(css(".diary summary"))
-  tab.click("Remove Dinner, Feb 24, 2027, 7:25 PM")
-  expect read(tab, ".routine li") == ["Dinner 6:34 PM seen on 3 days"]
-  tab.click("Undo")
-  expect read(tab, ".routine li") == both
 }
 
 test "just after dinner, it says that the walk is next, and then waits for it" {

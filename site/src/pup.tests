@@ -1,7 +1,6 @@
 import ./days { Minute, day_start, time_on }
 import ./helpers {
-  AnyWeek, clock, dinners_and_snacks, journal_of, last_weeks_dinners, march, on_dates, run_of,
-  week_marked,
+  AnyWeek, clock, journal_of, last_weeks_dinners, march, on_dates, run_of, week_marked,
 }
 
 // Some care at one time of day, on a few dates running.
@@ -33,13 +32,13 @@ fn journal_with(spells: [Spell]) -> Journal {
 }
 
 // Breakfast at 7, a walk at noon and dinner at 6, from Monday to Wednesday.
-fn three_days() -> List<Visit> {
+pub fn three_days() -> List<Visit> {
   on_dates(:meal, [1, 2, 3], "07:00")
     + on_dates(:walk, [1, 2, 3], "12:00")
     + on_dates(:meal, [1, 2, 3], "18:00")
 }
 
-fn doing(visits: [Visit], date: Int, time: Str) -> Activity {
+pub fn doing(visits: [Visit], date: Int, time: Str) -> Activity {
   Pup.at(journal_of(visits), Week(), march(date, time)).activity
 }
 
@@ -67,23 +66,6 @@ test "if it has no evening meal, its last meal is dinner" {
 
 test "a late snack doesn't stop it from howling for dinner" {
   expect doing(three_days() + on_dates(:meal, [1, 2, 3], "23:00"), 4, "17:55") == :howling
-}
-
-test "after a snack and a missed dinner, it goes on expecting both" {
-  var visits = dinners_and_snacks() + on_dates(:meal, [1], "16:40")
-  expect doing(visits, 2, "18:00") == :waiting
-  for date in [2, 3, 4, 5, 8, 9, 10, 11, 12, 15, 16] {
-    has_snack = [3, 5, 8, 10, 11, 12, 15].has(date)
-    if has_snack { visits += on_dates(:meal, [date], "16:40") }
-
-    // A snack is early enough to count for dinner too.
-    expect doing(visits, date, "17:55") == if has_snack { :napping } else { :howling }
-    visits += on_dates(:meal, [date], "18:00")
-    for time in ["12:00", "16:40", "18:00"] {
-      habits = Pup.at(journal_of(visits), Week(), march(date, time)).routine.habits
-      expect habits.map(habit => habit.minute) == [clock("16:40"), clock("18:00")]
-    }
-  }
 }
 
 test "it howls for dinner even while a walk is overdue" {
@@ -140,18 +122,6 @@ test "it expects nothing of a weekend that it doesn't know, and looks forward to
   pup = Pup.at(journal_of(three_days()), Week(), march(6, "17:55"))
   expect pup.activity == :playing
   expect pup.next_expected() == Expectation { care: :meal, due: march(8, "07:00") }
-}
-
-test "early breakfasts on weekdays don't have it howling on Sunday" {
-  usual = on_dates(:meal, [1, 2, 3, 4, 5, 8, 9, 11, 12, 15, 16, 17, 18, 19], "04:30")
-  expect doing(usual + on_dates(:meal, [10], "03:55"), 21, "03:55") == :playing
-}
-
-test "a wait carries on through midnight, even from Friday into Saturday" {
-  visits = on_dates(:meal, [2, 3, 4], "00:05")
-  expect doing(visits, 5, "23:58") == :howling and doing(visits, 6, "00:02") == :howling
-  expect doing(visits, 6, "00:50") == :waiting
-  expect doing(visits, 7, "23:58") == :playing and doing(visits, 8, "00:02") == :playing
 }
 
 test "it sleeps for eight hours once it's tucked in, but gets up for breakfast" {

@@ -3,7 +3,6 @@ import test_tabs { BrowserTab, TabStorageArea, open_blank_tab, open_tab }
 import ./browsing { saved_key }
 
 pub const new_save = `{"name":"Juniper","journal":{"visits":[]}}`
-
 pub const new_week = `{"first_weekend":["saturday","sunday"],"changes":[],"marks":[]}`
 
 // Moss was walked and fed last Friday.
