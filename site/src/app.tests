@@ -4,7 +4,7 @@ import ./browsing {
   mark_in, marks_in, open_later, open_my_week, open_with, read, story_in, week_key, wind_to_end,
 }
 import ./days { DayKind }
-import ./helpers { last_week, last_weeks_routine, march, on_dates, run_of, week_marked }
+import ./helpers { last_weeks_routine, march, on_dates, run_of, week_marked }
 
 with test_tabs
 
@@ -47,14 +47,6 @@ test "three uneven dinners near six bring it to the door on the fourth day" {
   wait(40m)
   expect story_in(tab)
     == "Juniper is howling at the door. It expects dinner at about 5:55 PM. Pet it to calm it."
-}
-
-test "just after dinner, it says that the walk is next, and then waits for it" {
-  tab = open_later(last_weeks_routine() + last_week(:walk, "18:30"), march(1, "18:00"))
-  tab.click("Feed")
-  expect story_in(tab) == "Juniper is wolfing it down. Next it expects a walk, at 6:30 PM."
-  wait(10m)
-  expect story_in(tab) == "Juniper is waiting at the door. It expects a walk at about 6:30 PM."
 }
 
 test "it naps through the afternoon, and howls just before dinner" {

@@ -1,7 +1,11 @@
 // Petting a howling pup calms it.
 import test_tabs { BrowserTab, css, wait }
 import ./browsing { open_later, practice_as, read, saved_key, story_in, wind_to }
-import ./helpers { last_week, last_weeks_dinners, march, on_dates }
+import ./expectations { Expectation }
+import ./helpers { journal_of, last_week, last_weeks_dinners, march, on_dates }
+import ./journal { Visit }
+import ./pup { Activity, Pup, three_days }
+import ./week { Week }
 
 with test_tabs
 
@@ -108,6 +112,34 @@ test "petting a pup that's already calm doesn't make the calm last longer" {
   expect_at_door(tab, "waiting")
   wait(1m)
   expect_at_door(tab, "howling")
+}
+
+fn doing_if_calmed(visits: [Visit], date: Int, petted: Str, times: [Str]) -> List<Activity> {
+  times.map(
+    time => Pup.at(journal_of(visits), Week(), march(date, time), calms: [
+      march(date, petted),
+    ]).activity
+  )
+}
+
+test "a calm starts with the pet and outlasts the howl, and the wait is as long as ever" {
+  expect doing_if_calmed(three_days(), 4, "17:52", ["17:51", "17:52"]) == [:howling, :waiting]
+  expect doing_if_calmed(three_days(), 4, "17:50", ["17:59", "18:45", "18:46"])
+    == [:waiting, :waiting, :napping]
+}
+
+test "once it's calmed it waits for that dinner, even while a walk is overdue" {
+  logged = journal_of(three_days() + on_dates(:walk, [1, 2, 3], "17:30"))
+  pup = Pup.at(logged, Week(), march(4, "17:55"), calms: [march(4, "17:52")])
+  expect pup.activity == :waiting
+    and pup.awaited == Expectation { care: :meal, due: march(4, "18:00") }
+}
+
+// Early on Saturday the 20th, it expects Friday night's meal and then the weekend's only one.
+test "a calm ends after ten minutes, even if another dinner's howl began in it" {
+  visits = on_dates(:meal, [16, 17, 18], "03:58") + on_dates(:meal, [7, 13, 14], "04:05")
+  expect doing_if_calmed(visits, 20, "03:52", ["03:51", "03:58", "04:01", "04:02"])
+    == [:howling, :waiting, :waiting, :howling]
 }
 
 test "a three-year-old pup can be calmed" {

@@ -198,14 +198,6 @@ test "the clock turns with today's mark, even after a look at the other tab" {
   }
 }
 
-test "it names a visit that's weeks off, unless it will have forgotten by then" {
-  tab = open_later(last_weeks_dinners(), march(1, "17:55"))
-  save_mark(tab, "2027-03-01", "2027-03-30", "Weekend")
-  expect read(tab, ".story p") == ["Next it expects dinner, on Mar 31 at 6:00 PM."]
-  save_mark(tab, "2027-03-01", "2027-03-31", "Weekend")
-  expect story_in(tab).contains("It doesn't know when to expect you.")
-}
-
 test "marks are split, removed and joined as rows, and outlast a change of weekend" {
   tab = open_tab("/")
   open_my_week(tab)

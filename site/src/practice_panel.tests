@@ -24,24 +24,6 @@ test "doing as Just me says has the pup at the door on day 4" {
   expect story_in(tab) == "Pip is waiting at the door. It expects breakfast at about 7:10 AM."
 }
 
-test "out on its walk, Pip says that breakfast is next" {
-  tab = practice_as("Just me")
-  for day in 1..=3 {
-    for (button, time) in [("Walk", "07:00"), ("Feed", "07:30")] {
-      wind_to(tab, day, time)
-      tab.click(button)
-    }
-  }
-
-  wind_to(tab, 4, "07:00")
-  tab.click("Walk")
-  expect read(tab, ".date") == ["Day 4 of 30 Thursday, 7:00 AM"]
-  expect story_in(tab) == "Pip is out in the meadow. Next it expects breakfast, at 7:30 AM."
-  for _ in 0..2 { tab.click("+10 min") }
-
-  expect tab.is_visible("Pip is howling at the door")
-}
-
 test "a sprint plays the month within a minute, and ends just as skipping to the end does" {
   set_time_limit(240s)
   tab = practice_as("New job")

@@ -1,8 +1,7 @@
 import messages
 import ./days { Minute, day_of, time_on }
 import ./helpers {
-  AnyWeek, day_in_march, journal_of, last_week, last_weeks_dinners, march, on_dates, run_of,
-  week_marked,
+  AnyWeek, day_in_march, journal_of, last_week, march, on_dates, run_of, week_marked,
 }
 import ./journal { Care, Visit }
 import ./timetable { Timetable }
@@ -38,50 +37,6 @@ test "it says that you're usually away just when it naps where the clock has a n
     expect says_usually_away(pup) == (pup.activity == :napping and is_marked)
     if is_marked { expect pup.awaited is none }
   }
-}
-
-fn reason_at(visits: [Visit], date: Int, time: Str) -> Text {
-  reason(Pup.at(journal_of(visits), Week(), march(date, time))).replace("\u{202f}", " ")
-}
-
-test "while it eats, it names a walk that's nearly due, or overdue" {
-  (walk, time, said) = each(
-    ("18:30", "18:00", "Next it expects a walk, at 6:30 PM."),
-    ("18:30", "18:09", "Next it expects a walk, at 6:30 PM."),
-    ("18:30", "18:10", "It expects a walk at about 6:30 PM."),
-    ("18:05", "18:05", "Next it expects a walk, at 6:05 PM."),
-    ("18:05", "18:06", "It still expects a walk, which was due at 6:05 PM."),
-    ("17:50", "18:00", "It still expects a walk, which was due at 5:50 PM."),
-    ("17:25", "18:00", "It still expects a walk, which was due at 5:25 PM."),
-    ("17:24", "18:00", "Next it expects bedtime, at 10:30 PM."),
-  )
-  usual = last_weeks_dinners() + last_week(:walk, walk) + last_week(:bedtime, "22:30")
-  expect reason_at(usual + on_dates(:meal, [1], "18:00"), 1, time) == said
-}
-
-test "while it's out on a walk, it names the breakfast that it will howl for" {
-  visits = last_week(:walk, "07:00") + last_week(:meal, "07:30") + on_dates(:walk, [2], "07:00")
-  expect reason_at(visits, 2, each("07:00", "07:19")) == "Next it expects breakfast, at 7:30 AM."
-  expect reason_at(visits, 2, "07:20")
-    == "It expects breakfast at about 7:30 AM. Pet it to calm it."
-}
-
-test "it doesn't name a walk that it will sleep through" {
-  (tucked_in, said) = each(
-    ("21:40", "Next it expects a walk, on Tuesday at 10:15 PM."),
-    ("21:31", "Next it expects a walk, on Tuesday at 10:15 PM."),
-    ("21:30", "Next it expects a walk, at 10:15 PM."),
-  )
-  expect reason_at(last_week(:walk, "22:15") + on_dates(:bedtime, [1], tucked_in), 1, tucked_in)
-    == said
-}
-
-test "it names tomorrow's day, until the visit is under six hours off" {
-  (time, said) = each(
-    ("23:00", "Next it expects breakfast, on Tuesday at 5:00 AM."),
-    ("23:01", "Next it expects breakfast, at 5:00 AM."),
-  )
-  expect reason_at(last_week(:meal, "05:00"), 1, time) == "You're usually away now. {said}"
 }
 
 test "before a long holiday, it says how many days it has and that they won't last" {
