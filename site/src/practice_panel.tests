@@ -10,6 +10,22 @@ fn person_in(tab: BrowserTab) -> Text {
   read(tab, `[aria-label="Who raises the pup"] [aria-pressed="true"]`).join(", ")
 }
 
+test "README.md's example runs as shown" {
+  tab = practice_as("Just me")
+  expect read(tab, ".date") == ["Day 1 of 30 Monday, 6:00 AM"]
+  tab.click("Feed")
+  expect read(tab, ".routine li") == ["Breakfast 6:00 AM a hunch, 1 of 3 days"]
+  for button in ["+1 day", "Feed", "+1 day", "Feed"] { tab.click(button) }
+
+  expect read(tab, ".routine li") == ["Breakfast 6:00 AM seen on 3 days"]
+  tab.click("+1 day")
+  expect story_in(tab) == "Pip is waiting at the door. It expects breakfast at about 6:00 AM."
+  for button in ["+10 min", "Feed"] { tab.click(button) }
+
+  expect read(tab, ".story h2, .routine li")
+    == ["Pip is wolfing it down", "Breakfast 6:03 AM seen on 4 days"]
+}
+
 test "doing as Just me says has the pup at the door on day 4" {
   tab = practice_as("Just me")
   tab.click("+1 hour")
