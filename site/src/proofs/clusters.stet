@@ -159,6 +159,8 @@ proof fn the_earliest_starts_a_bunch(bunches: [Bunch], times: [Int], on_days: [I
   // On each of the three days, it opens just as late as the first time came.
   prove exact_time(first.day + shift, start) == exact_time(first.day, minute) + late
   prove exact_time(second.day + shift, start) == exact_time(second.day, minute) + late
+
+  // The prover finds this one by itself, but the argument needs all three.
   prove exact_time(third.day + shift, start) == exact_time(third.day, minute) + late
 
   // The habit can be at `minute`, or at the stretch's start if that's later.
