@@ -30,7 +30,7 @@ const pup_key = "dinnertime-wolf"
 // it at its next visit. That version's Start over removes this key too.
 const week_key = "{pup_key}.week"
 
-// So does the calm, so that petting never writes the journal.
+// The calm has a key of its own, so that petting never writes the journal.
 const calm_key = "{pup_key}.calm"
 
 // The pup that's shown is the one that this tab couldn't save, or else the one that's saved, or
